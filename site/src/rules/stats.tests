@@ -1,0 +1,39 @@
+import ./helpers { record_of }
+
+fn sample() -> List<PlayedBeat> {
+  record_of([[:siti, :ade], [:siti, :ade], [:siti], [], [:ade, :euis], [:siti, :ade], [:siti]])
+}
+
+fn lines(standings: [Standing]) -> List<Text> { standings.map(it => "{it.names()} {it.beats}") }
+
+test "playing time counts beats, and a held note counts as one note" {
+  expect lines(Board.playing_time.standings(sample())) == ["Siti 5", "Ade 4", "Euis 1"]
+  expect [Child.siti, :ade, :euis, :asep].map(it => note_count(sample(), it)) == [2, 2, 1, 0]
+}
+
+test "a partnership counts the beats that two children shared" {
+  expect lines(Board.partnership.standings(sample())) == ["Siti & Ade 3", "Ade & Euis 1"]
+  expect best_partner(sample(), :ade) == Standing { children: [:siti], beats: 3 }
+  expect best_partner(sample(), :euis) == Standing { children: [:ade], beats: 1 }
+  expect best_partner(sample(), :asep) is none
+}
+
+test "a wait may come before, between or after a child's notes" {
+  expect [Child.siti, :euis, :asep].map(it => longest_wait(sample(), it)) == [2, 4, 7]
+  expect longest_wait(record_of([[], [:nia], [], []]), :nia) == 2
+}
+
+test "nobody leads before anything is played" {
+  for board in Board.all { expect board.standings([]).is_empty() }
+}
+
+test "a child's figures match her part, written out as text" (
+  beats: List<List<Child>>,
+  child: Child,
+) {
+  played = record_of(beats)
+  part = beats.map(players => if players.has(child) { "x" } else { " " }).join("")
+  expect playing_time(played, child) == part.replace(" ", "").size
+  expect note_count(played, child) == part.words().count()
+  expect longest_wait(played, child) == part.split('x').list().map(rest => rest.size).max()
+}
