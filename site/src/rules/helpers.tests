@@ -1,7 +1,20 @@
+import ./picture { Beat, Picture, Spot }
+import ./piece { Piece }
 import ./stats { PlayedBeat }
 import ./team { Child }
 
 // A record of beats that each lasted 400 ms.
 pub fn record_of(beats: [List<Child>]) -> List<PlayedBeat> {
   beats.map(players => PlayedBeat { players, length: 400ms })
+}
+
+// A piece with these notes, each of which is a child, a first beat and a last beat.
+pub fn piece_of(notes: [(Child, Beat, Beat)]) -> Piece {
+  var picture = Picture()
+  for (child, first, last) in notes {
+    lane = Int(child)
+    picture.stroke(Spot { lane, beat: first }, Spot { lane, beat: last }, :chalk)
+  }
+
+  Piece(picture)
 }

@@ -1,0 +1,72 @@
+// One frame of the show. The page draws its children from a Frame, and takes its sound from the
+// same Frame, which is how a child comes to sound exactly when she's seen shaking.
+import math { pi }
+import ./team { Child }
+
+// The part of a child's note that falls in a frame. Both times count from the start of the note.
+pub data Shake { child: Child, from: Duration, to: Duration }
+
+pub data Frame { shakes: List<Shake> = [], length: Duration = 0s }
+
+// A note is a run of knocks, one each time that the tubes reach an end of their slots. They're
+// numbered from 0, and `delay` counts from the start of the frame.
+pub data Knock { child: Child, number: Int, delay: Duration }
+
+// A small angklung is shaken faster than a large one.
+fn micros_between_knocks(child: Child) -> Int { 80_000 - 700 * Int(child) }
+
+// How many knocks there are in a note of this length.
+pub fn knock_count(child: Child, length: Duration) -> Int {
+  length.micros().ceil_div(micros_between_knocks(child))
+}
+
+// Where the tubes are as the frame ends, from -1 to 1. Each knock comes at one of those extremes.
+pub fn Shake.swing(self) -> F64 {
+  (pi * F64(@to.micros()) / F64(micros_between_knocks(@child))).cos()
+}
+
+pub fn Frame.is_shaking(self, child: Child) -> Bool { @shakes.any(shake => shake.child == child) }
+
+// This is none for a child who's standing still.
+pub fn Frame.swing_of(self, child: Child) -> F64? {
+  claim (result is not none) == @is_shaking(child)
+
+  @shakes.first_where(shake => shake.child == child)?.swing()
+}
+
+spec fn falls_in(shake: Shake, number: Int) -> Bool {
+  shake.from.micros() <= number * micros_between_knocks(shake.child) < shake.to.micros()
+}
+
+fn Shake.knocks(self) -> List<Knock> {
+  claim every knock in result { knock.child == @child and falls_in(self, knock.number) }
+  claim every number: Int {
+    if falls_in(self, number) {
+      any knock in result { knock.number == number }
+    }
+  }
+
+  var knocks = List<Knock>()
+  for number in knock_count(@child, @from)..knock_count(@child, @to) {
+    delay = number * micros_between_knocks(@child) * 1us - @from
+    knocks.push(Knock { child: @child, number, delay })
+  }
+
+  knocks
+}
+
+pub fn Frame.knocks(self) -> List<Knock> {
+  // Nobody is heard who isn't shaking.
+  claim every knock in result { @is_shaking(knock.child) }
+
+  // And no knock is missed, of anybody who is.
+  claim every shake in @shakes {
+    every number: Int {
+      if falls_in(shake, number) {
+        any knock in result { knock.child == shake.child and knock.number == number }
+      }
+    }
+  }
+
+  @shakes.flat_map(shake => shake.knocks())
+}
