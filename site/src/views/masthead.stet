@@ -1,0 +1,24 @@
+import ../rules/starters { Starter }
+import ../studio
+
+pub view Masthead() {
+  <header>
+    <hgroup>
+      <h1>"Thirty Children, " <em>"One Tune"</em></h1>
+      <p>
+        "Paint the field and press Play. Swap two children, and the same picture plays a new tune."
+      </p>
+    </hgroup>
+    <div class="segmented" role="group" aria-label="Starter pictures">
+      for starter in Starter.all { <StarterButton starter={starter}/> }
+    </div>
+  </header>
+}
+
+view StarterButton(starter: Starter) {
+  live picture = starter.picture()
+
+  <button aria-pressed={studio.piece.picture == @picture} on.click={studio.set_picture(@picture)}>
+    {starter.title}
+  </button>
+}

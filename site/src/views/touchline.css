@@ -1,0 +1,33 @@
+.touchline { position: relative; aspect-ratio: 960 / 170; user-select: none }
+
+.player {
+  position: absolute;
+  bottom: 0;
+  display: block;
+  width: calc(100% / 30);
+  min-width: 0;
+  height: auto;
+  padding: 0;
+  border-radius: 6px 6px 0 0;
+  background: none;
+  cursor: grab;
+}
+
+.player svg { display: block; width: 100%; height: auto; overflow: visible; transform-origin: bottom }
+.height-1 svg { scale: 0.95 }
+.height-2 svg { scale: 1.05 }
+.height-3 svg { scale: 0.91 }
+
+.tag {
+  display: grid;
+  margin-inline: 0.5px;
+  padding-block: 0.25cqw;
+  border-radius: 0.5cqw 0.5cqw 0 0;
+  background: #12261d;
+  font-size: 1.08cqw;
+  line-height: 1.15;
+  text-align: center;
+}
+
+.tag b { letter-spacing: -0.02em }
+.tag small { color: var(--note); font-size: inherit }
