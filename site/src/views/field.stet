@@ -2,6 +2,7 @@
 import ../rules/lineup { lane_count }
 import ../rules/picture { beat_count }
 import ../studio
+import ./playhead { Playhead }
 
 pub view Field() {
   <div class="field">
@@ -14,6 +15,7 @@ pub view Field() {
       <Grass/>
       <Paint/>
     </svg>
+    <Playhead/>
   </div>
 }
 

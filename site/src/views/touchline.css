@@ -31,3 +31,17 @@
 
 .tag b { letter-spacing: -0.02em }
 .tag small { color: var(--note); font-size: inherit }
+
+/* These have no transitions, since a child mustn't look as if she's playing once she has stopped. */
+.shaking { z-index: 1 }
+.shaking svg { scale: 1.2 }
+.shaking .tag { background: var(--note); color: #1c1607 }
+.shaking .tag small { color: inherit }
+
+.shaking::before {
+  content: "";
+  position: absolute;
+  inset: -32% -45% 12%;
+  background: radial-gradient(closest-side, #fffbe0 35%, #ffe27000);
+  pointer-events: none;
+}

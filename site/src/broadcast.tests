@@ -1,0 +1,54 @@
+import test_tabs { css, wait }
+import ./helpers { open_page, shaking }
+
+with test_tabs
+
+test "the children shake where the playhead crosses paint, and stop at the end" {
+  tab = open_page()
+  expect shaking(tab).is_empty() and tab.count(css(".playhead")) == 0
+  tab.click("Play")
+  wait(300ms)
+  expect shaking(tab) == ["Opik"]
+  wait(400ms)
+  expect shaking(tab) == ["Eman", "Opik"]
+  wait(1600ms)
+  expect shaking(tab) == ["Sari", "Yadi", "Neng", "Ade", "Lia", "Ujo"]
+  expect tab.count(css(".lit-lane")) == 6 and tab.count(css(".playhead")) == 1
+  expect tab.count(css(`.angklung:not([transform="rotate(0)"])`)) == 6
+
+  wait(30s)
+  expect shaking(tab).is_empty() and tab.is_visible("Play")
+}
+
+test "a pause stills everyone, and the piece resumes where it was" {
+  tab = open_page()
+  tab.click("Play")
+  wait(450ms)
+  tab.click("Pause")
+  expect shaking(tab).is_empty()
+  wait(5s)
+  tab.click("Resume")
+  wait(200ms)
+  expect shaking(tab) == ["Eman", "Opik"]
+
+  tab.click("Back to the start")
+  expect shaking(tab).is_empty() and tab.is_disabled("Back to the start")
+}
+
+test "hiding the tab pauses the piece" {
+  tab = open_page()
+  tab.click("Play")
+  wait(1s)
+  tab.hide()
+  tab.show()
+  expect shaking(tab).is_empty() and tab.is_visible("Resume")
+}
+
+test "at a sprint and on repeat, the piece starts again within eight seconds" {
+  tab = open_page()
+  tab.click("Sprint")
+  tab.click("Repeat")
+  tab.click("Play")
+  wait(8s)
+  expect shaking(tab) == ["Opik"]
+}

@@ -1,0 +1,76 @@
+// What's happening on the field from one moment to the next.
+import ./frame { Frame, Shake }
+import ./performance { Pace, Performance }
+import ./piece { Piece }
+import ./team { Child }
+
+pub type Phase = ready | playing | paused | full_time
+
+pub data Settings { pace: Pace = :jog, repeats: Bool = false }
+
+const warm_up_length = 360ms
+
+pub type Show {
+  pub readonly phase: Phase = :ready,
+  pub readonly performance: Performance = Performance(),
+  pub readonly frame: Frame = Frame {},
+}
+
+pub fn Show.new() -> Show { Show {} }
+
+// Whether there's any need for another frame.
+pub fn Show.is_moving(self) -> Bool { @is_on_air() or not @frame.shakes.is_empty() }
+
+fn Show.is_on_air(self) -> Bool { @phase is :playing }
+
+// Every change of phase stills the children, so that no shake carries over into the next.
+fn Show.enter(edit self, phase: Phase) {
+  @phase = phase
+  @frame = Frame {}
+}
+
+fn Show.kick_off(edit self) {
+  @performance = Performance()
+  @enter(:playing)
+}
+
+pub fn Show.play_or_pause(edit self) {
+  match @phase {
+    :playing => @enter(:paused)
+    :paused => @enter(:playing)
+    else => @kick_off()
+  }
+}
+
+// The child gives a short shake, so that her note can be heard. That would spoil a piece, so she
+// only does it while none is sounding.
+pub fn Show.warm_up(edit self, child: Child) {
+  claim if old @is_on_air() { identical(self, old self) }
+  claim identical(@performance, old @performance)
+
+  if @is_on_air() or @frame.is_shaking(child) { return }
+  @frame.shakes.push(Shake { child, from: 0s, to: 0s })
+}
+
+pub fn Show.advance(edit self, piece: Piece, settings: Settings, time: Duration) {
+  // Warm-ups never get into the statistics.
+  claim old @is_on_air() or identical(@performance, old @performance)
+
+  match @phase {
+    :playing if @performance.is_over() => @finish(settings.repeats)
+    :playing => @frame = @performance.advance(piece, settings.pace, time)
+    else => @frame = next_warm_up_frame(@frame, time)
+  }
+}
+
+fn Show.finish(edit self, repeats: Bool) {
+  if repeats { @kick_off() } else { @enter(:full_time) }
+}
+
+fn next_warm_up_frame(frame: Frame, time: Duration) -> Frame {
+  unfinished = frame.shakes.filter(shake => shake.to < warm_up_length)
+  Frame {
+    shakes: unfinished.map(it => Shake { ..it, from: it.to, to: it.to + time }),
+    length: time,
+  }
+}
