@@ -1,8 +1,11 @@
 import widgets/tooltips
+import ./sound/speaker { Speaker, WebSpeaker }
 import ./views/field { Field }
 import ./views/masthead { Masthead }
 import ./views/toolbar { Toolbar }
 import ./views/touchline { Touchline }
+
+with Speaker = WebSpeaker {}
 
 view Page() {
   <main class="dark">

@@ -1,4 +1,5 @@
-import test_tabs { css, open_tab }
+import test_tabs { css, open_tab, wait }
+import ./helpers { shaking }
 
 with test_tabs
 
@@ -11,4 +12,12 @@ test "the page opens with thirty children and the fish, and offers other picture
   tab.click("Kite")
   expect tab.attribute("Fish", "aria-pressed") == "false"
   expect tab.attribute("Kite", "aria-pressed") == "true"
+}
+
+// The other page tests listen through a fake speaker.
+test "the browser's own audio accepts the knocks" {
+  tab = open_tab("/")
+  tab.click("Play")
+  wait(600ms)
+  expect shaking(tab) == ["Eman", "Opik"]
 }

@@ -2,6 +2,8 @@
 import ./rules/performance { Pace }
 import ./rules/show { Settings, Show }
 import ./rules/team { Child }
+import ./sound/mix
+import ./sound/speaker { Speaker }
 import ./studio
 
 // After a stall, the show goes on from where it was, and skips nothing.
@@ -15,11 +17,17 @@ pub live frame = @current.frame
 pub live played = @current.performance.played
 pub live position = @current.performance.position()
 
-pub fn play_or_pause() { @current.play_or_pause() }
+pub fn play_or_pause() {
+  Speaker.wake()
+  @current.play_or_pause()
+}
 
 pub fn rewind() { @current = Show() }
 
-pub fn warm_up(child: Child) { @current.warm_up(child) }
+pub fn warm_up(child: Child) {
+  Speaker.wake()
+  @current.warm_up(child)
+}
 
 pub fn set_pace(pace: Pace) { @settings.pace = pace }
 
@@ -32,6 +40,7 @@ task run_frames {
   loop {
     now = await next_frame_time()
     @current.advance(studio.piece, @settings, (now - last_frame).clamp(0s, longest_frame))
+    Speaker.play(mix.cues(@frame, studio.piece.lineup), @frame.length)
     last_frame = now
   }
 }

@@ -1,7 +1,8 @@
 import test_tabs { css, wait }
-import ./helpers { open_page, shaking }
+import ./helpers { SilentSpeaker, listen, names_in, open_page, shaking }
+import ./sound/speaker { Speaker }
 
-with test_tabs
+with test_tabs, Speaker = SilentSpeaker {}
 
 test "the children shake where the playhead crosses paint, and stop at the end" {
   tab = open_page()
@@ -51,4 +52,27 @@ test "at a sprint and on repeat, the piece starts again within eight seconds" {
   tab.click("Play")
   wait(8s)
   expect shaking(tab) == ["Opik"]
+}
+
+test "on every beat, just the children who are seen shaking are heard" {
+  tab = open_page()
+  tab.set_frame_rate(25)
+  tab.click("Play")
+  for _ in 0..32 {
+    wait(160ms)
+    heard = names_in(listen(120ms))
+    expect not heard.is_empty() and heard == shaking(tab)
+    wait(120ms)
+  }
+
+  wait(200ms)
+  expect shaking(tab).is_empty() and listen(500ms).is_empty()
+}
+
+test "nothing is heard after a pause or a rewind" {
+  tab = open_page()
+  tab.click("Play")
+  expect not listen(1s).is_empty()
+  tab.click(each("Pause", "Back to the start"))
+  expect listen(2s).is_empty()
 }

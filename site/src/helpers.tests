@@ -1,4 +1,8 @@
-import test_tabs { BrowserTab, css, open_tab }
+import test_tabs { BrowserTab, css, open_tab, wait }
+import ./rules/frame { Knock }
+import ./rules/team { Child }
+import ./sound/mix { Cue }
+import ./sound/speaker { Speaker }
 
 // A tab with few frames a second, in which a whole piece is quick to play.
 pub fn open_page() -> BrowserTab {
@@ -9,3 +13,23 @@ pub fn open_page() -> BrowserTab {
 
 // The names of the children who are seen shaking, from the lowest note to the highest.
 pub fn shaking(tab: BrowserTab) -> List<Text> { tab.texts(css(".player.shaking b")) }
+
+pub data SilentSpeaker {}
+
+pub SilentSpeaker is Speaker {
+  fn wake(self) {}
+
+  fn play(self, _cues: [Cue], _length: Duration) {}
+}
+
+// Lets time pass, and returns the knocks that were sent to the speaker meanwhile.
+pub fn listen(time: Duration) -> List<Knock> {
+  earlier = Speaker.play.calls.size
+  wait(time)
+  Speaker.play.calls[earlier..].flat_map(call => call.args.cues.map(cue => cue.knock))
+}
+
+// The names of the children who knocked, in the same order as `shaking` gives them.
+pub fn names_in(knocks: [Knock]) -> List<Text> {
+  Child.all.filter(child => knocks.any(knock => knock.child == child)).map(child => "{child.title}")
+}

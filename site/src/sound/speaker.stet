@@ -1,0 +1,90 @@
+// Plays knocks through Web Audio. Nothing here sounds by itself, so if the frames stop, so does the
+// sound.
+import browser
+import ../rules/frame { Knock }
+import ../rules/team { Child }
+import ./bamboo
+import ./mix { Cue }
+
+// This is a port so that a test can listen.
+pub port Speaker {
+  // A browser allows sound only after a click or a key press, so call this from one.
+  wake()
+
+  // Plays the knocks of a frame that lasts for `length`.
+  play(cues: [Cue], length: Duration)
+}
+
+pub data WebSpeaker {}
+
+pub WebSpeaker is Speaker {
+  fn wake(self) { wake_output() }
+
+  fn play(self, cues: [Cue], length: Duration) { play_frame(cues, length) }
+}
+
+data Output { context: AudioContext, bus: AudioNode }
+
+// A frame's sound starts between these many seconds after the frame.
+const least_delay = 0.005
+const most_delay = 0.05
+
+var output: Output? = none
+var takes = Map<(Child, Int), AudioBuffer>()
+var last_frame_end = 0.0
+
+fn wake_output() {
+  if @output is none and window.supports("AudioContext") { @output = open_output() }
+  if @output is some(opened) and opened.context.state != :running { resume(opened.context) }
+}
+
+action resume(context: AudioContext) {
+  restart if running
+
+  // If the browser refuses, the next click tries again.
+  await context.resume() catch _ {}
+}
+
+fn open_output() -> Output {
+  context = AudioContext(sample_rate: bamboo.sample_rate)
+  warmth = BiquadFilterNode(context, type: :lowpass, frequency: 5200, q: -3)
+  limiter = DynamicsCompressorNode(context, threshold: -9, knee: 6, ratio: 16, attack: 0.001)
+  warmth.connect(limiter)
+  limiter.connect(context.destination)
+  Output { context, bus: warmth }
+}
+
+fn play_frame(cues: [Cue], length: Duration) {
+  opened = @output else return
+
+  // Frames come unevenly, so each one's sound follows on from the last where it can.
+  now = opened.context.current_time
+  start = @last_frame_end.clamp(now + least_delay, now + most_delay)
+  @last_frame_end = start + length.float_seconds()
+
+  for cue in cues {
+    play_cue(opened, cue, start + cue.knock.delay.float_seconds())
+  }
+}
+
+fn play_cue(opened: Output, cue: Cue, seconds: F64) {
+  source = AudioBufferSourceNode(opened.context, buffer: take_for(cue.knock))
+  volume = GainNode(opened.context, gain: cue.gain)
+  panner = StereoPannerNode(opened.context, pan: cue.pan)
+  source.connect(volume)
+  volume.connect(panner)
+  panner.connect(opened.bus)
+  source.start(bamboo.in_step(cue.knock.child, seconds))
+}
+
+// A take is made when it's first needed, and then kept.
+fn take_for(knock: Knock) -> AudioBuffer {
+  take_number = knock.number % bamboo.take_count
+  if @takes.get((knock.child, take_number)) is some(kept) { return kept }
+
+  samples = bamboo.knock_samples(knock.child, take_number)
+  buffer = AudioBuffer(length: samples.size, sample_rate: bamboo.sample_rate)
+  buffer.copy_to_channel(samples, 0)
+  @takes[(knock.child, take_number)] = buffer
+  buffer
+}
