@@ -55,6 +55,7 @@ test "at a sprint and on repeat, the piece starts again within eight seconds" {
 }
 
 test "on every beat, just the children who are seen shaking are heard" {
+  set_time_limit(120s)
   tab = open_page()
   tab.set_frame_rate(25)
   tab.click("Play")

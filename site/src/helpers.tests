@@ -33,3 +33,30 @@ pub fn listen(time: Duration) -> List<Knock> {
 pub fn names_in(knocks: [Knock]) -> List<Text> {
   Child.all.filter(child => knocks.any(knock => knock.child == child)).map(child => "{child.title}")
 }
+
+pub fn point_at(tab: BrowserTab, lane: Int, beat: Int) {
+  tab.point_at(css(".picture"), F64(lane) + 0.5, F64(beat) + 0.5)
+}
+
+// Paints a lane from one beat to another, all of which count from 0.
+pub fn paint(tab: BrowserTab, lane: Int, first_beat: Int, last_beat: Int) {
+  point_at(tab, lane, first_beat)
+  tab.pointer_down()
+  point_at(tab, lane, last_beat)
+  tab.pointer_up()
+}
+
+// Whether the field shows just these streaks, each of which is a lane, a first beat and a length.
+pub fn shows_paint(tab: BrowserTab, streaks: [(Int, Int, Int)]) -> Bool {
+  tab.count(css(".paint")) == streaks.size
+    and streaks.all(
+      ((lane, beat, beats)) => tab.count(css(".paint[x='{lane}'][y='{beat}'][height='{beats}']"))
+        == 1
+    )
+}
+
+pub fn open_bare_field() -> BrowserTab {
+  tab = open_page()
+  tab.click("Clear field")
+  tab
+}

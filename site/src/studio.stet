@@ -1,9 +1,59 @@
 // The piece that's on the field, and the changes that a person can make to it.
+import extra/undo { History }
+import ./rules/picture { Color, Picture, Spot }
 import ./rules/piece { Piece }
-import ./rules/picture { Picture }
 import ./rules/starters { Starter }
+
+const first_color = Color.turmeric
 
 pub var piece = Piece(Starter.fish.picture())
 
+// This is none for the eraser.
+pub var brush: Color? = first_color
+
+var history = History<Piece>.new(max_steps: 200)
+
+// The piece as it was after the last finished step. It differs only during a stroke.
+var settled = @piece
+
+pub live can_undo = @history.can_undo() or @piece != @settled
+pub live can_redo = @history.can_redo()
+
+pub fn choose_brush(color: Color?) { @brush = color }
+
+// All the painting up to the next `finish_step` is undone together.
+pub fn paint(from: Spot, to: Spot) { @piece.picture.stroke(from, to, @brush) }
+
+pub fn finish_step() {
+  if @piece == @settled { return }
+  @history.record(@settled)
+  settle()
+}
+
+fn settle() { @settled = @piece }
+
+fn change_piece(change: fn(edit Piece)) {
+  finish_step()
+  change(edit @piece)
+  finish_step()
+}
+
 // The lineup stays, so that a coach can hear what it makes of another picture.
-pub fn set_picture(picture: Picture) { @piece.picture = picture }
+pub fn set_picture(picture: Picture) { change_piece(it => it.picture = picture) }
+
+pub fn clear_field() {
+  set_picture(Picture())
+
+  // An eraser would seem broken on a bare field.
+  @brush = @brush else first_color
+}
+
+pub fn undo() {
+  finish_step()
+  if @history.undo(edit @piece) { settle() }
+}
+
+pub fn redo() {
+  finish_step()
+  if @history.redo(edit @piece) { settle() }
+}

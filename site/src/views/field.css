@@ -4,3 +4,16 @@ path, rect { vector-effect: non-scaling-stroke }
 .mown { fill: #2c7b50 }
 .lane-line { stroke: #ffffff26 }
 .paint { stroke: #17503288 }
+.picture { cursor: crosshair; touch-action: none; outline-offset: -3px }
+.picture:focus:not(:focus-visible) { outline: none }
+.cursor { fill: none; stroke: #fff; stroke-width: 2 }
+.cursor-lane { fill: #ffffff14 }
+
+.invitation {
+  position: absolute;
+  inset: 36% 0 auto;
+  margin: 0;
+  font: italic max(17px, 2.8cqw) / 1.3 Georgia, "Liberation Serif", serif;
+  text-align: center;
+  pointer-events: none;
+}

@@ -1,4 +1,5 @@
 // The field, which is drawn with a unit for each lane across and a unit for each beat down.
+import ../painting
 import ../rules/lineup { lane_count }
 import ../rules/picture { beat_count }
 import ../studio
@@ -7,14 +8,27 @@ import ./playhead { Playhead }
 pub view Field() {
   <div class="field">
     <svg
+      class="picture"
       viewBox="0 0 {lane_count} {beat_count}"
       preserveAspectRatio="none"
-      role="img"
-      aria-label="The picture"
+      role="application"
+      aria-label="The field. The arrow keys move the brush, and Enter paints."
+      tabindex="0"
+      on.pointerdown={painting.press(event)}
+      on.pointermove={painting.follow(event)}
+      on.pointerup={painting.release(event)}
+      on.pointercancel={painting.release(event)}
+      on.pointerleave={painting.hide_cursor()}
+      on.blur={painting.hide_cursor()}
+      on.keydown={painting.press_key(event)}
     >
       <Grass/>
       <Paint/>
+      <Cursor/>
     </svg>
+    if studio.piece.picture.is_blank() {
+      <p class="invitation">"Thirty children are looking at you." <br/> "Paint them something."</p>
+    }
     <Playhead/>
   </div>
 }
@@ -40,5 +54,12 @@ view Paint() {
       ry="0.45"
       fill={streak.color.css}
     />
+  }
+}
+
+view Cursor() {
+  if painting.cursor is some(spot) {
+    <rect class="cursor-lane" x={spot.lane} width="1" height={spot.beat}/>
+    <rect class="cursor" x={spot.lane} y={spot.beat} width="1" height="1" rx="0.2" ry="0.45"/>
   }
 }

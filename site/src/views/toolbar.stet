@@ -1,10 +1,13 @@
 import icons { Icon }
 import ../broadcast
 import ../rules/performance { Pace }
+import ../rules/picture { Color }
+import ../studio
 
 pub view Toolbar() {
   <div class="toolbar">
     <Transport/>
+    <Paints/>
   </div>
 }
 
@@ -39,6 +42,34 @@ view Transport() {
         </button>
       }
     </div>
+  </div>
+}
+
+view Paints() {
+  <div class="tools" role="group" aria-label="Paint">
+    for color in Color.all {
+      <Tool
+        label={color.title}
+        aria-pressed={studio.brush == color}
+        on.click={studio.choose_brush(color)}
+      >
+        <span class="swatch" style.background-color={color.css}></span>
+      </Tool>
+    }
+    <Tool label="Eraser" aria-pressed={studio.brush is none} on.click={studio.choose_brush(none)}>
+      <Icon name={icons.eraser}/>
+    </Tool>
+  </div>
+  <div class="tools">
+    <Tool label="Undo" disabled={not studio.can_undo} on.click={studio.undo()}>
+      <Icon name={icons.undo_2}/>
+    </Tool>
+    <Tool label="Redo" disabled={not studio.can_redo} on.click={studio.redo()}>
+      <Icon name={icons.redo_2}/>
+    </Tool>
+    <button disabled={studio.piece.picture.is_blank()} on.click={studio.clear_field()}>
+      "Clear field"
+    </button>
   </div>
 }
 
