@@ -11,6 +11,8 @@ pub fn open_page() -> BrowserTab {
   tab
 }
 
+pub fn player(child: Child) -> Text { css("#child-{child.name}") }
+
 // The names of the children who are seen shaking, from the lowest note to the highest.
 pub fn shaking(tab: BrowserTab) -> List<Text> { tab.texts(css(".player.shaking b")) }
 

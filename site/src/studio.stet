@@ -3,6 +3,7 @@ import extra/undo { History }
 import ./rules/picture { Color, Picture, Spot }
 import ./rules/piece { Piece }
 import ./rules/starters { Starter }
+import ./rules/team { Child }
 
 const first_color = Color.turmeric
 
@@ -40,6 +41,8 @@ fn change_piece(change: fn(edit Piece)) {
 
 // The lineup stays, so that a coach can hear what it makes of another picture.
 pub fn set_picture(picture: Picture) { change_piece(it => it.picture = picture) }
+
+pub fn swap(first: Child, second: Child) { change_piece(it => it.swap(first, second)) }
 
 pub fn clear_field() {
   set_picture(Picture())

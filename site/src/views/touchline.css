@@ -11,6 +11,8 @@
   border-radius: 6px 6px 0 0;
   background: none;
   cursor: grab;
+  touch-action: pan-y;
+  transition: left 0.38s ease-in-out;
 }
 
 .player svg { display: block; width: 100%; height: auto; overflow: visible; transform-origin: bottom }
@@ -44,4 +46,20 @@
   inset: -32% -45% 12%;
   background: radial-gradient(closest-side, #fffbe0 35%, #ffe27000);
   pointer-events: none;
+}
+
+.player:hover .tag { background: #2f5643 }
+.player.shaking:hover .tag { background: var(--note) }
+.player:focus-visible { z-index: 2; outline: 2px solid #fff; outline-offset: -1px }
+
+.player[aria-pressed="true"], .player.target {
+  z-index: 2;
+  background: var(--broadcast-red);
+  box-shadow: 0 0 0 2px #fff;
+}
+
+.player.carried { z-index: 3; translate: 0 -12%; cursor: grabbing; transition: none }
+
+@media (prefers-reduced-motion: reduce) {
+  .player { transition: none }
 }

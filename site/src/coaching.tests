@@ -1,0 +1,56 @@
+import test_tabs { css, wait }
+import ./helpers {
+  SilentSpeaker, listen, names_in, open_bare_field, open_page, paint, player, shaking, shows_paint,
+}
+import ./sound/speaker { Speaker }
+
+with test_tabs, Speaker = SilentSpeaker {}
+
+test "after a swap, the same paint is played by the other child, on her own note" {
+  tab = open_bare_field()
+  paint(tab, 0, 0, 3)
+  tab.click("Asep, C3, lane 1")
+  tab.click("Euis, D7, lane 30")
+  expect tab.is_visible("Euis, D7, lane 1") and tab.is_visible("Asep, C3, lane 30")
+  expect shows_paint(tab, [(0, 0, 4)])
+
+  tab.click("Play")
+  expect names_in(listen(1s)) == ["Euis"] and shaking(tab) == ["Euis"]
+  expect tab.bounding_box(player(:euis)).x.is_near(tab.bounding_box(css(".paint")).x, 1.0)
+  expect tab.attribute(css(".lit-lane"), "x") == "0"
+  tab.click("Undo")
+  expect tab.is_visible("Asep, C3, lane 1") and shows_paint(tab, [(0, 0, 4)])
+}
+
+test "clicking a child twice swaps nobody" {
+  tab = open_page()
+  tab.click(player(:siti))
+  expect tab.attribute(player(:siti), "aria-pressed") == "true"
+  expect names_in(listen(250ms)) == ["Siti"] and shaking(tab) == ["Siti"]
+  tab.click(player(:siti))
+  expect tab.attribute(player(:siti), "aria-pressed") == "false" and tab.is_disabled("Undo")
+}
+
+test "a child who's picked during a piece keeps quiet" {
+  tab = open_page()
+  tab.click("Play")
+  tab.click(player(:siti))
+  expect names_in(listen(300ms)) == ["Opik"]
+}
+
+test "dragging a child onto another swaps them, and dropping her off the field doesn't" {
+  tab = open_page()
+  tab.drag(player(:siti), player(:nia))
+  expect tab.is_visible("Siti, C4, lane 22") and tab.is_visible("Nia, C6, lane 8")
+  expect tab.count(css(".player[aria-pressed=true]")) == 0
+  wait(1s)
+  tab.drag(player(:asep), css("h1"))
+  expect tab.is_visible("Asep, C3, lane 1") and tab.count(css(".player[aria-pressed=true]")) == 0
+}
+
+test "the arrow keys follow the lineup as it stands" {
+  tab = open_page()
+  tab.focus(player(:asep))
+  for key in ["enter", "left", "enter", "right"] { tab.press(key) }
+  expect tab.is_visible("Euis, D7, lane 1") and tab.is_focused(player(:imas))
+}
