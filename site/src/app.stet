@@ -1,5 +1,6 @@
 import widgets/tooltips
 import ./sound/speaker { Speaker, WebSpeaker }
+import ./views/captions { Captions }
 import ./views/field { Field }
 import ./views/masthead { Masthead }
 import ./views/toolbar { Toolbar }
@@ -14,6 +15,7 @@ view Page() {
     <section class="stage" aria-label="The sports field">
       <Touchline/>
       <Field/>
+      <Captions/>
     </section>
     <tooltips.Tooltips/>
   </main>

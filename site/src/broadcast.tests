@@ -1,5 +1,5 @@
 import test_tabs { css, wait }
-import ./helpers { SilentSpeaker, listen, names_in, open_page, shaking }
+import ./helpers { SilentSpeaker, caption, listen, names_in, open_page, open_trio, shaking }
 import ./sound/speaker { Speaker }
 
 with test_tabs, Speaker = SilentSpeaker {}
@@ -76,4 +76,23 @@ test "nothing is heard after a pause or a rewind" {
   expect not listen(1s).is_empty()
   tab.click(each("Pause", "Back to the start"))
   expect listen(2s).is_empty()
+}
+
+test "the captions follow the piece" {
+  tab = open_trio()
+  tab.click("Play")
+  wait(1s)
+  expect caption(tab) == "Kick-off: And we're under way! The first sound comes from Siti."
+  wait(2s)
+  expect caption(tab).starts_with("Playing time after 6 beats: Siti has played for 6 beats.")
+  wait(3s)
+  expect caption(tab)
+    .starts_with("Best partnership after 13 beats: Siti & Rina have shared 4 beats.")
+  wait(3s)
+  expect caption(tab)
+    == "Longest wait after 20 beats: Asep stood ready for 20 beats, level with 26 others."
+  wait(5s)
+  expect caption(tab)
+    == "Full time: 4 notes from 3 children. "
+      + "A hand, too, for Asep, Imas and 25 others, who stood ready throughout."
 }

@@ -1,10 +1,22 @@
 // Picking children, and swapping them.
 import ./broadcast
+import ./rules/commentary { Caption }
+import ./rules/piece { Piece }
 import ./rules/team { Child }
 import ./studio
 
 // The child who's waiting to hear whom she'll swap with.
 pub var picked: Child? = none
+
+// The news of a substitution, which takes over the captions for a moment. It ends early if the
+// piece changes again, as by Undo, since it may then be untrue.
+var news: (Piece, Caption)? = none
+
+pub live announcement = if @news is some((piece, caption)) and piece == studio.piece {
+  caption
+} else {
+  none
+}
 
 pub fn pick(child: Child) {
   @picked = child
@@ -23,4 +35,13 @@ pub fn substitute(first: Child, second: Child) {
   if first == second { return }
   studio.swap(first, second)
   broadcast.warm_up(second)
+  announce("{first.title} and {second.title} trade lanes, and their notes go with them.")
+}
+
+action announce(text: Text) {
+  restart if running
+
+  @news = (studio.piece, Caption { heading: "Substitution", text })
+  await sleep(3s)
+  @news = none
 }

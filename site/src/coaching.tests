@@ -1,6 +1,7 @@
 import test_tabs { css, wait }
 import ./helpers {
-  SilentSpeaker, listen, names_in, open_bare_field, open_page, paint, player, shaking, shows_paint,
+  SilentSpeaker, caption, listen, names_in, open_bare_field, open_page, paint, player, shaking,
+  shows_paint,
 }
 import ./sound/speaker { Speaker }
 
@@ -53,4 +54,14 @@ test "the arrow keys follow the lineup as it stands" {
   tab.focus(player(:asep))
   for key in ["enter", "left", "enter", "right"] { tab.press(key) }
   expect tab.is_visible("Euis, D7, lane 1") and tab.is_focused(player(:imas))
+}
+
+test "a substitution is announced, until it's undone" {
+  tab = open_page()
+  tab.click(player(:rina))
+  expect caption(tab) == "Rina plays E4: She practices on the bus. Choose who swaps with Rina."
+  tab.click(player(:ujo))
+  expect caption(tab).starts_with("Substitution: Rina and Ujo trade lanes")
+  tab.click("Undo")
+  expect caption(tab).starts_with("Live from West Java")
 }

@@ -62,3 +62,15 @@ pub fn open_bare_field() -> BrowserTab {
   tab.click("Clear field")
   tab
 }
+
+pub fn caption(tab: BrowserTab) -> Text { tab.texts(css(".caption > *")).join(": ") }
+
+// Siti plays on beats 0 to 9 and 20 to 21, Rina on 4 to 7, and Tuti on 7 to 21.
+pub fn open_trio() -> BrowserTab {
+  tab = open_bare_field()
+  for (lane, first, last) in [(7, 0, 9), (7, 20, 21), (9, 4, 7), (11, 7, 21)] {
+    paint(tab, lane, first, last)
+  }
+
+  tab
+}

@@ -1,0 +1,34 @@
+// The strip of commentary under the field.
+import ../broadcast
+import ../coaching
+import ../rules/commentary { Caption }
+import ../rules/profiles { profile }
+
+pub view Captions() {
+  live caption = coaching_caption() else show_caption()
+
+  // A screen reader would talk over the music, so it waits for a break.
+  <div class="caption" aria-live={if broadcast.phase is :playing { "off" } else { "polite" }}>
+    <strong>{@caption.heading}</strong>
+    <p key={@caption.text}>{@caption.text}</p>
+  </div>
+}
+
+fn coaching_caption() -> Caption? {
+  child = coaching.picked else return coaching.announcement
+  Caption {
+    heading: "{child.title} plays {child.note_name()}",
+    text: "{profile(child)} Choose who swaps with {child.title}.",
+  }
+}
+
+fn show_caption() -> Caption {
+  match broadcast.phase {
+    :ready => Caption {
+      heading: "Live from West Java",
+      text: "Each child has one angklung and one note, and shakes it wherever there's paint in the lane.",
+    }
+    :playing | :paused => commentary.during(broadcast.played)
+    :full_time => commentary.at_full_time(broadcast.played)
+  }
+}
