@@ -2,6 +2,7 @@
 main {
   display: grid;
   grid-template-columns: minmax(0, 1fr) 284px;
+  grid-template-rows: auto auto 1fr;
   gap: 10px 14px;
   max-width: max(1180px, 164vh);
   margin: 0 auto;
@@ -17,6 +18,14 @@ main {
   box-shadow: 0 12px 40px #0007;
 }
 
+aside {
+  display: grid;
+  grid-area: 2 / 2 / span 2;
+  grid-template-columns: repeat(auto-fit, minmax(270px, 1fr));
+  gap: 10px;
+}
+
 @media (max-width: 1080px) {
   main { grid-template-columns: minmax(0, 1fr); padding-inline: 8px }
+  aside { grid-area: auto }
 }

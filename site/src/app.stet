@@ -2,7 +2,9 @@ import widgets/tooltips
 import ./sound/speaker { Speaker, WebSpeaker }
 import ./views/captions { Captions }
 import ./views/field { Field }
+import ./views/leaders { Leaders }
 import ./views/masthead { Masthead }
+import ./views/squad { Squad }
 import ./views/toolbar { Toolbar }
 import ./views/touchline { Touchline }
 
@@ -17,6 +19,10 @@ view Page() {
       <Field/>
       <Captions/>
     </section>
+    <aside>
+      <Leaders/>
+    </aside>
+    <Squad/>
     <tooltips.Tooltips/>
   </main>
 }

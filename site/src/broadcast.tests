@@ -1,5 +1,7 @@
 import test_tabs { css, wait }
-import ./helpers { SilentSpeaker, caption, listen, names_in, open_page, open_trio, shaking }
+import ./helpers {
+  SilentSpeaker, caption, listen, names_in, open_page, open_trio, paint, player, shaking,
+}
 import ./sound/speaker { Speaker }
 
 with test_tabs, Speaker = SilentSpeaker {}
@@ -95,4 +97,46 @@ test "the captions follow the piece" {
   expect caption(tab)
     == "Full time: 4 notes from 3 children. "
       + "A hand, too, for Asep, Imas and 25 others, who stood ready throughout."
+}
+
+test "the leaders and the squad show what was played, whatever is changed afterward" {
+  tab = open_trio()
+  expect tab.count(css(".standing")) == 0
+  tab.click("Sprint")
+  tab.click("Play")
+  wait(9s)
+  tab.click("Bicycle")
+  tab.click(player(:siti))
+  tab.click(player(:asep))
+  wait(1s)
+
+  expect tab.texts(css(".clock")) == ["Beat 32 of 32"]
+  expect tab.texts(css("#board-playing_time .standing")) == ["Tuti 15", "Siti 12", "Rina 4"]
+  expect tab.texts(css("#board-partnership .standing"))
+    == ["Siti & Tuti 5", "Siti & Rina 4", "Rina & Tuti 1"]
+  expect tab.texts(css("#board-wait .standing")) == ["Asep 32", "Imas 32", "Jaja 32"]
+  expect tab.texts(css("aside h3 small")) == ["24 more on 32"]
+
+  rows = tab.texts(css(".squad tbody tr"))
+  expect rows.has("Siti C4 1 12 2 10 Tuti (5)") and rows.has("Rina E4 10 4 1 24 Siti (4)")
+  expect rows.has("Asep C3 8 0 0 32 –")
+}
+
+test "changes in the middle of a piece count for whoever really played" {
+  tab = open_trio()
+  tab.click("Play")
+  wait(1s)
+  tab.click("Pause")
+  tab.click(player(:siti))
+  tab.click(player(:asep))
+
+  // The playhead has already crossed three of these five beats.
+  paint(tab, 1, 0, 4)
+  wait(1s)
+  tab.click("Resume")
+  wait(13s)
+
+  rows = tab.texts(css(".squad tbody tr"))
+  expect rows.has("Siti C4 1 3 1 29 –") and rows.has("Asep C3 8 9 2 10 Tuti (5)")
+  expect rows.has("Imas D3 2 2 1 27 Asep (2)")
 }

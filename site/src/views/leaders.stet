@@ -1,0 +1,48 @@
+// The top of each leaderboard, for the piece that's being played or has just been.
+import ../broadcast
+import ../rules/picture { beat_count }
+import ../rules/stats { Board }
+
+const places = 3
+
+pub view Leaders() {
+  <section class="panel" aria-label="Leaders">
+    <header>
+      <h2 class="eyebrow">"Leaders, in beats"</h2>
+      <span class="clock">"Beat {broadcast.played.size} of {beat_count}"</span>
+    </header>
+    for board in Board.all { <Leaderboard board={board}/> }
+  </section>
+}
+
+view Leaderboard(board: Board) {
+  live standings = board.standings(broadcast.played)
+
+  // These are level with the last place that there's room for.
+  live unlisted = if @standings.size > places {
+    @standings[places..].count(standing => standing.beats == @standings[places - 1].beats)
+  } else {
+    0
+  }
+
+  <div id="board-{board.name}">
+    <h3>
+      {board.title} if @unlisted > 0 {
+        <small>"{@unlisted} more on {@standings[places].beats}"</small>
+      }
+    </h3>
+    <ol>
+      for place in 0..places {
+        if @standings.get(place) is some(standing) {
+          <li class="standing" style.background-size="{standing.beats * 100 / beat_count}% 100%">
+            "{standing.names()} " <b>"{standing.beats}"</b>
+          </li>
+        } else {
+          <li class="muted" aria-hidden="true">
+            if place == 0 { "Nobody yet" }
+          </li>
+        }
+      }
+    </ol>
+  </div>
+}

@@ -1,0 +1,3 @@
+section { grid-column: 1 / -1; margin-top: 4px }
+p { margin: 2px 0 8px; color: var(--muted-foreground); font-size: 13px }
+b { color: var(--note) }
