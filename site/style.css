@@ -15,6 +15,8 @@
   --foreground: #fbf3df;
   --muted-foreground: #b3c4b6;
   --primary: #ffc94a;
+  --primary-text: #ffc94a;
+  --sidebar: #192a24;
   --primary-foreground: #251a05;
   --broadcast-red: #c9302c;
   --radius: 10px;

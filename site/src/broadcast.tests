@@ -1,4 +1,4 @@
-import test_tabs { css, wait }
+import test_tabs { becomes_true, css, wait }
 import ./helpers {
   SilentSpeaker, caption, listen, names_in, open_page, open_trio, paint, player, shaking,
 }
@@ -47,13 +47,14 @@ test "hiding the tab pauses the piece" {
   expect shaking(tab).is_empty() and tab.is_visible("Resume")
 }
 
-test "at a sprint and on repeat, the piece starts again within eight seconds" {
+test "at a sprint and on repeat, the piece takes under eight seconds, and starts again" {
   tab = open_page()
   tab.click("Sprint")
   tab.click("Repeat")
   tab.click("Play")
   wait(8s)
-  expect shaking(tab) == ["Opik"]
+  expect caption(tab).starts_with("Let's see that again")
+  expect becomes_true(10s, () => shaking(tab) == ["Opik"])
 }
 
 test "on every beat, just the children who are seen shaking are heard" {

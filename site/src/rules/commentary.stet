@@ -1,4 +1,5 @@
 // The broadcast captions. Every figure in one comes from the beats that were played.
+import ./highlights { Highlight, highlights_of }
 import ./profiles { profile }
 import ./stats { Board, PlayedBeat, Standing, note_count, playing_time }
 import ./team { Child }
@@ -10,6 +11,13 @@ pub data Caption { heading: Text, text: Text }
 const schedule: List<(Int, Board)> = [(6, :playing_time), (13, :partnership), (20, :wait)]
 
 pub fn during(played: [PlayedBeat]) -> Caption {
+  if highlights_of(played).first() is some(latest) {
+    return Caption {
+      heading: "At last!",
+      text: "{latest.child.title} comes in, after standing ready for {in_beats(latest.waited)}!",
+    }
+  }
+
   (beats, board) = schedule.last_where(entry => entry.0 <= played.size) else return kick_off(played)
   Caption { heading: "{board.title} after {beats} beats", text: news(board, played[..beats]) }
 }
@@ -55,6 +63,14 @@ table no_news(board: Board) -> Str {
   :playing_time => "Nobody has played yet. It's a bold tactic from the coach."
   :partnership  => "No two children have played together yet. Such good manners."
   :wait         => "Nobody has had to wait at all. There'll be some tired wrists tonight."
+}
+
+pub fn over_replay(highlight: Highlight) -> Caption {
+  Caption {
+    heading: "Let's see that again",
+    text: "{in_beats(highlight.waited)} of waiting, one note, and {highlight.child.title} makes no mistake. "
+      + profile(highlight.child),
+  }
 }
 
 pub fn at_full_time(played: [PlayedBeat]) -> Caption {

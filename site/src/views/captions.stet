@@ -29,6 +29,7 @@ fn show_caption() -> Caption {
       text: "Each child has one angklung and one note, and shakes it wherever there's paint in the lane.",
     }
     :playing | :paused => commentary.during(broadcast.played)
+    :replay(replay) => commentary.over_replay(replay.highlight)
     :full_time => commentary.at_full_time(broadcast.played)
   }
 }

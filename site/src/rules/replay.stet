@@ -1,0 +1,44 @@
+// A highlight in slow motion. Only time is stretched, so the knocks are the ones that were played,
+// at the same pitch, and they drift apart until each can be heard alone.
+import ./frame { Frame, Shake }
+import ./highlights { Highlight }
+
+// The camera rests on the child before her note, and again after it.
+const lead_in = 1300ms
+const lead_out = 1500ms
+
+const slowest = 9.0
+
+// The note starts at full speed, and has slowed all the way by this much of its length.
+const braking_share = 0.6
+
+pub type Replay {
+  pub readonly highlight: Highlight,
+  // How much of the note has been replayed.
+  pub readonly progress: Duration = 0s,
+  time_at_rest: Duration = 0s,
+}
+
+pub fn Replay.new(highlight: Highlight) -> Replay { Replay { highlight } }
+
+pub fn Replay.is_over(self) -> Bool { @time_at_rest >= lead_in + lead_out }
+
+// How many times slower than life the replay is running.
+pub fn Replay.slowdown(self) -> F64 {
+  braking = @progress.float_seconds() / @highlight.length.float_seconds() / braking_share
+  slowest.pow(min(braking, 1.0).powi(2))
+}
+
+pub fn Replay.advance(edit self, time: Duration) -> Frame {
+  claim every shake in result.shakes { shake.child == @highlight.child }
+
+  if @time_at_rest < lead_in or @progress == @highlight.length {
+    @time_at_rest += time
+    return Frame { length: time }
+  }
+
+  from = @progress
+  slowed = (F64(time.micros()) / @slowdown()).ceil().to_int() else panic("a frame is short")
+  @progress = min(from + slowed * 1us, @highlight.length)
+  Frame { shakes: [Shake { child: @highlight.child, from, to: @progress }], length: time }
+}

@@ -1,0 +1,87 @@
+import ./frame { Knock }
+import ./helpers { piece_of }
+import ./picture { Color, Spot }
+import ./starters { Starter }
+
+const frame_length = 17ms
+
+// Runs the show until `is_done`, and returns each knock with the time of its frame.
+fn run_until(
+  edit show: Show,
+  piece: Piece,
+  settings: Settings,
+  is_done: fn(Show) -> Bool,
+) -> List<(Duration, Knock)> {
+  var heard = List<(Duration, Knock)>()
+  for frames in 0..4000 {
+    show.advance(piece, settings, frame_length)
+    if is_done(show) { return heard }
+    for knock in show.frame.knocks() { heard.push((frame_length * frames, knock)) }
+  }
+
+  panic("the show never got there")
+}
+
+test "a replay has the knocks that were played, drifting apart" (child: Child, pace: Pace) {
+  piece = piece_of([(child, 28, 30)])
+  var show = Show()
+  show.play_or_pause()
+  played = run_until(edit show, piece, Settings { pace }, it => it.phase is :replay(_))
+  record = show.performance
+  replayed = run_until(edit show, piece, Settings {}, it => it.phase is :full_time)
+
+  expect replayed.map(it => (it.1.child, it.1.number)) == played.map(it => (child, it.1.number))
+  expect replayed[1].0 - replayed[0].0 < 120ms
+  expect replayed[replayed.size - 1].0 - replayed[replayed.size - 2].0 > 500ms
+  expect show.performance == record
+}
+
+test "a replay takes a long wait and a single note" {
+  piece =
+    piece_of([(:asep, 23, 25), (:siti, 24, 24), (:nia, 31, 31), (:ujo, 26, 26), (:ujo, 28, 28)])
+  var show = Show()
+  show.play_or_pause()
+  _ = run_until(edit show, piece, Settings {}, it => it.phase is not :playing)
+
+  nia = Highlight { child: :nia, waited: 31, beats: 1, length: 400ms }
+  expect highlights_of(show.performance.played)
+    == [nia, Highlight { ..nia, child: :siti, waited: 24 }]
+  expect show.phase == :replay(Replay(nia))
+}
+
+test "every starter ends in a replay, which isn't shown again on repeat" (starter: Starter) {
+  (piece, settings) = (Piece(starter.picture()), Settings { pace: :sprint, repeats: true })
+  var show = Show()
+  show.play_or_pause()
+  _ = run_until(edit show, piece, settings, it => it.phase is :replay(_))
+  _ = run_until(edit show, piece, settings, it => it.phase is :playing)
+  _ = run_until(edit show, piece, settings, it => it.performance.is_over())
+  show.advance(piece, settings, frame_length)
+  expect show.phase is :playing and show.performance.played.is_empty()
+}
+
+type Step =
+  | frames(u8)
+  | play_or_pause
+  | warm_up(Child)
+  | swap(Child, Child)
+  | paint(Spot, Spot, Color?)
+
+test "whatever a coach does, the record lists just the children who were seen" (steps: List<Step>) {
+  var piece = Piece(Starter.kite.picture()), show = Show()
+  show.play_or_pause()
+  for step in steps {
+    match step {
+      :play_or_pause => show.play_or_pause()
+      :warm_up(child) => show.warm_up(child)
+      :swap(first, second) => piece.swap(first, second)
+      :paint(from, to, color) => piece.picture.stroke(from, to, color)
+      :frames(count) => for _ in 0..count { show.advance(piece, Settings { pace: :sprint }, 50ms) }
+    }
+
+    // A frame of no length is one that's still to be played.
+    if show.phase is :playing and show.frame.length > 0s {
+      expect show.performance.played.last()?.players == show.frame.shakes.map(it => it.child)
+    }
+  }
+}
