@@ -3,8 +3,7 @@
 @palette { color: #ffc94a; gray: warm }
 
 /* The page is a television broadcast, so it's dark whatever the device prefers. */
-:root {
-  color-scheme: dark;
+html.dark {
   --background: #101c18;
   --card: #192a24;
   --popover: #192a24;
@@ -15,8 +14,6 @@
   --foreground: #fbf3df;
   --muted-foreground: #b3c4b6;
   --primary: #ffc94a;
-  --primary-text: #ffc94a;
-  --sidebar: #192a24;
   --primary-foreground: #251a05;
   --broadcast-red: #c9302c;
   --radius: 10px;

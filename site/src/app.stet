@@ -11,7 +11,7 @@ import ./views/touchline { Touchline }
 with Speaker = WebSpeaker {}
 
 view Page() {
-  <main class="dark">
+  <main>
     <Masthead/>
     <Toolbar/>
     <section class="stage" aria-label="The sports field">

@@ -29,6 +29,13 @@ pub fn warm_up(child: Child) {
   @current.warm_up(child)
 }
 
+pub fn watch(child: Child) {
+  Speaker.wake()
+  @current.watch(child)
+}
+
+pub fn skip_replay() { @current.end_replay(@settings.repeats) }
+
 pub fn set_pace(pace: Pace) { @settings.pace = pace }
 
 pub fn toggle_repeat() { @settings.repeats = not @settings.repeats }

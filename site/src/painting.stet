@@ -1,7 +1,7 @@
 // Turns the pointer and the arrow keys into strokes of paint.
 import ./broadcast
 import ./rules/lineup { lane_count }
-import ./rules/picture { Spot, beat_count }
+import ./rules/picture { Picture, Spot, beat_count }
 import ./studio
 
 // Where the brush is, if it's over the field.
@@ -34,6 +34,17 @@ pub fn release(event: PointerEvent) {
   if is_stray(event) { return }
   @pointer_id = none
   studio.finish_step()
+}
+
+// A replay would hide the new picture, so these two end it.
+pub fn load(picture: Picture) {
+  studio.set_picture(picture)
+  broadcast.skip_replay()
+}
+
+pub fn clear() {
+  studio.clear_field()
+  broadcast.skip_replay()
 }
 
 pub fn hide_cursor() { @cursor = none }

@@ -3,6 +3,7 @@ import ../broadcast
 import ../coaching
 import ../rules/commentary { Caption }
 import ../rules/profiles { profile }
+import ./close_up { ReplayChooser }
 
 pub view Captions() {
   live caption = coaching_caption() else show_caption()
@@ -11,6 +12,7 @@ pub view Captions() {
   <div class="caption" aria-live={if broadcast.phase is :playing { "off" } else { "polite" }}>
     <strong>{@caption.heading}</strong>
     <p key={@caption.text}>{@caption.text}</p>
+    if broadcast.phase is :full_time { <ReplayChooser/> }
   </div>
 }
 

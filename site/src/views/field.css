@@ -1,8 +1,9 @@
 .field { position: relative; aspect-ratio: 2.25; background: #27714a; user-select: none }
 svg { position: absolute; inset: 0; width: 100%; height: 100% }
 path, rect { vector-effect: non-scaling-stroke }
-.mown { fill: #2c7b50 }
+.mown { fill: #7dffb012 }
 .lane-line { stroke: #ffffff26 }
+.home-straight { stroke: #ffffff70; stroke-width: 1.5; stroke-dasharray: 7 6 }
 .paint { stroke: #17503288 }
 .picture { cursor: crosshair; touch-action: none; outline-offset: -3px }
 .picture:focus:not(:focus-visible) { outline: none }
@@ -17,3 +18,15 @@ path, rect { vector-effect: non-scaling-stroke }
   text-align: center;
   pointer-events: none;
 }
+
+.hint {
+  position: absolute;
+  margin: 2px 6px;
+  color: #e3f5e0;
+  font-size: max(9px, 1.2cqw);
+  font-style: italic;
+  opacity: 0;
+  transition: opacity 0.3s;
+}
+
+.field:is(:hover, :focus-within, :has(.invitation)) .hint { opacity: 1 }

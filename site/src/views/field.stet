@@ -1,12 +1,18 @@
 // The field, which is drawn with a unit for each lane across and a unit for each beat down.
+import ../broadcast
 import ../painting
+import ../rules/highlights { long_wait }
 import ../rules/lineup { lane_count }
 import ../rules/picture { beat_count }
 import ../studio
+import ./close_up { CloseUp }
 import ./playhead { Playhead }
 
 pub view Field() {
   <div class="field">
+    <p class="hint" style.top="{long_wait * 100 / beat_count}%">
+      "A child whose only note is past this line gets a replay"
+    </p>
     <svg
       class="picture"
       viewBox="0 0 {lane_count} {beat_count}"
@@ -30,6 +36,7 @@ pub view Field() {
       <p class="invitation">"Thirty children are looking at you." <br/> "Paint them something."</p>
     }
     <Playhead/>
+    if broadcast.phase is :replay(replay) { <CloseUp replay={replay}/> }
   </div>
 }
 
@@ -37,6 +44,7 @@ view Grass() {
   for beat in 0..beat_count by 8 {
     <rect class="mown" y={beat} width={lane_count} height="4"/>
   }
+  <path class="home-straight" d="M 0 {long_wait} H {lane_count}"/>
   for lane in 1..lane_count { <path class="lane-line" d="M {lane} 0 V {beat_count}"/> }
 }
 

@@ -1,3 +1,4 @@
+import ../painting
 import ../rules/starters { Starter }
 import ../studio
 
@@ -18,7 +19,7 @@ pub view Masthead() {
 view StarterButton(starter: Starter) {
   live picture = starter.picture()
 
-  <button aria-pressed={studio.piece.picture == @picture} on.click={studio.set_picture(@picture)}>
+  <button aria-pressed={studio.piece.picture == @picture} on.click={painting.load(@picture)}>
     {starter.title}
   </button>
 }

@@ -1,5 +1,6 @@
 import icons { Icon }
 import ../broadcast
+import ../painting
 import ../rules/performance { Pace }
 import ../rules/picture { Color }
 import ../studio
@@ -67,7 +68,7 @@ view Paints() {
     <Tool label="Redo" disabled={not studio.can_redo} on.click={studio.redo()}>
       <Icon name={icons.redo_2}/>
     </Tool>
-    <button disabled={studio.piece.picture.is_blank()} on.click={studio.clear_field()}>
+    <button disabled={studio.piece.picture.is_blank()} on.click={painting.clear()}>
       "Clear field"
     </button>
   </div>

@@ -1,0 +1,52 @@
+import test_tabs { css, wait }
+import ../helpers {
+  SilentSpeaker, caption, listen, names_in, open_bare_field, open_page, paint, shaking,
+}
+import ../sound/speaker { Speaker }
+
+with test_tabs, Speaker = SilentSpeaker {}
+
+test "Euis's one note is replayed knock by knock, and isn't counted twice" {
+  set_time_limit(120s)
+  tab = open_bare_field()
+  paint(tab, 29, 28, 30)
+  tab.click("Sprint")
+  tab.click("Play")
+  wait(7s)
+  expect caption(tab) == "At last!: Euis comes in, after standing ready for 28 beats!"
+  wait(1s)
+  expect tab.texts(css(".count > :is(h2, p)")) == ["Euis", "One D7, after 28 beats", "Wait for it…"]
+  expect caption(tab).contains("28 beats of waiting, one note, and Euis")
+    and shaking(tab).is_empty()
+
+  // Her knocks are 59.7 ms apart, so 720 ms has room for thirteen.
+  early = listen(2500ms)
+  expect names_in(early) == ["Euis"] and shaking(tab) == ["Euis"]
+  expect tab.texts(css(".speed, .tally")) == ["11% speed", "Knock {early.size} of 13"]
+  expect tab.count(css(".knocks .heard")) == early.size
+  expect early.size + listen(6s).size == 13
+
+  expect tab.texts(css("#board-playing_time .standing")) == ["Euis 3"]
+  tab.click("Repeat")
+  tab.click("Replay Euis")
+  tab.click("Skip replay")
+  expect caption(tab).starts_with("Full time: 1 note from 1 child.")
+}
+
+test "the longest wait is replayed first, and the others are there to choose" {
+  set_time_limit(120s)
+  tab = open_bare_field()
+  paint(tab, 0, 24, 24)
+  paint(tab, 7, 31, 31)
+  tab.click("Sprint")
+  tab.click("Play")
+  wait(8s)
+  expect tab.texts(css(".count h2")) == ["Siti"]
+  tab.click("Skip replay")
+  tab.click("2 replays")
+  tab.click("Asep, after 24 beats")
+  expect names_in(listen(1700ms)) == ["Asep"]
+
+  tab.click("Play")
+  expect tab.count(css(".close-up")) == 0 and listen(1s).is_empty()
+}
