@@ -16,6 +16,7 @@ html.dark {
   --primary: #ffc94a;
   --primary-foreground: #251a05;
   --broadcast-red: #c9302c;
+  --clash: #ff6f61;
   --radius: 10px;
   --font-size: 15px;
 }

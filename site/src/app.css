@@ -22,6 +22,7 @@ aside {
   display: grid;
   grid-area: 2 / 2 / span 2;
   grid-template-columns: repeat(auto-fit, minmax(270px, 1fr));
+  grid-template-rows: 1fr;
   gap: 10px;
 }
 

@@ -1,6 +1,7 @@
 import widgets/tooltips
 import ./sound/speaker { Speaker, WebSpeaker }
 import ./views/captions { Captions }
+import ./views/dugout { Dugout }
 import ./views/field { Field }
 import ./views/leaders { Leaders }
 import ./views/masthead { Masthead }
@@ -20,6 +21,7 @@ view Page() {
       <Captions/>
     </section>
     <aside>
+      <Dugout/>
       <Leaders/>
     </aside>
     <Squad/>

@@ -1,6 +1,8 @@
 // Picking children, and swapping them.
 import ./broadcast
 import ./rules/commentary { Caption }
+import ./rules/harmony { clash_count }
+import ./rules/lineup { Lineup, lane_count }
 import ./rules/piece { Piece }
 import ./rules/team { Child }
 import ./studio
@@ -33,9 +35,27 @@ pub fn click(child: Child) {
 pub fn substitute(first: Child, second: Child) {
   @picked = none
   if first == second { return }
+  clashes_before = clash_count(studio.piece)
   studio.swap(first, second)
   broadcast.warm_up(second)
-  announce("{first.title} and {second.title} trade lanes, and their notes go with them.")
+  announce(
+    "{first.title} and {second.title} trade lanes, and their notes go with them. "
+      + "Clashes: from {clashes_before} to {clash_count(studio.piece)}."
+  )
+}
+
+pub fn line_up(lineup: Lineup) {
+  @picked = none
+  studio.set_lineup(lineup)
+}
+
+pub fn shuffle() {
+  var lineup = Lineup()
+  for lane in 1..lane_count {
+    lineup.swap(lineup.child_in(lane), lineup.child_in(Random.below(lane + 1)))
+  }
+
+  line_up(lineup)
 }
 
 action announce(text: Text) {

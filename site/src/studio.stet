@@ -1,5 +1,6 @@
 // The piece that's on the field, and the changes that a person can make to it.
 import extra/undo { History }
+import ./rules/lineup { Lineup }
 import ./rules/picture { Color, Picture, Spot }
 import ./rules/piece { Piece }
 import ./rules/starters { Starter }
@@ -15,7 +16,7 @@ pub var brush: Color? = first_color
 var history = History<Piece>.new(max_steps: 200)
 
 // The piece as it was after the last finished step. It differs only during a stroke.
-var settled = @piece
+pub var settled = @piece
 
 pub live can_undo = @history.can_undo() or @piece != @settled
 pub live can_redo = @history.can_redo()
@@ -43,6 +44,8 @@ fn change_piece(change: fn(edit Piece)) {
 pub fn set_picture(picture: Picture) { change_piece(it => it.picture = picture) }
 
 pub fn swap(first: Child, second: Child) { change_piece(it => it.swap(first, second)) }
+
+pub fn set_lineup(lineup: Lineup) { change_piece(it => it.lineup = lineup) }
 
 pub fn clear_field() {
   set_picture(Picture())

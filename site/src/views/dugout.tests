@@ -1,0 +1,54 @@
+import test_tabs { css }
+import ../helpers { SilentSpeaker, caption, open_bare_field, open_page, paint, player, shows_paint }
+import ../sound/speaker { Speaker }
+
+with test_tabs, Speaker = SilentSpeaker {}
+
+test "the tune and its clashes follow a swap, while the picture stays" {
+  tab = open_bare_field()
+  expect tab.texts(css(".verdict")) == ["Silence 0 clashes"]
+  paint(tab, 7, 0, 1)
+  paint(tab, 8, 1, 1)
+  expect tab.texts(css(".verdict")) == ["Nearly a song 1 clash"]
+  expect tab.attribute(css(".sweet"), "d") == "M0 22h1v1h-1z"
+  expect tab.attribute(css(".sour"), "d") == "M1 22h1v1h-1zM1 21h1v1h-1z"
+
+  tab.click(player(:dede))
+  tab.click(player(:tuti))
+  expect caption(tab).ends_with("Clashes: from 1 to 0.")
+  expect tab.attribute(css(".sweet"), "d") == "M0 22h1v1h-1zM1 22h1v1h-1zM1 18h1v1h-1z"
+  expect shows_paint(tab, [(7, 0, 2), (8, 1, 1)])
+}
+
+test "the assistant's swap does what she says" {
+  tab = open_bare_field()
+
+  // C4 rubs against D4 for four beats, and then C5 against D5 for two.
+  for (lane, first, last) in [(7, 0, 3), (8, 0, 3), (14, 8, 9), (15, 8, 9)] {
+    paint(tab, lane, first, last)
+  }
+
+  expect tab.texts(css(".verdict span")) == ["6 clashes"]
+  advice = tab.texts(css(".advice"))[0]
+  tab.click(css(".assistant button"))
+  left = tab.texts(css(".verdict span"))[0]
+  expect left is "0 clashes" | "2 clashes" and advice.ends_with("It leaves {left}.”")
+}
+
+test "a shuffle keeps the picture, and Low to high restores the lineup" {
+  tab = open_page()
+  expect tab.is_disabled("Low to high")
+  tab.click("Shuffle")
+  expect tab.attribute("Fish", "aria-pressed") == "true"
+  tab.click("Low to high")
+  expect tab.is_visible("Asep, C3, lane 1") and tab.is_disabled("Low to high")
+}
+
+test "the page fits a phone, where children can be swapped by name" {
+  tab = open_page()
+  tab.resize(360, 740)
+  expect not tab.overflows_horizontally(css("html"))
+  tab.type("First child", "Siti, C4")
+  tab.click("Swap")
+  expect tab.is_visible("Siti, C4, lane 30") and tab.is_visible("Euis, D7, lane 8")
+}
