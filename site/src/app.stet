@@ -1,3 +1,4 @@
+import widgets/toasts
 import widgets/tooltips
 import ./sound/speaker { Speaker, WebSpeaker }
 import ./views/captions { Captions }
@@ -26,5 +27,6 @@ view Page() {
     </aside>
     <Squad/>
     <tooltips.Tooltips/>
+    <toasts.ToastList/>
   </main>
 }

@@ -1,4 +1,5 @@
 // The piece that's on the field, and the changes that a person can make to it.
+import storage
 import extra/undo { History }
 import ./rules/lineup { Lineup }
 import ./rules/picture { Color, Picture, Spot }
@@ -8,7 +9,9 @@ import ./rules/team { Child }
 
 const first_color = Color.turmeric
 
-pub var piece = Piece(Starter.fish.picture())
+live saved = storage.slot("piece", "", on.outside_change: follow_other_tab())
+
+pub var piece = Piece.from_code(@saved.value) else Piece(Starter.fish.picture())
 
 // This is none for the eraser.
 pub var brush: Color? = first_color
@@ -32,7 +35,23 @@ pub fn finish_step() {
   settle()
 }
 
-fn settle() { @settled = @piece }
+fn settle() {
+  @settled = @piece
+  @saved.set(@piece.code())
+}
+
+// Takes up a piece from elsewhere, as a step that can be undone. It isn't saved until it's changed,
+// so that looking at a friend's link doesn't cost anybody their own picture.
+pub fn adopt(other: Piece) {
+  if other == @piece { return }
+  @history.record(@piece)
+  @piece = other
+  @settled = other
+}
+
+fn follow_other_tab() {
+  if Piece.from_code(@saved.value) is some(other) { adopt(other) }
+}
 
 fn change_piece(change: fn(edit Piece)) {
   finish_step()

@@ -1,6 +1,9 @@
+import icons { Icon }
 import ../painting
 import ../rules/starters { Starter }
+import ../sharing
 import ../studio
+import ./toolbar { Tool }
 
 pub view Masthead() {
   <header>
@@ -13,6 +16,7 @@ pub view Masthead() {
     <div class="segmented" role="group" aria-label="Starter pictures">
       for starter in Starter.all { <StarterButton starter={starter}/> }
     </div>
+    <Tool label="Copy a link" on.click={sharing.copy_link()}><Icon name={icons.link}/></Tool>
   </header>
 }
 

@@ -1,0 +1,34 @@
+// Links that hold a whole piece, after their `#`.
+import browser
+import router
+import widgets/toasts
+import ./rules/piece { Piece }
+import ./studio
+
+pub action copy_link() {
+  skip if running
+
+  code = studio.piece.code()
+  if await Clipboard.write("{window.origin}{window.location.pathname}#{code}") {
+    toasts.show("Copied a link to this picture and lineup.", kind: :success)
+  } else {
+    router.replace("#{code}")
+    toasts.show("This browser wouldn't copy the link, so it's in the address bar.")
+  }
+}
+
+task open_link {
+  restart on router.fragment()
+
+  if router.fragment().is_empty() { return }
+  shared = Piece.from_code(router.fragment()) else return toasts.show(
+    "That link has no piece in it. It may have been cut short.",
+    kind: :warning,
+  )
+
+  studio.adopt(shared)
+
+  // Once the piece has changed, a reload has to bring back the change and not the link.
+  await until studio.piece != shared
+  router.replace("#")
+}
