@@ -1,5 +1,6 @@
 import widgets/toasts
 import widgets/tooltips
+import ./keys
 import ./sound/speaker { Speaker, WebSpeaker }
 import ./views/captions { Captions }
 import ./views/dugout { Dugout }
@@ -13,7 +14,7 @@ import ./views/touchline { Touchline }
 with Speaker = WebSpeaker {}
 
 view Page() {
-  <main>
+  <main on.keydown={keys.press(event)} on.pointerdown={keys.notice_click()}>
     <Masthead/>
     <Toolbar/>
     <section class="stage" aria-label="The sports field">

@@ -3,6 +3,7 @@ import ../painting
 import ../rules/starters { Starter }
 import ../sharing
 import ../studio
+import ./help { Help }
 import ./toolbar { Tool }
 
 pub view Masthead() {
@@ -17,6 +18,7 @@ pub view Masthead() {
       for starter in Starter.all { <StarterButton starter={starter}/> }
     </div>
     <Tool label="Copy a link" on.click={sharing.copy_link()}><Icon name={icons.link}/></Tool>
+    <Help/>
   </header>
 }
 

@@ -1,0 +1,53 @@
+import test_tabs { css, role }
+import ./helpers { SilentSpeaker, open_bare_field, open_page, player, point_at, shows_paint }
+import ./sound/speaker { Speaker }
+
+with test_tabs, Speaker = SilentSpeaker {}
+
+test "Space plays and pauses, but still presses a button that the keys have reached" {
+  tab = open_page()
+  tab.press("space")
+  expect tab.is_visible("Pause")
+  tab.press("space")
+  tab.press_in("Kite", "space")
+  expect tab.is_visible("Resume") and tab.attribute("Kite", "aria-pressed") == "true"
+
+  tab.click("Shuffle")
+  tab.press("space")
+  expect tab.is_visible("Pause")
+}
+
+test "Escape calls off a swap, even in the middle of a drag" {
+  tab = open_page()
+  tab.click(player(:asep))
+  tab.press("escape")
+  expect tab.attribute(player(:asep), "aria-pressed") == "false"
+
+  tab.hover(player(:asep))
+  tab.pointer_down()
+  tab.point_at(player(:siti), 10.0, 40.0)
+  expect tab.count(css(".carried")) == 1
+  tab.press("escape")
+  tab.pointer_up()
+  expect tab.is_disabled("Undo") and tab.count(css(".player:is([aria-pressed=true], .target)")) == 0
+}
+
+test "Undo in the middle of a stroke takes back just that stroke" {
+  tab = open_bare_field()
+  point_at(tab, 3, 0)
+  tab.pointer_down()
+  point_at(tab, 3, 4)
+  tab.press("ctrl+z")
+  tab.pointer_up()
+  expect shows_paint(tab, [])
+  tab.press("ctrl+shift+z")
+  expect shows_paint(tab, [(3, 0, 5)])
+}
+
+test "the help lists the shortcuts" {
+  tab = open_page()
+  tab.click("How to play")
+  expect tab.has_text(role(:dialog), "Play or pause")
+  tab.click("Back to the field")
+  expect tab.count(role(:dialog)) == 0
+}
