@@ -22,7 +22,6 @@ aside {
   display: grid;
   grid-area: 2 / 2 / span 2;
   grid-template-columns: repeat(auto-fit, minmax(270px, 1fr));
-  grid-template-rows: 1fr;
   gap: 10px;
 }
 

@@ -28,7 +28,7 @@ p { align-self: center; margin: 0; padding: 6px 14px; font-size: 17px; line-heig
 }
 
 @media (max-width: 640px) {
-  .caption { flex-direction: column; min-height: 102px }
+  .caption { position: relative; flex-direction: column; min-height: 104px }
   strong { flex: none; align-self: start }
   p { align-self: start; font-size: 15px }
 }

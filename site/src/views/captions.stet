@@ -28,7 +28,7 @@ fn show_caption() -> Caption {
   match broadcast.phase {
     :ready => Caption {
       heading: "Live from West Java",
-      text: "Each child has one angklung and one note, and shakes it wherever there's paint in the lane.",
+      text: "One angklung each, and one note each. They shake wherever you paint.",
     }
     :playing | :paused => commentary.during(broadcast.played)
     :replay(replay) => commentary.over_replay(replay.highlight)

@@ -41,6 +41,10 @@ i { width: 0.75cqw; height: 3cqw; border-radius: 1cqw; background: #ffffff30 }
 i.heard { background: #f2c56b }
 .chooser { flex: none; align-self: center; margin: 6px 12px 6px auto; background: #192a24; color: #fbf3df }
 
+@media (max-width: 640px) {
+  .chooser { position: absolute; top: 3px; right: 3px; height: 28px; min-height: 0; margin: 0; padding-block: 0 }
+}
+
 @media (prefers-reduced-motion: no-preference) {
   .close-up { animation: wipe 0.55s ease-out }
 }

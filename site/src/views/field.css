@@ -30,3 +30,7 @@ path, rect { vector-effect: non-scaling-stroke }
 }
 
 .field:is(:hover, :focus-within, :has(.invitation)) .hint { opacity: 1 }
+
+@media (max-width: 640px) {
+  .field { aspect-ratio: 1.6 }
+}

@@ -4,3 +4,12 @@
 .tool[aria-pressed="true"] { background: var(--foreground); color: var(--background) }
 .tool[aria-pressed="true"] .swatch { box-shadow: 0 0 0 3px var(--background) }
 .swatch { flex: none; width: 22px; height: 22px; border-radius: 50% }
+
+/* On a phone the tools go under the field, within reach of a thumb. */
+@media (max-width: 640px) {
+  .toolbar { grid-row: 3 }
+  .tools { flex: 1 1 100%; flex-wrap: nowrap; justify-content: space-between; gap: 0; min-width: 0 }
+  .tools:last-child { justify-content: end; gap: 4px }
+  .play { width: 96px; padding-inline: 0 }
+  .segmented button { padding-inline: 7px; font-size: 13px }
+}

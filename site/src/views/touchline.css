@@ -1,4 +1,4 @@
-.touchline { position: relative; aspect-ratio: 960 / 170; user-select: none }
+.touchline { position: relative; aspect-ratio: 960 / 170; background: #4f9c5d; user-select: none }
 
 .player {
   position: absolute;
@@ -62,4 +62,11 @@
 
 @media (prefers-reduced-motion: reduce) {
   .player { transition: none }
+}
+
+/* A lane on a phone is too narrow for a name, unless the name runs down it. */
+@media (max-width: 640px) {
+  .touchline { aspect-ratio: auto; height: calc(18cqw + 32px); --scenery-lift: 24px }
+  .tag { place-content: center; width: calc(100% - 1px); height: 32px; padding: 0; margin: 0; font-size: 10px; writing-mode: vertical-rl }
+  .tag small { display: none }
 }
