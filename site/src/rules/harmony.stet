@@ -19,6 +19,13 @@ fn clashes_among(players: [Child]) -> Int {
   players.sum(a => players.count(b => a.pitch < b.pitch and clash(a, b)))
 }
 
+pub table verdict(clashes: Int) -> Str {
+  0       => "Pure harmony!"
+  1..=12  => "A song!"
+  13..=30 => "Coming together"
+  else    => "A happy muddle"
+}
+
 pub data Advice { first: Child, second: Child, clashes_after: Int }
 
 // Returns none if no single swap would remove a clash.
@@ -41,7 +48,7 @@ fn swapped(take piece: Piece, first: Child, second: Child) -> Piece {
 // Counting only clashes would hand the busiest lanes to the shrillest notes. So the search also
 // charges for each beat that's played away from a warm pitch, by the semitone.
 const warmest_pitch = 67
-const semitones_a_clash_is_worth = 20
+const semitones_a_clash_is_worth = 40
 
 fn best_swap(piece: Piece) -> (Child, Child)? {
   overlaps = overlaps_in(piece.picture)

@@ -17,10 +17,11 @@ test "five suggested swaps at least halve a starter's clashes" {
   expect clash_count(piece) * 2 <= at_first
 }
 
-test "the assistant gives up only when no swap helps" {
+test "the assistant makes a song of each starter, and stops only when no swap helps" {
   var piece = Piece(Starter.all[each(0..4)].picture())
   while advise(piece) is some(advice) { piece.swap(advice.first, advice.second) }
   clashes = clash_count(piece)
+  expect verdict(clashes) is "A song!" | "Pure harmony!"
   for index, first in Child.all {
     for second in Child.all[..index] {
       expect clash_count(swapped(piece, first, second)) >= clashes

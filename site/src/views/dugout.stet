@@ -1,7 +1,7 @@
 // The coach's panel: how the tune stands, and ways to change the lineup.
 import icons { Icon }
 import ../coaching
-import ../rules/harmony { advise, clash_count }
+import ../rules/harmony { advise, clash_count, verdict }
 import ../rules/lineup { Lineup }
 import ../rules/team { Child }
 import ../studio
@@ -38,13 +38,6 @@ pub view Dugout() {
       </button>
     </div>
   </section>
-}
-
-table verdict(clashes: Int) -> Str {
-  0       => "A song!"
-  1..=10  => "Nearly a song"
-  11..=30 => "Coming together"
-  else    => "A happy muddle"
 }
 
 view Assistant() {

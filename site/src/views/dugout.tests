@@ -9,7 +9,7 @@ test "the tune and its clashes follow a swap, while the picture stays" {
   expect tab.texts(css(".verdict")) == ["Silence 0 clashes"]
   paint(tab, 7, 0, 1)
   paint(tab, 8, 1, 1)
-  expect tab.texts(css(".verdict")) == ["Nearly a song 1 clash"]
+  expect tab.texts(css(".verdict")) == ["A song! 1 clash"]
   expect tab.attribute(css(".sweet"), "d") == "M0 22h1v1h-1z"
   expect tab.attribute(css(".sour"), "d") == "M1 22h1v1h-1zM1 21h1v1h-1z"
 
