@@ -42,7 +42,10 @@ pub fn Show.play_or_pause(edit self) {
   match @phase {
     :playing => @enter(:paused)
     :paused => @enter(:playing)
-    else => @kick_off()
+    else => {
+      @replayed = none
+      @kick_off()
+    }
   }
 }
 

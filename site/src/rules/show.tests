@@ -60,6 +60,16 @@ test "every starter ends in a replay, which isn't shown again on repeat" (starte
   expect show.phase is :playing and show.performance.played.is_empty()
 }
 
+test "pressing Play during a replay doesn't forfeit the next one" {
+  piece = piece_of([(:nia, 31, 31)])
+  var show = Show()
+  for _ in 0..2 {
+    show.play_or_pause()
+    _ = run_until(edit show, piece, Settings {}, it => it.phase is not :playing)
+    expect show.phase is :replay(_)
+  }
+}
+
 type Step =
   | frames(u8)
   | play_or_pause
