@@ -2,6 +2,7 @@
 import ./broadcast
 import ./rules/lineup { lane_count }
 import ./rules/picture { Picture, Spot, beat_count }
+import ./sound/speaker { Speaker }
 import ./studio
 
 // Where the brush is, if it's over the field.
@@ -34,6 +35,9 @@ pub fn release(event: PointerEvent) {
   if is_stray(event) { return }
   @pointer_id = none
   studio.finish_step()
+
+  // A phone allows sound when a finger lifts, and not when it lands.
+  Speaker.wake()
 }
 
 // A replay would hide the new picture, so these two end it.

@@ -57,6 +57,9 @@ fn open_output() -> Output {
 fn play_frame(cues: [Cue], length: Duration) {
   opened = @output else return
 
+  // A suspended context would save these knocks up, and let them all out when it resumed.
+  if opened.context.state != :running { return }
+
   // Frames come unevenly, so each one's sound follows on from the last where it can.
   now = opened.context.current_time
   start = @last_frame_end.clamp(now + least_delay, now + most_delay)
