@@ -19,5 +19,5 @@ test "the browser's own audio accepts the knocks" {
   tab = open_tab("/")
   tab.click("Play")
   wait(600ms)
-  expect shaking(tab) == ["Eman", "Opik"]
+  expect shaking(tab) == ["Yadi", "Opik"]
 }

@@ -13,9 +13,9 @@ test "the children shake where the playhead crosses paint, and stop at the end" 
   wait(300ms)
   expect shaking(tab) == ["Opik"]
   wait(400ms)
-  expect shaking(tab) == ["Eman", "Opik"]
+  expect shaking(tab) == ["Yadi", "Opik"]
   wait(1600ms)
-  expect shaking(tab) == ["Sari", "Yadi", "Neng", "Ade", "Lia", "Ujo"]
+  expect shaking(tab) == ["Neng", "Ade", "Lia", "Bayu", "Ipah", "Ujo"]
   expect tab.count(css(".lit-lane")) == 6 and tab.count(css(".playhead")) == 1
   expect tab.count(css(`.angklung:not([transform="rotate(0)"])`)) == 6
 
@@ -32,7 +32,7 @@ test "a pause stills everyone, and the piece resumes where it was" {
   wait(5s)
   tab.click("Resume")
   wait(200ms)
-  expect shaking(tab) == ["Eman", "Opik"]
+  expect shaking(tab) == ["Yadi", "Opik"]
 
   tab.click("Back to the start")
   expect shaking(tab).is_empty() and tab.is_disabled("Back to the start")

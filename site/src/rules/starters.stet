@@ -20,39 +20,40 @@ table drawing(starter: Starter) -> Str {
   :mountains => mountains_drawing
 }
 
+// The seaweed ends the tune on mi, re, do, and its stem is the one note that gets the replay.
 const fish_drawing = """
   ..........................s...
-  ............g.............s...
-  ............gg................
-  ............g.g...............
-  .............g.g............s.
-  .............ppppp..........s.
-  ...........pp.....pp..........
-  ..........p.........pp........
-  g........p............p.......
-  gg......p..............p...s..
-  g.g.....p.........t.....p..s..
-  g.g....p...........t....p.....
-  .g.g...p......t....t..c..p....
-  .g.g..p........t...t..c..p....
-  .g..g.p....t...t...t......p...
-  .g..gp......t..t...t......p...
-  .g..g.p....t...t...t......p...
-  .g.g..p........t...t..g..p....
-  .g.g...p......t....t...ggp....
-  g.g....p...........t....p.....
-  g.g.....p.........t.....p.....
-  gg......p..............p......
-  g........p............p.......
-  ..........p.........pp........
-  ...........pp.....pp..........
-  .............ppppp.........l..
-  .............g.g...........l..
-  .............gg............l..
-  .............g.............l.l
-  ............................ll
-  ............................ll
-  ............................l.
+  ..............g...........s...
+  ..............gg..............
+  ..............g.g.............
+  ...............g.g..........s.
+  ...............ppppp........s.
+  .............pp.....pp........
+  ............p.........pp......
+  ..g........p............p.....
+  ..gg......p..............p...s
+  ..g.g.....p.........t.....p..s
+  ..g.g....p...........t....p...
+  ...g.g...p......t....t..c..p..
+  ...g.g..p........t...t..c..p..
+  ...g..g.p....t...t...t......p.
+  ...g..gp......t..t...t......p.
+  ...g..g.p....t...t...t......p.
+  ...g.g..p........t...t..g..p..
+  ...g.g...p......t....t...ggp..
+  ..g.g....p...........t....p...
+  ..g.g.....p.........t.....p...
+  ..gg......p..............p....
+  ..g........p............p.....
+  ............p.........pp......
+  l............pp.....pp........
+  l.l............ppppp..........
+  l.l............g.g............
+  l.l............gg.............
+  .l.............g..............
+  .l............................
+  .l............................
+  l.l...........................
   """
 
 const bicycle_drawing = """
