@@ -21,3 +21,10 @@ test "the browser's own audio accepts the knocks" {
   wait(600ms)
   expect shaking(tab) == ["Yadi", "Opik"]
 }
+
+test "nothing that a person does at random breaks the page" {
+  set_time_limit(180s)
+  tab = open_tab("/")
+  tab.set_frame_rate(10)
+  tab.run_random_steps(60)
+}

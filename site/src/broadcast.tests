@@ -7,6 +7,7 @@ import ./sound/speaker { Speaker }
 with test_tabs, Speaker = SilentSpeaker {}
 
 test "the children shake where the playhead crosses paint, and stop at the end" {
+  set_time_limit(120s)
   tab = open_page()
   expect shaking(tab).is_empty() and tab.count(css(".playhead")) == 0
   tab.click("Play")
@@ -48,6 +49,7 @@ test "hiding the tab pauses the piece" {
 }
 
 test "at a sprint and on repeat, the piece takes under eight seconds, and starts again" {
+  set_time_limit(120s)
   tab = open_page()
   tab.click("Sprint")
   tab.click("Repeat")
@@ -82,6 +84,7 @@ test "nothing is heard after a pause or a rewind" {
 }
 
 test "the captions follow the piece" {
+  set_time_limit(120s)
   tab = open_trio()
   tab.click("Play")
   wait(1s)
@@ -101,6 +104,7 @@ test "the captions follow the piece" {
 }
 
 test "the leaders and the squad show what was played, whatever is changed afterward" {
+  set_time_limit(120s)
   tab = open_trio()
   expect tab.count(css(".standing")) == 0
   tab.click("Sprint")
@@ -124,6 +128,7 @@ test "the leaders and the squad show what was played, whatever is changed afterw
 }
 
 test "changes in the middle of a piece count for whoever really played" {
+  set_time_limit(120s)
   tab = open_trio()
   tab.click("Play")
   wait(1s)

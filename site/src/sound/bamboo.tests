@@ -37,3 +37,6 @@ test "a knock is loud without clipping, and has all but gone in 150 ms" {
     }
   }
 }
+
+// Eman plays 440 waves a second, so a knock may have to wait for up to 1/440 of one.
+expect in_step(:eman, 1.001).is_near(441.0 / 440.0, 0.000001)

@@ -35,13 +35,13 @@ fn row_for(child: Child) -> SquadRow {
 view SquadTable() {
   live rows = Child.all.map(child => row_for(child))
   live columns = [
-    column("name", "Child"),
-    column("note", "Note"),
-    column("lane", "Lane", numeric: true),
-    column("beats", "Playing time", numeric: true),
-    column("notes", "Notes played", numeric: true),
-    column("wait", "Longest wait", numeric: true),
-    column("partner", "Best partner"),
+    column("name", "Child", width: 80),
+    column("note", "Note", width: 80),
+    column("lane", "Lane", width: 90, numeric: true),
+    column("beats", "Playing time", width: 150, numeric: true),
+    column("notes", "Notes played", width: 150, numeric: true),
+    column("wait", "Longest wait", width: 150, numeric: true),
+    column("partner", "Best partner", width: 160),
   ]
   live table = data_table.table(@rows, row => row.name, @columns, is_paged: false)
 
