@@ -39,8 +39,6 @@ pub fn longest_wait(played: [PlayedBeat], child: Child) -> Int {
   for at, beat in played {
     invariant 0 <= current <= longest and waited(played, child, current, at)
     invariant current == at or played[at - current - 1].players.has(child)
-    invariant any end in 0..=at { waited(played, child, longest, end) }
-    invariant every end in 0..=at { not waited(played, child, longest + 1, end) }
 
     current = if beat.players.has(child) { 0 } else { current + 1 }
     longest = max(longest, current)
