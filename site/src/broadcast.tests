@@ -18,6 +18,11 @@ test "the children shake where the playhead crosses paint, and stop at the end" 
   wait(1600ms)
   expect shaking(tab) == ["Neng", "Ade", "Lia", "Bayu", "Ipah", "Ujo"]
   expect tab.count(css(".lit-lane")) == 6 and tab.count(css(".playhead")) == 1
+  for end in ["y1", "y2"] {
+    expect tab.attribute(css(".playhead"), end)?.to_float()?.floor() == 5.0
+  }
+
+  expect tab.count(css(".lit-spot[y='5']")) == 6
   expect tab.count(css(`.angklung:not([transform="rotate(0)"])`)) == 6
 
   wait(30s)

@@ -24,6 +24,7 @@ test "Euis's one note is replayed knock by knock, and isn't counted twice" {
   expect names_in(early) == ["Euis"] and shaking(tab) == ["Euis"]
   expect tab.texts(css(".speed, .tally")) == ["11% speed", "Knock {early.size} of 13"]
   expect tab.count(css(".knocks .heard")) == early.size
+  expect tab.count(css(`.close-up .angklung:not([transform="rotate(0)"])`)) == 2
   expect early.size + listen(6s).size == 13
 
   expect tab.texts(css("#board-playing_time .standing")) == ["Euis 3"]
