@@ -5,7 +5,7 @@ h3 { margin: 0 0 2px; font-size: 13px }
 ol { display: grid; gap: 2px; margin: 0; padding: 0 }
 
 li {
-  height: clamp(19px, 2.7vh, 28px);
+  height: clamp(19px, min(2.7vh, 1.8vw), 28px);
   margin: 0;
   padding-inline: 7px;
   border-radius: 4px;
