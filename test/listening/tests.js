@@ -1,0 +1,159 @@
+// Compares what comes out of the speakers with the children who are seen shaking.
+import { openBooth } from "./booth.js";
+
+// These are peaks, where 1 is the most that a speaker can take.
+const audible = 0.05;
+const silent = 0.003;
+
+// README.md promises these, in seconds.
+const longestDelay = 0.07;
+const longestRing = 0.15;
+
+const lanes = [...Array(30).keys()];
+const results = [];
+
+async function test(title, steps) {
+  results.push([title, await steps().then(() => null, (error) => error.stack)]);
+}
+
+function expect(holds, complaint) {
+  if (!holds) throw new Error(complaint);
+}
+
+function expectHeard(sound, { name, note }) {
+  expect(sound.peak() > audible, `${name} is too quiet, at ${sound.peak()}`);
+  const [heard] = sound.strongestNotes(1);
+  expect(heard === note, `${name} sounds ${heard}, and not ${note}`);
+}
+
+function expectSilence(recording, from, to) {
+  const peak = recording.between(from, to).peak();
+  expect(peak < silent, `there's a sound of ${peak} between ${from} s and ${to ?? "the end"}`);
+}
+
+// Expects sound as each shake begins and all through it, and none between them.
+async function expectSoundWithShakes(booth, names) {
+  const seen = booth.shakes.map((shake) => shake.name).join(" ");
+  expect(seen === names, `the children who shook were: ${seen}`);
+
+  const recording = await booth.recording();
+  let quietFrom = 0;
+  for (const shake of booth.shakes) {
+    expectSilence(recording, quietFrom, shake.from);
+    const opening = recording.between(shake.from, shake.from + longestDelay);
+    expect(opening.peak() > audible, `${shake.name} isn't heard when she starts shaking`);
+    for (let at = shake.from; at < shake.to - 0.1; at += 0.1) {
+      expectHeard(recording.between(at, at + 0.15), shake);
+    }
+
+    quietFrom = shake.to + longestDelay + longestRing;
+  }
+
+  expectSilence(recording, quietFrom);
+  return recording;
+}
+
+await test("each child sounds the note on her tag, from wherever she stands", async () => {
+  const booth = await openBooth(lanes.map((lane) => [lane, lane, lane]));
+  await booth.click("Play");
+  await booth.wait(12.5);
+
+  // Everybody crosses to the other half of the field, and they play it again.
+  const labels = booth.find(".player").map((player) => player.ariaLabel);
+  for (const lane of lanes.slice(0, 15)) {
+    await booth.click(labels[lane]);
+    await booth.click(labels[lane + 15]);
+  }
+
+  await booth.click("Back to the start");
+  await booth.click("Play");
+  await booth.wait(12.5);
+
+  const tags = new Set(booth.shakes.map((shake) => `${shake.name} ${shake.note}`));
+  expect(booth.shakes.length === 60 && tags.size === 30, "everybody should shake twice");
+  const recording = await booth.recording();
+  for (const shake of booth.shakes) {
+    const sound = recording.between(shake.from + longestRing, shake.to);
+    expectHeard(sound, shake);
+    expect(sound.side() === (shake.lane < 15 ? "left" : "right"), `${shake.name} is misplaced`);
+  }
+});
+
+const frameRates = { steady: [1 / 60], fast: [1 / 144], uneven: [0.004, 0.03, 0.016, 0.05, 0.008] };
+for (const [kind, frameGaps] of Object.entries(frameRates)) {
+  await test(`with ${kind} frames, a child sounds just while she's seen shaking`, async () => {
+    const booth = await openBooth([[0, 1, 1], [29, 3, 6], [12, 8, 8], [0, 10, 13]], frameGaps);
+    await booth.click("Play");
+    await booth.wait(7);
+    await expectSoundWithShakes(booth, "Asep Euis Eman Asep");
+  });
+}
+
+await test("a note rattles evenly, though its knocks fall between the frames", async () => {
+  const booth = await openBooth([[29, 1, 1]], [1 / 24]);
+  await booth.click("Play");
+  await booth.wait(1);
+
+  // Euis's knocks are 59.7 ms apart, so 400 ms has room for seven.
+  const times = (await booth.recording()).between(0, 0.95).knockTimes();
+  const isEven = times.every((time, number) => Math.abs(time - times[0] - number * 59.7) < 3);
+  expect(times.length === 7 && isEven, `the knocks come at ${times} ms`);
+});
+
+await test("a warm-up is heard, and a pause and a rewind are silent", async () => {
+  const booth = await openBooth([[7, 0, 31]]);
+  for (const label of ["Nia, C6, lane 22", "Play", "Pause", "Resume", "Back to the start"]) {
+    await booth.click(label);
+    await booth.wait(1);
+  }
+
+  await expectSoundWithShakes(booth, "Nia Siti Siti");
+});
+
+await test("every note of a chord is heard", async () => {
+  const booth = await openBooth([[7, 0, 3], [9, 0, 3], [11, 0, 3]]);
+  await booth.click("Play");
+  await booth.wait(2);
+  const heard = (await booth.recording()).between(0, 2).strongestNotes(3).sort().join(" ");
+  expect(heard === "C4 E4 G4", `the chord is ${heard}`);
+});
+
+await test("all thirty at once are loud, and don't clip", async () => {
+  const booth = await openBooth(lanes.map((lane) => [lane, 0, 7]));
+  await booth.click("Play");
+  await booth.wait(4);
+  const peak = (await booth.recording()).peak();
+  expect(0.3 < peak && peak < 1, `their peak is ${peak}`);
+});
+
+await test("no knock is sent while the browser holds sound back", async () => {
+  const booth = await openBooth([[7, 0, 31]]);
+  booth.allowsSound = false;
+  await booth.click("Play");
+  await booth.wait(1);
+  booth.allowsSound = true;
+  await booth.wait(1);
+
+  const recording = await booth.recording();
+  expectSilence(recording, 0, 1);
+  expectHeard(recording.between(1, 1.2), booth.shakes[0]);
+});
+
+await test("a replay's knocks come apart at the same pitch, as they're counted", async () => {
+  const booth = await openBooth([[29, 28, 30]]);
+  await booth.click("Sprint");
+  await booth.click("Play");
+  await booth.wait(8);
+  const counted = [];
+  while (booth.now < 16) {
+    await booth.wait(0.001);
+    if (booth.find(".knocks .heard").length > counted.length) counted.push(booth.now);
+  }
+
+  expect(counted.length === 13, `the close-up counted ${counted.length} knocks`);
+  const recording = await booth.recording();
+  for (const at of counted) expectHeard(recording.between(at, at + 0.1), booth.shakes[0]);
+  for (const at of counted.slice(-5)) expectSilence(recording, at - 0.25, at);
+});
+
+await fetch("/report", { method: "POST", body: JSON.stringify(results) });
