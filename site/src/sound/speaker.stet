@@ -25,10 +25,6 @@ pub WebSpeaker is Speaker {
 
 data Output { context: AudioContext, bus: AudioNode }
 
-// A frame's sound starts between these many seconds after the frame.
-const least_delay = 0.005
-const most_delay = 0.05
-
 var output: Output? = none
 var takes = Map<(Child, Int), AudioBuffer>()
 var last_frame_end = 0.0
@@ -60,9 +56,7 @@ fn play_frame(cues: [Cue], length: Duration) {
   // A suspended context would save these knocks up, and let them all out when it resumed.
   if opened.context.state != :running { return }
 
-  // Frames come unevenly, so each one's sound follows on from the last where it can.
-  now = opened.context.current_time
-  start = @last_frame_end.clamp(now + least_delay, now + most_delay)
+  start = mix.frame_start(opened.context.current_time, @last_frame_end)
   @last_frame_end = start + length.float_seconds()
 
   for cue in cues {
@@ -82,6 +76,9 @@ fn play_cue(opened: Output, cue: Cue, seconds: F64) {
 
 // A take is made when it's first needed, and then kept.
 fn take_for(knock: Knock) -> AudioBuffer {
+  // A knock is never made from another child's angklung.
+  claim before bamboo.knock_samples(child, _) { child == knock.child }
+
   take_number = knock.number % bamboo.take_count
   if @takes.get((knock.child, take_number)) is some(kept) { return kept }
 
