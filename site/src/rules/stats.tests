@@ -18,6 +18,15 @@ test "a partnership counts the beats that two children shared" {
   expect best_partner(sample(), :asep) is none
 }
 
+test "in a tie, the lower note comes first, wherever the children stood" {
+  played = record_of([[:nia, :ade, :siti], [:ujo]])
+  expect lines(Board.playing_time.standings(played)) == ["Siti 1", "Ade 1", "Nia 1", "Ujo 1"]
+  expect lines(Board.partnership.standings(played))
+    == ["Siti & Ade 1", "Siti & Nia 1", "Ade & Nia 1"]
+  expect best_partner(played, :ade) == Standing { children: [:siti], beats: 1 }
+  expect best_partner(played, :ujo) is none
+}
+
 test "a wait may come before, between or after a child's notes" {
   expect [Child.siti, :euis, :asep].map(it => longest_wait(sample(), it)) == [2, 4, 7]
   expect longest_wait(record_of([[], [:nia], [], []]), :nia) == 2

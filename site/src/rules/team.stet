@@ -40,6 +40,16 @@ claim every a: Child {
   every b: Child { (Int(a) < Int(b)) == (a.pitch < b.pitch) }
 }
 
+// Everybody else, from low to high.
+pub fn Child.teammates(self) -> List<Child> {
+  claim every other: Child { result.has(other) == (other != self) }
+  claim every later in 0..result.size {
+    every earlier in 0..later { result[earlier].pitch < result[later].pitch }
+  }
+
+  Child.all[..Int(self)] + Child.all[Int(self) + 1..]
+}
+
 const letters: List<Text> = ["C", "D", "E", "F", "G", "A", "B"]
 
 // The child's place in the scale, from 0 for do to 6 for ti.
