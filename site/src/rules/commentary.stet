@@ -1,7 +1,7 @@
 // The broadcast captions. Every figure in one comes from the beats that were played.
 import ./highlights { Highlight, highlights_of }
 import ./profiles { profile }
-import ./stats { Board, PlayedBeat, Standing, note_count, playing_time }
+import ./stats { Board, PlayedBeat, Standing, note_count, playing_time, ties_below }
 import ./team { Child }
 
 pub data Caption { heading: Text, text: Text }
@@ -11,6 +11,20 @@ pub data Caption { heading: Text, text: Text }
 const schedule: List<(Int, Board)> = [(6, :playing_time), (13, :partnership), (20, :wait)]
 
 pub fn during(played: [PlayedBeat]) -> Caption {
+  claim if highlights_of(played).first() is some(latest) {
+    result.text.starts_with("{latest.child.title} ")
+      and result.text.ends_with(" {in_beats(latest.waited)}!")
+  } else if played.size < schedule[0].0 {
+    result == kick_off(played)
+  } else {
+    // The news is of just the board and the beats that its heading names.
+    any entry in schedule {
+      entry.0 <= played.size
+        and result.heading == "{entry.1.title} after {entry.0} beats"
+        and result.text == news(entry.1, played[..entry.0])
+    }
+  }
+
   if highlights_of(played).first() is some(latest) {
     return Caption {
       heading: "At last!",
@@ -22,7 +36,18 @@ pub fn during(played: [PlayedBeat]) -> Caption {
   Caption { heading: "{board.title} after {beats} beats", text: news(board, played[..beats]) }
 }
 
+spec fn is_silence(played: [PlayedBeat]) -> Bool {
+  every beat in played { beat.players.is_empty() }
+}
+
 fn kick_off(played: [PlayedBeat]) -> Caption {
+  claim if is_silence(played) { result.text.starts_with("Not a sound yet.") }
+  claim every at, beat in played {
+    if is_silence(played[..at]) and not beat.players.is_empty() {
+      result.text.ends_with(" from {roll_call(beat.players)}.")
+    }
+  }
+
   text = match played.first_where(beat => not beat.players.is_empty()) {
     some(beat) => "And we're under way! The first sound comes from {roll_call(beat.players)}."
     none => "Not a sound yet. Thirty children, all extremely ready."
@@ -32,9 +57,23 @@ fn kick_off(played: [PlayedBeat]) -> Caption {
 }
 
 fn news(board: Board, played: [PlayedBeat]) -> Text {
+  // It gives the top line of the board, and never passes off a tie as a lead.
+  spec lines = board.standings(played)
+  claim if lines.first() is some(top) {
+    spec level = lines[1..].count(line => line.beats >= top.beats)
+    spec other = if board == :partnership { "other pair" } else { "other" }
+    if level == 0 {
+      result == "{feat(board, top)}. {praise(board, top)}"
+    } else {
+      result == "{feat(board, top)}, level with {level.with_noun(other)}."
+    }
+  } else {
+    result == no_news(board)
+  }
+
   standings = board.standings(played)
   leader = standings.first() else return no_news(board)
-  ties = standings.count(standing => standing.beats == leader.beats) - 1
+  ties = ties_below(standings, 0)
   if ties == 0 { return "{feat(board, leader)}. {praise(board, leader)}" }
 
   others = if board == :partnership {
@@ -47,6 +86,8 @@ fn news(board: Board, played: [PlayedBeat]) -> Text {
 }
 
 fn feat(board: Board, leader: Standing) -> Text {
+  claim result.starts_with("{leader.names()} ") and result.ends_with(" {in_beats(leader.beats)}")
+
   match board {
     :playing_time => "{leader.names()} has played for {in_beats(leader.beats)}"
     :partnership => "{leader.names()} have shared {in_beats(leader.beats)}"
@@ -66,6 +107,10 @@ table no_news(board: Board) -> Str {
 }
 
 pub fn over_replay(highlight: Highlight) -> Caption {
+  claim result.text.starts_with(
+    "{in_beats(highlight.waited)} of waiting, one note, and {highlight.child.title} "
+  )
+
   Caption {
     heading: "Let's see that again",
     text: "{in_beats(highlight.waited)} of waiting, one note, and {highlight.child.title} makes no mistake. "
@@ -74,9 +119,20 @@ pub fn over_replay(highlight: Highlight) -> Caption {
 }
 
 pub fn at_full_time(played: [PlayedBeat]) -> Caption {
-  players = Child.all.count(child => playing_time(played, child) > 0)
+  spec idle = Child.all.filter(child => playing_time(played, child) == 0)
+  spec total = Child.all.sum(child => note_count(played, child))
+  claim match idle.size {
+    0 => result.text.starts_with("{total.with_noun("note")}, and everybody played!")
+    30 => result.text.starts_with("A flawless silence")
+    else => result.text.starts_with(
+      "{total.with_noun("note")} from {(30 - idle.size).with_noun("child", "children")}. "
+        + "A hand, too, for {roll_call(idle)},"
+    )
+  }
+
   notes = Child.all.sum(child => note_count(played, child)).with_noun("note", "notes")
   unused = Child.all.filter(child => playing_time(played, child) == 0)
+  players = Child.all.size - unused.size
   text = if players == 0 {
     "A flawless silence from all thirty. Perhaps some paint, coach?"
   } else if unused.is_empty() {
@@ -89,10 +145,20 @@ pub fn at_full_time(played: [PlayedBeat]) -> Caption {
   Caption { heading: "Full time", text }
 }
 
-pub fn in_beats(beats: Int) -> Text { beats.with_noun("beat", "beats") }
+pub fn in_beats(beats: Int) -> Text {
+  claim if 0 <= beats < 1000 { result.starts_with("{beats} beat") }
+
+  beats.with_noun("beat", "beats")
+}
 
 // Names up to three children, and counts any more.
 fn roll_call(children: [Child]) -> Text {
+  claim if children.size <= 3 {
+    every child in children { result.contains(child.title) }
+  } else {
+    result == "{children[0].title}, {children[1].title} and {children[2..].size} others"
+  }
+
   match children {
     [] => "nobody"
     [only] => only.title

@@ -23,3 +23,29 @@ test "there's something true to say of silence, and of a field full of paint" {
   expect during(uproar[..20]).text.starts_with("Nobody has had to wait at all.")
   expect at_full_time(uproar).text.starts_with("30 notes, and everybody played!")
 }
+
+test "the commentator turns to each board on its beat, and not before" {
+  played = record_of(List.filled(32, [:siti]))
+  expect [5, 6, 12, 13, 19, 20, 32].map(beats => during(played[..beats]).heading) == [
+    "Kick-off",
+    "Playing time after 6 beats",
+    "Playing time after 6 beats",
+    "Best partnership after 13 beats",
+    "Best partnership after 13 beats",
+    "Longest wait after 20 beats",
+    "Longest wait after 20 beats",
+  ]
+}
+
+test "of two children who come in at last, the caption names the later" {
+  played = record_of(List.filled(25, List<Child>()) + [[:asep], [:asep, :nia]])
+  expect during(played[..26]).text == "Asep comes in, after standing ready for 25 beats!"
+  expect during(played).text == "Nia comes in, after standing ready for 26 beats!"
+}
+
+test roll_call {
+  [:nia]                    => "Nia"
+  [:nia, :ade]              => "Nia and Ade"
+  [:nia, :ade, :ujo]        => "Nia, Ade and Ujo"
+  [:nia, :ade, :ujo, :siti] => "Nia, Ade and 2 others"
+}

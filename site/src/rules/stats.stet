@@ -70,7 +70,12 @@ pub fn longest_wait(played: [PlayedBeat], child: Child) -> Int {
 // A line of a leaderboard, which is about one child or a pair of them.
 pub data Standing { children: List<Child>, beats: Int }
 
-pub fn Standing.names(self) -> Text { @children.map(child => child.title).join(" & ") }
+pub fn Standing.names(self) -> Text {
+  claim if @children is [child] { result == child.title }
+  claim if @children is [first, second] { result == "{first.title} & {second.title}" }
+
+  @children.map(child => child.title).join(" & ")
+}
 
 pub table Board | title: Str {
   playing_time  | "Playing time"
@@ -144,6 +149,20 @@ fn ranked(standings: [Standing]) -> List<Standing> {
   claim every i in 1..result.size { result[i - 1].beats >= result[i].beats }
 
   standings.filter(standing => standing.beats > 0).sorted_by(standing => -standing.beats)
+}
+
+// How many of the lines below this place are level with it. The first place is 0.
+pub fn ties_below(standings: [Standing], place: Size) -> Int {
+  claim result == range_list(0, standings.size)
+    .count(at => at > place and standings[at].beats == standings[place].beats)
+
+  // On a leaderboard, none further down is level with it or better.
+  claim if is_ranked(standings) and place < standings.size {
+    result == standings[place + 1..].count(other => other.beats >= standings[place].beats)
+  }
+
+  line = standings.get(place) else return 0
+  standings[place + 1..].count(other => other.beats == line.beats)
 }
 
 fn beats_together(played: [PlayedBeat], first: Child, second: Child) -> Int {

@@ -27,6 +27,11 @@ test "in a tie, the lower note comes first, wherever the children stood" {
   expect best_partner(played, :ujo) is none
 }
 
+test "a tie counts just the lines below that are level" {
+  board = [5, 4, 4, 4, 1].map(beats => Standing { children: [], beats })
+  expect [0, 1, 2, 3, 4, 5].map(place => ties_below(board, place)) == [0, 2, 1, 0, 0, 0]
+}
+
 test "a wait may come before, between or after a child's notes" {
   expect [Child.siti, :euis, :asep].map(it => longest_wait(sample(), it)) == [2, 4, 7]
   expect longest_wait(record_of([[], [:nia], [], []]), :nia) == 2

@@ -1,7 +1,7 @@
 // The top of each leaderboard, for the piece that's being played or has just been.
 import ../broadcast
 import ../rules/picture { beat_count }
-import ../rules/stats { Board }
+import ../rules/stats { Board, ties_below }
 
 const places = 3
 
@@ -19,11 +19,7 @@ view Leaderboard(board: Board) {
   live standings = board.standings(broadcast.played)
 
   // These are level with the last place that there's room for.
-  live unlisted = if @standings.size > places {
-    @standings[places..].count(standing => standing.beats == @standings[places - 1].beats)
-  } else {
-    0
-  }
+  live unlisted = ties_below(@standings, places - 1)
 
   <div id="board-{board.name}">
     <h3>
