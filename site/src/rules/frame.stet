@@ -38,6 +38,12 @@ spec fn falls_in(shake: Shake, number: Int) -> Bool {
   shake.from.micros() <= number * micros_between_knocks(shake.child) < shake.to.micros()
 }
 
+spec fn is_on_time(shake: Shake, knock: Knock) -> Bool {
+  shake.from < 0s
+    or shake.from.micros() + knock.delay.micros()
+      == knock.number * micros_between_knocks(shake.child)
+}
+
 fn Shake.knocks(self) -> List<Knock> {
   claim every knock in result { knock.child == @child and falls_in(self, knock.number) }
   claim every number: Int {
@@ -45,6 +51,10 @@ fn Shake.knocks(self) -> List<Knock> {
       any knock in result { knock.number == number }
     }
   }
+
+  // Each comes at its own moment, and only once.
+  claim every knock in result { is_on_time(self, knock) }
+  claim every at in 1..result.size { result[at].number == result[at - 1].number + 1 }
 
   var knocks = List<Knock>()
   for number in knock_count(@child, @from)..knock_count(@child, @to) {
@@ -58,6 +68,11 @@ fn Shake.knocks(self) -> List<Knock> {
 pub fn Frame.knocks(self) -> List<Knock> {
   // Nobody is heard who isn't shaking.
   claim every knock in result { @is_shaking(knock.child) }
+  claim every knock in result {
+    any shake in @shakes {
+      shake.child == knock.child and falls_in(shake, knock.number) and is_on_time(shake, knock)
+    }
+  }
 
   // And no knock is missed, of anybody who is.
   claim every shake in @shakes {
@@ -68,5 +83,31 @@ pub fn Frame.knocks(self) -> List<Knock> {
     }
   }
 
+  claim every shake in @shakes {
+    if shake.has_knock() {
+      any knock in result { knock.child == shake.child }
+    }
+  }
+
+  prove every shake in @shakes {
+    if shake.has_knock() { falls_in(shake, knock_count(shake.child, shake.from)) }
+  }
+
   @shakes.flat_map(shake => shake.knocks())
+}
+
+// When the child's first knock from this moment on is due. Both are microseconds into her note.
+pub spec fn next_knock(child: Child, micros: Int) -> Int {
+  claim micros <= result < micros + 80_000
+
+  micros.ceil_div(micros_between_knocks(child)) * micros_between_knocks(child)
+}
+
+pub spec fn Shake.has_knock(self) -> Bool { next_knock(@child, @from.micros()) < @to.micros() }
+
+// A knock that's still to come stays the next one.
+pub proof fn stays_next(child: Child, earlier: Int, later: Int) {
+  claim if earlier <= later <= next_knock(child, earlier) {
+    next_knock(child, later) == next_knock(child, earlier)
+  }
 }

@@ -16,6 +16,26 @@ test "every beat is played in time, at any frame rate" (starter: Starter, pace: 
   for at, beat in performance.played { expect beat.players == piece.players_on(at) }
 }
 
+test "whoever is credited with a beat knocks in it, however the frames fall" (
+  starter: Starter,
+  frames: List<(Pace, u8)>,
+) {
+  piece = Piece(starter.picture())
+  var performance = Performance(), heard = Set<(Int, Child)>(), count = 0
+  while not performance.is_over() {
+    (pace, ms) = frames.get(count) else (Pace.sprint, 100)
+    for knock in performance.advance(piece, pace, Duration.from_ms(ms)).knocks() {
+      heard.add((performance.played.size - 1, knock.child))
+    }
+
+    count += 1
+  }
+
+  for at, beat in performance.played {
+    expect Child.all.all(child => heard.has((at, child)) == beat.players.has(child))
+  }
+}
+
 test "a held note goes on across beats, even if the pace changes" {
   piece = piece_of([(:siti, 0, 1), (:ade, 1, 1)])
   var performance = Performance()

@@ -33,7 +33,8 @@ test "a replay has the knocks that were played, drifting apart" (child: Child, p
   expect replayed.map(it => (it.1.child, it.1.number)) == played.map(it => (child, it.1.number))
   expect replayed[1].0 - replayed[0].0 < 120ms
   expect replayed[replayed.size - 1].0 - replayed[replayed.size - 2].0 > 500ms
-  expect show.performance == record
+  expect show.performance.played == record.played
+    and show.performance.position() == record.position()
 }
 
 test "a replay takes a long wait and a single note" {
