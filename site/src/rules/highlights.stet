@@ -1,4 +1,5 @@
 // The moments that earn a replay.
+import ./performance { is_sweep, micros_held }
 import ./stats { PlayedBeat }
 import ./team { Child }
 
@@ -14,12 +15,18 @@ spec fn is_only_note(played: [PlayedBeat], child: Child, from: Int, to: Int) -> 
     and every at, beat in played { beat.players.has(child) == (from <= at < to) }
 }
 
+// Whether all that a highlight says is true of the record. Its length is measured just as the
+// note's shakes were, so its replay has the same knocks.
+pub spec fn Highlight.is_true(self, played: [PlayedBeat]) -> Bool {
+  @waited >= long_wait
+    and is_only_note(played, @child, @waited, @waited + @beats)
+    and if is_sweep(played) {
+      0 < @length.micros() == micros_held(played[..@waited + @beats], @child)
+    }
+}
+
 fn highlight_of(played: [PlayedBeat], child: Child) -> Highlight? {
-  claim if result is some(found) {
-    found.child == child
-      and found.waited >= long_wait
-      and is_only_note(played, child, found.waited, found.waited + found.beats)
-  }
+  claim if result is some(found) { found.child == child and found.is_true(played) }
 
   // No child who has earned one is passed over.
   claim every from in long_wait..played.size {
@@ -33,7 +40,9 @@ fn highlight_of(played: [PlayedBeat], child: Child) -> Highlight? {
   if first < long_wait { return none }
 
   var length = 0s
-  for at in first..=last {
+  for at in first..last + 1 {
+    invariant if is_sweep(played) { length.micros() == micros_held(played[..at], child) }
+
     if not played[at].players.has(child) { return none }
     length += played[at].length
   }
@@ -43,5 +52,39 @@ fn highlight_of(played: [PlayedBeat], child: Child) -> Highlight? {
 
 // The child who waited longest comes first.
 pub fn highlights_of(played: [PlayedBeat]) -> List<Highlight> {
-  Child.all.filter_map(child => highlight_of(played, child)).sorted_by(found => -found.waited)
+  claim every found in result { found.is_true(played) }
+  claim every child: Child {
+    every from in long_wait..played.size {
+      every to: Int {
+        if is_only_note(played, child, from, to) {
+          any found in result { found.child == child }
+        }
+      }
+    }
+  }
+
+  claim every later in 0..result.size {
+    every earlier in 0..later {
+      result[earlier].waited >= result[later].waited
+        and result[earlier].child != result[later].child
+    }
+  }
+
+  var highlights = List<Highlight>()
+  for place, child in Child.all {
+    invariant every found in highlights { Int(found.child) < place }
+    invariant every other: Child {
+      if Int(other) < place and highlight_of(played, other) is not none {
+        any found in highlights { found.child == other }
+      }
+    }
+
+    invariant every later in 0..highlights.size {
+      every earlier in 0..later { highlights[earlier].child != highlights[later].child }
+    }
+
+    if highlight_of(played, child) is some(found) { highlights.push(found) }
+  }
+
+  highlights.sorted_by(found => -found.waited)
 }

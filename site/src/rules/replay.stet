@@ -18,10 +18,22 @@ pub type Replay {
   pub readonly progress: Duration = 0s,
   time_at_rest: Duration = 0s,
 }
+  claim 0s <= @progress <= @highlight.length
 
-pub fn Replay.new(highlight: Highlight) -> Replay { Replay { highlight } }
+pub fn Replay.new(highlight: Highlight) -> Replay {
+  require highlight.length >= 0s
 
-pub fn Replay.is_over(self) -> Bool { @time_at_rest >= lead_in + lead_out }
+  claim result.highlight == highlight and result.progress == 0s
+
+  Replay { highlight }
+}
+
+pub fn Replay.is_over(self) -> Bool {
+  // A replay never ends by itself before its note has.
+  claim if result { @progress == @highlight.length }
+
+  @progress == @highlight.length and @time_at_rest >= lead_in + lead_out
+}
 
 // How many times slower than life the replay is running.
 pub fn Replay.slowdown(self) -> F64 {
@@ -30,7 +42,18 @@ pub fn Replay.slowdown(self) -> F64 {
 }
 
 pub fn Replay.advance(edit self, time: Duration) -> Frame {
+  require time >= 0s
+
+  claim @highlight == old @highlight
   claim every shake in result.shakes { shake.child == @highlight.child }
+
+  // Each shake starts where the last one stopped, so no knock is skipped or heard twice.
+  claim @progress >= old @progress
+  claim if result.shakes is [shake] {
+    shake.from == old @progress and shake.to == @progress
+  } else {
+    result.shakes.is_empty() and @progress == old @progress
+  }
 
   if @time_at_rest < lead_in or @progress == @highlight.length {
     @time_at_rest += time
@@ -38,7 +61,8 @@ pub fn Replay.advance(edit self, time: Duration) -> Frame {
   }
 
   from = @progress
-  slowed = (F64(time.micros()) / @slowdown()).ceil().to_int() else panic("a frame is short")
+  slowed = (F64(time.micros()) / @slowdown()).ceil().to_int(0, time.micros())
+    else panic("a replay runs forward, and no faster than life")
   @progress = min(from + slowed * 1us, @highlight.length)
   Frame { shakes: [Shake { child: @highlight.child, from, to: @progress }], length: time }
 }
