@@ -19,6 +19,33 @@ pub type Show {
   // The last highlight to be replayed since Play was pressed. It's none again at full time.
   replayed: Highlight? = none,
 }
+  claim suits(@phase, @performance)
+  // Nobody shakes in a piece unless it's on the record, or in a replay unless it's hers.
+  claim every shake in @frame.shakes {
+    match @phase {
+      :playing => @performance.credits(shake.child)
+      :replay(replay) => shake.child == replay.highlight.child
+      else => true
+    }
+  }
+  // Only playing adds to the record, and only a kick-off wipes it.
+  claim every method except [advance] {
+    identical(@performance, old @performance) or @has_just_kicked_off()
+  }
+
+// A replay is always of a note that really was a child's only one, in a piece that's over.
+spec fn suits(phase: Phase, performance: Performance) -> Bool {
+  match phase {
+    :ready => performance.played.is_empty()
+    :playing | :paused => true
+    :replay(replay) => performance.is_over() and replay.highlight.is_true(performance.played)
+    :full_time => performance.is_over()
+  }
+}
+
+spec fn Show.has_just_kicked_off(self) -> Bool {
+  @phase is :playing and @performance.played.is_empty()
+}
 
 pub fn Show.new() -> Show { Show {} }
 
@@ -29,16 +56,26 @@ fn Show.is_on_air(self) -> Bool { @phase is :playing | :replay(_) }
 
 // Every change of phase stills the children, so that no shake carries over into the next.
 fn Show.enter(edit self, phase: Phase) {
+  proved require suits(phase, @performance)
+
   @phase = phase
   @frame = Frame {}
 }
 
 fn Show.kick_off(edit self) {
-  @performance = Performance()
   @enter(:playing)
+  @performance = Performance()
 }
 
 pub fn Show.play_or_pause(edit self) {
+  // A pause stills everybody, and loses nothing of the piece.
+  claim @frame.shakes.is_empty()
+  claim if old @phase is :playing | :paused {
+    identical(@performance, old @performance)
+  } else {
+    @has_just_kicked_off()
+  }
+
   match @phase {
     :playing => @enter(:paused)
     :paused => @enter(:playing)
@@ -60,8 +97,27 @@ pub fn Show.warm_up(edit self, child: Child) {
 }
 
 pub fn Show.advance(edit self, piece: Piece, settings: Settings, time: Duration) {
+  require time >= 0s
+
   // Warm-ups never get into the statistics.
   claim old @is_on_air() or identical(@performance, old @performance)
+
+  // Nor do replays. Once the piece is over, its record stands until Repeat starts the next.
+  claim if old @performance.is_over() {
+    identical(@performance, old @performance) or (settings.repeats and @has_just_kicked_off())
+  }
+
+  // What's shown is just the next frame of the piece or of the replay.
+  claim match old @phase {
+    :playing if not old @performance.is_over() => @phase is :playing
+      and identical((@performance, @frame), played_on(old @performance, piece, settings.pace, time))
+    :replay(replay) if not replay.is_over() => @phase is :replay(next)
+      and (next, @frame) == replayed_on(replay, time)
+      and identical(@performance, old @performance)
+    :playing | :replay(_) => @frame.shakes.is_empty()
+    else => @phase == old @phase
+      and every shake in @frame.shakes { (old @frame).is_shaking(shake.child) }
+  }
 
   match @phase {
     :playing if @performance.is_over() => @end_piece(settings.repeats)
@@ -76,9 +132,27 @@ pub fn Show.advance(edit self, piece: Piece, settings: Settings, time: Duration)
   }
 }
 
+// A claim can't call a method that edits, so it calls these two.
+fn played_on(
+  take performance: Performance,
+  piece: Piece,
+  pace: Pace,
+  time: Duration,
+) -> (Performance, Frame) {
+  frame = performance.advance(piece, pace, time)
+  (performance, frame)
+}
+
+fn replayed_on(take replay: Replay, time: Duration) -> (Replay, Frame) {
+  frame = replay.advance(time)
+  (replay, frame)
+}
+
 // A replay waits for the end, since only then is it certain that a note was a child's only one. A
 // piece that's on repeat doesn't stop for the same replay twice running.
 fn Show.end_piece(edit self, repeats: Bool) {
+  proved require @performance.is_over()
+
   if highlights_of(@performance.played).first() is some(best) and @replayed != best {
     @replayed = best
     @enter(:replay(Replay(best)))
@@ -89,6 +163,11 @@ fn Show.end_piece(edit self, repeats: Bool) {
 
 // Shows a child's highlight on request.
 pub fn Show.watch(edit self, child: Child) {
+  claim identical(@performance, old @performance)
+  claim every found in highlights_of(@performance.played) {
+    if old @phase is :full_time and found.child == child { @phase == :replay(Replay(found)) }
+  }
+
   if @phase is not :full_time { return }
   highlight = highlights_of(@performance.played).first_where(it => it.child == child) else return
   @enter(:replay(Replay(highlight)))
@@ -96,10 +175,14 @@ pub fn Show.watch(edit self, child: Child) {
 
 // A replay that was asked for at full time goes back there, even if the piece is set to repeat.
 pub fn Show.end_replay(edit self, repeats: Bool) {
+  claim repeats or identical(@performance, old @performance)
+
   if @phase is :replay(_) { @go_on(repeats and @replayed is not none) }
 }
 
 fn Show.go_on(edit self, repeats: Bool) {
+  proved require @performance.is_over()
+
   if repeats { return @kick_off() }
   @replayed = none
   @enter(:full_time)
