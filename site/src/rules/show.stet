@@ -16,7 +16,7 @@ pub type Show {
   pub readonly phase: Phase = :ready,
   pub readonly performance: Performance = Performance(),
   pub readonly frame: Frame = Frame {},
-  // The last highlight to be replayed since Play was pressed. It's none again at full time.
+  // The highlight of the last sweep to end since Play was pressed. It's none again at full time.
   replayed: Highlight? = none,
 }
   claim suits(@phase, @performance)
@@ -73,7 +73,7 @@ pub fn Show.play_or_pause(edit self) {
   claim if old @phase is :playing | :paused {
     identical(@performance, old @performance)
   } else {
-    @has_just_kicked_off()
+    @has_just_kicked_off() and @replayed is none
   }
 
   match @phase {
@@ -119,6 +119,20 @@ pub fn Show.advance(edit self, piece: Piece, settings: Settings, time: Duration)
       and every shake in @frame.shakes { (old @frame).is_shaking(shake.child) }
   }
 
+  // A piece ends in its longest wait's replay. The one exception is on Repeat, if the sweep just
+  // before had that very highlight.
+  claim if old @phase is :playing and old @performance.is_over() {
+    spec best = highlights_of(old @performance.played).first()
+    @replayed == best
+      and if best is some(found) and not (settings.repeats and old @replayed == best) {
+        @phase == :replay(Replay(found))
+      } else if settings.repeats {
+        @has_just_kicked_off()
+      } else {
+        @phase is :full_time
+      }
+  }
+
   match @phase {
     :playing if @performance.is_over() => @end_piece(settings.repeats)
     :playing => @frame = @performance.advance(piece, settings.pace, time)
@@ -153,9 +167,11 @@ fn replayed_on(take replay: Replay, time: Duration) -> (Replay, Frame) {
 fn Show.end_piece(edit self, repeats: Bool) {
   proved require @performance.is_over()
 
-  if highlights_of(@performance.played).first() is some(best) and @replayed != best {
-    @replayed = best
-    @enter(:replay(Replay(best)))
+  best = highlights_of(@performance.played).first()
+  is_stale = repeats and @replayed == best
+  @replayed = best
+  if best is some(highlight) and not is_stale {
+    @enter(:replay(Replay(highlight)))
   } else {
     @go_on(repeats)
   }

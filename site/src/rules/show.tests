@@ -71,6 +71,38 @@ test "pressing Play during a replay doesn't forfeit the next one" {
   }
 }
 
+const on_repeat = Settings { pace: :sprint, repeats: true }
+
+// A show on repeat, which has had its replay and is starting its second sweep.
+fn after_first_replay(piece: Piece) -> Show {
+  var show = Show()
+  show.play_or_pause()
+  _ = run_until(edit show, piece, on_repeat, it => it.phase is :replay(_))
+  _ = run_until(edit show, piece, on_repeat, it => it.phase is :playing)
+  show
+}
+
+fn finish_sweep(edit show: Show, piece: Piece, settings: Settings) {
+  _ = run_until(edit show, piece, settings, it => it.performance.is_over())
+  show.advance(piece, settings, frame_length)
+}
+
+test "once Repeat is turned off, the last sweep ends in its replay" {
+  piece = piece_of([(:nia, 31, 31)])
+  var show = after_first_replay(piece)
+  finish_sweep(edit show, piece, Settings { ..on_repeat, repeats: false })
+  expect show.phase is :replay(_)
+}
+
+test "on repeat, a highlight that was lost for a sweep is replayed when it comes back" {
+  piece = piece_of([(:nia, 31, 31)])
+  var show = after_first_replay(piece)
+  finish_sweep(edit show, piece_of([(:nia, 3, 3), (:nia, 31, 31)]), on_repeat)
+  expect show.phase is :playing
+  finish_sweep(edit show, piece, on_repeat)
+  expect show.phase is :replay(_)
+}
+
 type Step =
   | frames(u8)
   | play_or_pause
