@@ -1,6 +1,7 @@
 import test_tabs { becomes_true, css, wait }
 import ./helpers {
-  SilentSpeaker, caption, listen, names_in, open_page, open_trio, paint, player, shaking,
+  SilentSpeaker, caption, listen, names_in, open_bare_field, open_page, open_trio, paint, player,
+  shaking,
 }
 import ./sound/speaker { Speaker }
 
@@ -130,6 +131,23 @@ test "the leaders and the squad show what was played, whatever is changed afterw
   rows = tab.texts(css(".squad tbody tr"))
   expect rows.has("Siti C4 1 12 2 10 Tuti (5)") and rows.has("Rina E4 10 4 1 24 Siti (4)")
   expect rows.has("Asep C3 8 0 0 32 –")
+}
+
+test "in the middle of a piece, each board says how many more are level with its third place" {
+  tab = open_bare_field()
+  for (lane, first, last) in [(0, 0, 4), (2, 0, 3), (4, 0, 1), (7, 2, 3), (9, 4, 4)] {
+    paint(tab, lane, first, last)
+  }
+
+  tab.click("Play")
+  wait(2300ms)
+  expect tab.texts(css(".clock")) == ["Beat 6 of 32"]
+  expect tab.texts(css("#board-playing_time .standing")) == ["Asep 5", "Jaja 4", "Agus 2"]
+  expect tab.texts(css("#board-partnership .standing"))
+    == ["Asep & Jaja 4", "Asep & Agus 2", "Asep & Siti 2"]
+  expect tab.texts(css("#board-wait .standing")) == ["Imas 6", "Wati 6", "Dewi 6"]
+  expect tab.texts(css("aside h3 small")) == ["1 more on 2", "2 more on 2", "22 more on 6"]
+  expect tab.texts(css(".squad tbody tr")).has("Siti C4 8 2 1 2 Asep (2)")
 }
 
 test "changes in the middle of a piece count for whoever really played" {
