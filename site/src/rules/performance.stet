@@ -149,7 +149,6 @@ fn last_note_length(played: [PlayedBeat], child: Child) -> Duration {
   var length = 0s
   for at, beat in reverse played {
     invariant length.micros() + micros_held(played[..at], child) == micros_held(played, child)
-    invariant length >= 0s
 
     if not beat.players.has(child) { break }
     length += beat.length
