@@ -38,6 +38,7 @@ spec fn falls_in(shake: Shake, number: Int) -> Bool {
   shake.from.micros() <= number * micros_between_knocks(shake.child) < shake.to.micros()
 }
 
+// No shake starts before its note does, so this leaves out those that would.
 spec fn is_on_time(shake: Shake, knock: Knock) -> Bool {
   shake.from < 0s
     or shake.from.micros() + knock.delay.micros()
@@ -66,7 +67,7 @@ fn Shake.knocks(self) -> List<Knock> {
 }
 
 pub fn Frame.knocks(self) -> List<Knock> {
-  // Nobody is heard who isn't shaking.
+  // Nobody is heard who isn't shaking, and each knock comes at its own moment in her shake.
   claim every knock in result { @is_shaking(knock.child) }
   claim every knock in result {
     any shake in @shakes {

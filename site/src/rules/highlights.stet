@@ -1,10 +1,13 @@
 // The moments that earn a replay.
 import ./performance { is_sweep, micros_held }
+import ./picture { beat_count }
 import ./stats { PlayedBeat }
 import ./team { Child }
 
 // A child has stood ready all piece if she's still waiting as its last quarter begins.
 pub const long_wait = 24
+
+claim long_wait * 4 == beat_count * 3
 
 // A child's only note, which came after she had waited for `waited` beats and lasted for `beats`.
 pub data Highlight { child: Child, waited: Int, beats: Int, length: Duration }

@@ -88,7 +88,8 @@ pub fn Performance.advance(edit self, piece: Piece, pace: Pace, time: Duration) 
     result.is_shaking(child) == @played[@played.size - 1].players.has(child)
   }
 
-  // Each of them goes on from where she had got to, for the whole of the frame.
+  // Each has one shake, which goes on from where she had got to, for the whole of the frame.
+  claim result.shakes.size == @played[@played.size - 1].players.size
   claim every shake in result.shakes {
     shake.from.micros() == (old self).micros_shaken(shake.child)
       and shake.to.micros() == @micros_shaken(shake.child)

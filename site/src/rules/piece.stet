@@ -13,6 +13,11 @@ pub fn Piece.players_on(self, beat: Beat) -> List<Child> {
     result.has(child) == @picture.is_painted(@lineup.lane_of(child), beat)
   }
 
+  // Nobody is listed twice, which would double her knocks.
+  claim every at in 1..result.size {
+    @lineup.lane_of(result[at - 1]) < @lineup.lane_of(result[at])
+  }
+
   var players = List<Child>()
   for lane in 0..lane_count {
     invariant every child: Child {

@@ -47,6 +47,10 @@ pub fn Replay.advance(edit self, time: Duration) -> Frame {
   claim @highlight == old @highlight
   claim every shake in result.shakes { shake.child == @highlight.child }
 
+  // She shakes from the end of the lead-in until her note has run out.
+  claim result.is_shaking(@highlight.child)
+    == (old @time_at_rest >= lead_in and old @progress < @highlight.length)
+
   // Each shake starts where the last one stopped, so no knock is skipped or heard twice.
   claim @progress >= old @progress
   claim if result.shakes is [shake] {
