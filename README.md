@@ -12,33 +12,38 @@ It's written in Stet, and Stet's pages are experimental. This one has been tried
 
     stet run --watch                  # serves the page
     stet prove --thorough             # proves the claims
-    stet test --thorough --scripts    # runs the tests, some of them in Chromium
+    stet test --thorough --scripts    # runs the tests, some of which need Chromium and Python
     stet release                      # writes the site to site/dist
 
 ## The rules that it keeps
 
+The page is drawn and sounded a frame at a time, and the *record* lists who played on each beat so far.
+
 | Rule | Proved | Only tested |
 |-|-|-|
-| Each child keeps one pitch forever | The pitches are constants, and no two are alike. Every lineup has each child just once. | That the synthesized sound is at that pitch. |
-| A child sounds exactly when she's seen shaking | A frame's knocks belong only to children who are shaking in it, and none that falls due is left out. | That the page draws those children, and sends those knocks to the speaker. |
-| Children shake wherever there's paint | A beat's players are just the children who have paint in their lanes as it begins. | The timing of the beats, where a stroke lands, and the drawing of the paint. |
+| Each child keeps one pitch forever | The pitches are constants, and no two are alike. Every lineup has each child just once. When a knock's sound is synthesized, it's for the child who knocked. | That the sound is at her pitch, that a sound which was kept is reused only for her, and that her pitch is what comes out, before and after swaps. |
+| A child sounds exactly when she's seen shaking | A frame's knocks belong only to children who are shaking in it. Each has its right moment, and none that falls due is left out. The mix keeps them all, at a gain from 0.2 to 1. The time that's worked out for a frame's sound to start is within about 50 ms, for the first year that the page is open. | That the page draws those children, and passes those knocks, gains and times to Web Audio. That the sound is audible all through a shake and silent between shakes, and that none is saved up while the browser holds it back. |
+| Children shake wherever there's paint | A beat's players are just the children who have paint in their lanes as it begins. Each frame that the show plays shakes just those children, from where their notes had got to. Pausing stills them all. | That the beats keep time and the piece ends, where a stroke lands, and the drawing of the paint. |
 | Swaps never alter the picture | A swap leaves the picture as it was, trades the two children's parts, and changes nobody else's. | The clicks, drags and keys that ask for one, and Shuffle. |
-| Every statistic is true of what was played | Each frame of a piece shakes just the children whom the record credits with that beat, and never rewrites an earlier beat. A child's longest wait is her longest silence in the record. | Playing time, note counts, partnerships, the leaderboards and the captions. That warm-ups and replays aren't counted. |
-| A long-awaited only note gets a replay | A child qualifies exactly when her one note followed a wait of 24 beats or more. Only she shakes in her replay. | Listing those who qualify and showing the replay, and that it has the same knocks as the note, drifting apart. |
+| The record is what was played | No beat ends until every child who's credited with it has had a knock in it, and nobody else shakes in it. Only playing adds to the record, and no earlier beat is rewritten. Pauses, warm-ups and replays leave it alone, and only a kick-off wipes it. | Back to the start, which replaces the whole show. That the page gives the show the piece that's on the field. |
+| Every statistic is true of the record | Playing time, note counts, longest waits, partnerships and best partners. A leaderboard has everyone who has a score, once, best first, and its ties are counted exactly. The commentator's names and figures are those ones, for the beats that the heading names, and a tie is never called a lead. | That the page puts each figure and caption in its place, and the rest of the captions' words. |
+| A long-awaited only note gets a replay | The highlights are just the children whose one note followed a wait of 24 beats or more, longest wait first. A piece ends in the first one's replay, unless it's on Repeat and the sweep before had the same one, and any can be asked for at full time. Only that child shakes. Her replay goes through the true length of her note, with no gap or overlap, and doesn't end by itself before then. | That a replay slows down and does end, that its knocks are heard apart, and the close-up. |
 
-Bu Ratna's advice is checked on every call, so a swap that she offers does leave the smaller number of clashes that she names. That she finds one whenever there is one is only tested.
+The proofs are about calls that return, and they stop at the page's handlers, its views and Web Audio. The one about whose sound is synthesized also relies on Stet's experimental model of a page. The compiler checks that only the broadcast sends knocks to the speaker, and that only the speaker uses the browser's audio (package.stet).
 
-The tests listen at the `Speaker` port. Beyond it, they check only that Web Audio accepts the knocks. The sound has been measured, but nobody has yet judged it by ear.
+Some rules are checked on every call. A swap that Bu Ratna offers does leave the smaller number of clashes that she names, and a replay never runs backward. Counting the clashes, and that she finds a swap whenever there is one, are only tested.
+
+Most page tests listen at the `Speaker` port. Those in test/listening go beyond it: they record what the built page plays through Chromium's Web Audio, and compare its pitch, timing, loudness and side with the children on the screen. Their clock is made up, so they say nothing of a real device's delay. Whether the sound is warm and hollow isn't tested, and nobody has yet judged it by ear.
 
 ## What the brief left open
 
 - The tuning is the do-re-mi scale of school angklung sets, from C3 to D7. Colors all sound the same.
 - Paint on consecutive beats is one long note. New paint and swaps take effect at the next beat, and a beat is counted as it begins.
-- The statistics start afresh with each sweep, on Repeat too. A wait counts even if it never ends in a note.
-- "All piece" means the first three quarters, down to the dashed line. The replay comes at full time, since until then you could paint the child a second note. If several children qualify, the longest wait is shown, and the others can be chosen at full time. Repeat doesn't stop for the same replay twice running.
+- The statistics start afresh with each sweep, on Repeat too. A wait counts even if it never ends in a note. In a tie, the lower note comes first, or is the best partner.
+- "All piece" means the first three quarters, down to the dashed line. The replay comes at full time, since until then you could paint the child a second note. If several children qualify, the longest wait is shown, and the others can be chosen at full time. While Repeat is on, it doesn't stop for the same highlight two sweeps running.
 - While no piece is sounding, a child gives a short warm-up shake when she's picked or her lane is painted.
 - Two notes clash if they're a whole tone apart, or a semitone or a tritone apart in any octave.
-- Sound follows its frame by up to 50 ms plus the device's own delay, and the last knock rings for about 150 ms. A browser may allow no sound until the first click or tap is over. Hiding the tab pauses the piece.
+- Sound follows a shake by up to 70 ms plus the device's own delay, and the last knock rings for about 150 ms. A browser may allow no sound until the first click or tap is over. Hiding the tab pauses the piece.
 - A shared link replaces your saved piece only once you change it, and Undo brings yours back.
 
 ## The code
