@@ -25,7 +25,7 @@ The page is drawn and sounded a frame at a time, and the *record* lists who play
 | A child sounds exactly when she's seen shaking | A frame's knocks belong only to children who are shaking in it. Each has its right moment, and none that falls due is left out. The mix keeps them all, at a gain from 0.2 to 1. The time that's worked out for a frame's sound to start is within about 50 ms, for the first year that the page is open. | That the page draws those children, and passes those knocks, gains and times to Web Audio. That the sound is audible all through a shake and silent between shakes, and that none is saved up while the browser holds it back. |
 | Children shake wherever there's paint | A beat's players are just the children who have paint in their lanes as it begins. Each frame that the show plays shakes just those children, from where their notes had got to. Pausing stills them all. | That the beats keep time and the piece ends, where a stroke lands, and the drawing of the paint. |
 | Swaps never alter the picture | A swap leaves the picture as it was, trades the two children's parts, and changes nobody else's. | The clicks, drags and keys that ask for one, and Shuffle. |
-| The record is what was played | No beat ends until every child who's credited with it has had a knock in it, and nobody else shakes in it. Only playing adds to the record, and no earlier beat is rewritten. Pauses, warm-ups and replays leave it alone, and only a kick-off wipes it. | Back to the start, which replaces the whole show. That the page gives the show the piece that's on the field. |
+| The record is what was played | No beat ends until every child who's credited with it has had a knock in it, and nobody else shakes while it plays. Only playing adds to the record, and no earlier beat is rewritten. Pauses, warm-ups and replays leave it alone, and only a kick-off wipes it. | Back to the start, which replaces the whole show. That the page gives the show the piece that's on the field. |
 | Every statistic is true of the record | Playing time, note counts, longest waits, partnerships and best partners. A leaderboard has everyone who has a score, once, best first, and its ties are counted exactly. The commentator's names and figures are those ones, for the beats that the heading names, and a tie is never called a lead. | That the page puts each figure and caption in its place, and the rest of the captions' words. |
 | A long-awaited only note gets a replay | The highlights are just the children whose one note followed a wait of 24 beats or more, longest wait first. A piece ends in the first one's replay, unless it's on Repeat and the sweep before had the same one, and any can be asked for at full time. Only that child shakes. Her replay goes through the true length of her note, with no gap or overlap, and doesn't end by itself before then. | That a replay slows down and does end, that its knocks are heard apart, and the close-up. |
 
