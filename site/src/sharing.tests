@@ -1,5 +1,6 @@
-import test_tabs { css, open_blank_tab, open_tab }
+import test_tabs { BrowserTab, css, open_blank_tab, open_tab }
 import ./helpers { SilentSpeaker, open_bare_field, open_page, paint, player, shows_paint }
+import ./rules/picture { Picture, Spot }
 import ./sound/speaker { Speaker }
 
 with test_tabs, Speaker = SilentSpeaker {}
@@ -53,4 +54,56 @@ test "a link that was cut short says so" {
   tab = open_tab("/#....ppp")
   expect tab.has_text(css(".toast"), "cut short")
     and tab.attribute("Fish", "aria-pressed") == "true"
+}
+
+// The code of a piece whose only paint runs down from the top of one lane.
+fn code_of(lane: Int, beats: Int) -> Text {
+  var picture = Picture()
+  picture.stroke(Spot { lane, beat: 0 }, Spot { lane, beat: beats - 1 }, :turmeric)
+  Piece(picture).code()
+}
+
+fn open_own_piece() -> BrowserTab {
+  tab = open_bare_field()
+  paint(tab, 0, 0, 0)
+  expect is_kept(tab, code_of(0, 1))
+  tab
+}
+
+fn is_kept(tab: BrowserTab, code: Str) -> Bool {
+  tab.stored_keys(:local).any(key => (tab.stored(:local, key) else "").contains(code))
+}
+
+test "trying a swap on a friend's piece doesn't cost anybody her own" {
+  tab = open_own_piece()
+  tab.visit("/#{code_of(5, 1)}")
+  tab.click(player(:asep))
+  tab.click(player(:euis))
+  expect is_kept(tab, code_of(0, 1))
+}
+
+test "nor does going between the two pieces with Undo and Redo" {
+  tab = open_own_piece()
+  tab.visit("/#{code_of(5, 1)}")
+  tab.click("Undo")
+  tab.click("Redo")
+  expect shows_paint(tab, [(5, 0, 1)]) and is_kept(tab, code_of(0, 1))
+}
+
+test "a tab that slept through another's painting doesn't save over it" {
+  tab = open_own_piece()
+  for key in tab.stored_keys(:local) {
+    painted = tab.stored(:local, key)?.replace(code_of(0, 1), code_of(0, 20))
+    tab.store(:local, key, painted, is_heard: false)
+  }
+
+  paint(tab, 0, 1, 1)
+  expect is_kept(tab, code_of(0, 2)) and is_kept(tab, code_of(0, 20))
+}
+
+test "Undo doesn't erase what was painted in another tab" {
+  (first, second) = (open_own_piece(), open_page())
+  paint(second, 0, 1, 19)
+  first.press("ctrl+z")
+  expect is_kept(first, code_of(0, 20))
 }
