@@ -107,3 +107,40 @@ test "Undo doesn't erase what was painted in another tab" {
   first.press("ctrl+z")
   expect is_kept(first, code_of(0, 20))
 }
+
+// Her own piece is in lane 0, and each friend's is in another.
+type FriendsLane = Int where 1 <= it <= 2
+type Move = add_paint | undo | redo | follow_link(FriendsLane) | reload | change_tab
+type Moves = List<Move> where it.size <= 10
+
+// The lane and the length of the one streak on the field.
+fn streak_in(tab: BrowserTab) -> (Int, Int) {
+  [some(lane), some(beats)] = ["x", "height"].map(it => tab.attribute(css(".paint"), it)?.to_int())
+    else panic("a streak has a place")
+  (lane, beats)
+}
+
+test "what a person has made is kept until she changes that very piece" (moves: Moves) {
+  set_time_limit(300s)
+  var tabs = [open_own_piece(), open_page()], made: List<(Int, Int)> = [(0, 1)]
+  tabs[0].reload()
+  for move in moves {
+    tab = tabs[0]
+    before = streak_in(tab)
+    match move {
+      :add_paint => paint(tab, before.0, before.1, before.1)
+      :undo => tab.press("ctrl+z")
+      :redo => tab.press("ctrl+shift+z")
+      :follow_link(lane) => tab.visit("/#{code_of(lane, 1)}")
+      :reload => tab.reload()
+      :change_tab => tabs.reverse()
+    }
+
+    after = streak_in(tab)
+    if move is :add_paint | :undo | :redo and after.0 == before.0 and after != before {
+      made = made.filter(it => it != before) + [after]
+    }
+
+    for (lane, beats) in made { expect is_kept(tab, code_of(lane, beats)) }
+  }
+}
