@@ -2,6 +2,7 @@
 import ./broadcast
 import ./rules/lineup { lane_count }
 import ./rules/picture { Picture, Spot, beat_count }
+import ./rules/piece { Piece }
 import ./sound/speaker { Speaker }
 import ./studio
 
@@ -40,9 +41,14 @@ pub fn release(event: PointerEvent) {
   Speaker.wake()
 }
 
-// A replay would hide the new picture, so these two end it.
+// A replay would hide the new picture, so these three end it.
 pub fn load(picture: Picture) {
   studio.set_picture(picture)
+  broadcast.skip_replay()
+}
+
+pub fn open_saved(piece: Piece) {
+  studio.open_saved(piece)
   broadcast.skip_replay()
 }
 

@@ -26,7 +26,7 @@ task open_link {
     kind: :warning,
   )
 
-  studio.adopt(shared)
+  studio.open_shared(shared)
 
   // Once the piece has changed, a reload has to bring back the change and not the link.
   await until studio.piece != shared

@@ -1,4 +1,4 @@
-import test_tabs { BrowserTab, css, open_blank_tab, open_tab }
+import test_tabs { BrowserTab, css, open_blank_tab, open_tab, role }
 import ./helpers { SilentSpeaker, open_bare_field, open_page, paint, player, shows_paint }
 import ./rules/picture { Picture, Spot }
 import ./sound/speaker { Speaker }
@@ -16,7 +16,8 @@ test "the picture and the lineup outlast a reload" {
 
 test "a damaged save gives way to the fish" {
   tab = open_blank_tab()
-  tab.store(:local, "piece", `"nonsense"`)
+  (key, text) = each(("piece", `"nonsense"`), ("shelf", "nonsense"), ("shelf", `{"codes":["?"]}`))
+  tab.store(:local, key, text)
   tab.visit("/")
   expect tab.attribute("Fish", "aria-pressed") == "true"
 }
@@ -28,7 +29,7 @@ test "two tabs build on each other's changes" {
   expect first.attribute("Kite", "aria-pressed") == "true" and first.is_enabled("Low to high")
 }
 
-test "a link shows a friend the piece, and replaces her own only once she changes it" {
+test "a link shows a friend the piece, which is saved only once she changes it" {
   tab = open_page()
   tab.click("Kite")
   tab.click(player(:asep))
@@ -74,12 +75,43 @@ fn is_kept(tab: BrowserTab, code: Str) -> Bool {
   tab.stored_keys(:local).any(key => (tab.stored(:local, key) else "").contains(code))
 }
 
+fn open_other_piece(tab: BrowserTab) {
+  tab.click("My other pieces")
+  expect tab.texts(role(:menuitem)) == ["Piece 1"]
+  tab.click("Piece 1")
+}
+
+test "a piece that an earlier version saved is opened, and changing it leaves no copies" {
+  tab = open_blank_tab()
+  tab.store(:local, "piece", "\"{code_of(0, 1)}\"")
+  tab.visit("/")
+  paint(tab, 0, 1, 1)
+  paint(tab, 0, 2, 2)
+  tab.click("Undo")
+  tab.reload()
+  expect shows_paint(tab, [(0, 0, 2)]) and not tab.is_visible("My other pieces")
+}
+
+test "tabs that show different pieces leave each other alone" {
+  (own, friends) = (open_own_piece(), open_tab("/#{code_of(5, 1)}"))
+  paint(own, 0, 1, 1)
+  paint(friends, 5, 1, 2)
+  expect shows_paint(own, [(0, 0, 2)]) and shows_paint(friends, [(5, 0, 3)])
+}
+
 test "trying a swap on a friend's piece doesn't cost anybody her own" {
   tab = open_own_piece()
   tab.visit("/#{code_of(5, 1)}")
   tab.click(player(:asep))
   tab.click(player(:euis))
   expect is_kept(tab, code_of(0, 1))
+
+  tab.reload()
+  open_other_piece(tab)
+  tab.reload()
+  expect shows_paint(tab, [(0, 0, 1)]) and tab.is_visible("Asep, C3, lane 1")
+  open_other_piece(tab)
+  expect shows_paint(tab, [(5, 0, 1)]) and tab.is_visible("Euis, D7, lane 1")
 }
 
 test "nor does going between the two pieces with Undo and Redo" {

@@ -4,23 +4,36 @@ import extra/undo { History }
 import ./rules/lineup { Lineup }
 import ./rules/picture { Color, Picture, Spot }
 import ./rules/piece { Piece }
+import ./rules/shelf { Shelf }
 import ./rules/starters { Starter }
 import ./rules/team { Child }
 
 const first_color = Color.turmeric
 
-live saved = storage.slot("piece", "", on.outside_change: follow_other_tab())
+// The page once kept a single piece, in this slot.
+live only_piece = storage.slot("piece", "")
+live shelf = storage.slot("shelf", Shelf(@only_piece.found), on.outside_change: follow_other_tab())
+live saved_pieces = @shelf.value.pieces()
 
-pub var piece = Piece.from_code(@saved.value) else Piece(Starter.fish.picture())
+pub var piece = @saved_pieces.first() else Piece(Starter.fish.picture())
 
 // This is none for the eraser.
 pub var brush: Color? = first_color
 
-var history = History<Piece>.new(max_steps: 200)
+// Undo can go back to a piece that was open earlier. `opening` counts the times that one has been
+// opened, so versions of the same piece have the same number.
+data Version { piece: Piece, opening: Int }
+
+var history = History<Version>.new(max_steps: 200)
+var opening = 0
+
+// Whether the piece is in this tab alone, as a link's is until it's changed.
+var is_unsaved = false
 
 // The piece as it was after the last finished step. It differs only during a stroke.
 pub var settled = @piece
 
+pub live other_pieces = @saved_pieces.filter(other => other != @settled)
 pub live can_undo = @history.can_undo() or @piece != @settled
 pub live can_redo = @history.can_redo()
 
@@ -31,26 +44,47 @@ pub fn paint(from: Spot, to: Spot) { @piece.picture.stroke(from, to, @brush) }
 
 pub fn finish_step() {
   if @piece == @settled { return }
-  @history.record(@settled)
-  settle()
+  @history.record(settled_version())
+  settle(Version { piece: @piece, opening: @opening })
 }
 
-fn settle() {
-  @settled = @piece
-  @saved.set(@piece.code())
+fn settled_version() -> Version { Version { piece: @settled, opening: @opening } }
+
+fn put_on_field(version: Version) {
+  @piece = version.piece
+  @settled = version.piece
+  @opening = version.opening
 }
 
-// Takes up a piece from elsewhere, as a step that can be undone. It isn't saved until it's changed,
-// so that looking at a friend's link doesn't cost anybody their own picture.
-pub fn adopt(other: Piece) {
+fn settle(version: Version) {
+  made_from = if version.opening == @opening { @settled.code() } else { none }
+  @shelf.change(it => it.put(version.piece.code(), made_from))
+  @is_unsaved = @shelf.has_failed
+  put_on_field(version)
+}
+
+// Opening another piece is a step that can be undone.
+fn begin_opening(other: Piece) -> Version {
+  finish_step()
+  @history.record(settled_version())
+  Version { piece: other, opening: @opening + 1 }
+}
+
+pub fn open_saved(other: Piece) { settle(begin_opening(other)) }
+
+pub fn open_shared(other: Piece) {
   if other == @piece { return }
-  @history.record(@piece)
-  @piece = other
-  @settled = other
+  put_on_field(begin_opening(other))
+  @is_unsaved = true
 }
 
+// If another tab has changed this very piece, this one goes on from there. Its own steps can't be
+// undone after that, since they would take the other tab's work with them.
 fn follow_other_tab() {
-  if Piece.from_code(@saved.value) is some(other) { adopt(other) }
+  if @is_unsaved or @saved_pieces.has(@settled) { return }
+  latest = @saved_pieces.first() else return
+  @history.clear()
+  put_on_field(Version { piece: latest, opening: @opening })
 }
 
 fn change_piece(change: fn(edit Piece)) {
@@ -75,10 +109,12 @@ pub fn clear_field() {
 
 pub fn undo() {
   finish_step()
-  if @history.undo(edit @piece) { settle() }
+  var version = settled_version()
+  if @history.undo(edit version) { settle(version) }
 }
 
 pub fn redo() {
   finish_step()
-  if @history.redo(edit @piece) { settle() }
+  var version = settled_version()
+  if @history.redo(edit version) { settle(version) }
 }

@@ -3,7 +3,7 @@ import ../broadcast
 import ../painting
 import ../rules/highlights { long_wait }
 import ../rules/lineup { lane_count }
-import ../rules/picture { beat_count }
+import ../rules/picture { Picture, beat_count }
 import ../studio
 import ./close_up { CloseUp }
 import ./playhead { Playhead }
@@ -29,7 +29,7 @@ pub view Field() {
       on.keydown={painting.press_key(event)}
     >
       <Grass/>
-      <Paint/>
+      <Paint picture={studio.piece.picture}/>
       <Cursor/>
     </svg>
     if studio.piece.picture.is_blank() {
@@ -48,10 +48,8 @@ view Grass() {
   for lane in 1..lane_count { <path class="lane-line" d="M {lane} 0 V {beat_count}"/> }
 }
 
-view Paint() {
-  live picture = studio.piece.picture
-
-  for streak in @picture.streaks() key (streak.lane, streak.first_beat) {
+pub view Paint(picture: Picture) {
+  for streak in picture.streaks() key (streak.lane, streak.first_beat) {
     <rect
       class="paint"
       x={streak.lane}

@@ -4,6 +4,7 @@ import ../rules/starters { Starter }
 import ../sharing
 import ../studio
 import ./help { Help }
+import ./other_pieces { OtherPieces }
 import ./toolbar { Tool }
 
 pub view Masthead() {
@@ -14,6 +15,7 @@ pub view Masthead() {
         "Paint the field and press Play. Swap two children, and the same picture plays a new tune."
       </p>
     </hgroup>
+    <OtherPieces/>
     <div class="segmented" role="group" aria-label="Starter pictures">
       for starter in Starter.all { <StarterButton starter={starter}/> }
     </div>
