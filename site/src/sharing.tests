@@ -1,3 +1,4 @@
+import random
 import test_tabs { BrowserTab, css, open_blank_tab, open_tab, role }
 import ./helpers { SilentSpeaker, open_bare_field, open_page, paint, player, shows_paint }
 import ./rules/picture { Picture, Spot }
@@ -140,10 +141,7 @@ test "Undo doesn't erase what was painted in another tab" {
   expect is_kept(first, code_of(0, 20))
 }
 
-// Her own piece is in lane 0, and each friend's is in another.
-type FriendsLane = Int where 1 <= it <= 2
-type Move = add_paint | undo | redo | follow_link(FriendsLane) | reload | change_tab
-type Moves = List<Move> where it.size <= 10
+type Move = add_paint | undo | redo | follow_link | reload | change_tab
 
 // The lane and the length of the one streak on the field.
 fn streak_in(tab: BrowserTab) -> (Int, Int) {
@@ -152,18 +150,20 @@ fn streak_in(tab: BrowserTab) -> (Int, Int) {
   (lane, beats)
 }
 
-test "what a person has made is kept until she changes that very piece" (moves: Moves) {
+// Her own piece is in lane 0, and her friends' are in lanes 1 and 2.
+test "what a person has made is kept until she changes that very piece" {
   set_time_limit(300s)
   var tabs = [open_own_piece(), open_page()], made: List<(Int, Int)> = [(0, 1)]
+  var rng = random.new(each(1, 2, 3))
   tabs[0].reload()
-  for move in moves {
-    tab = tabs[0]
+  for _ in 0..30 {
+    (tab, move) = (tabs[0], Move.all[rng.below(Move.all.size)])
     before = streak_in(tab)
     match move {
       :add_paint => paint(tab, before.0, before.1, before.1)
       :undo => tab.press("ctrl+z")
       :redo => tab.press("ctrl+shift+z")
-      :follow_link(lane) => tab.visit("/#{code_of(lane, 1)}")
+      :follow_link => tab.visit("/#{code_of(1 + rng.below(2), 1)}")
       :reload => tab.reload()
       :change_tab => tabs.reverse()
     }
