@@ -103,6 +103,12 @@ test "on repeat, a highlight that was lost for a sweep is replayed when it comes
   expect show.phase is :replay(_)
 }
 
+test "on repeat, a second child who earns a replay gets it, though she waited less" {
+  var show = after_first_replay(piece_of([(:nia, 31, 31)]))
+  finish_sweep(edit show, piece_of([(:nia, 31, 31), (:siti, 26, 26)]), on_repeat)
+  expect show.phase is :replay(replay) and replay.highlight.child == :siti
+}
+
 type Step =
   | frames(u8)
   | play_or_pause
