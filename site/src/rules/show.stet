@@ -133,6 +133,11 @@ pub fn Show.advance(edit self, piece: Piece, settings: Settings, time: Duration)
       }
   }
 
+  // No sweep ends without a replay while a child is still owed one.
+  claim if old @phase is :playing and old @performance.is_over() and @phase is not :replay(_) {
+    every found in highlights_of(old @performance.played) { old @replayed == found }
+  }
+
   match @phase {
     :playing if @performance.is_over() => @end_piece(settings.repeats)
     :playing => @frame = @performance.advance(piece, settings.pace, time)
