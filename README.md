@@ -27,7 +27,7 @@ The page is drawn and sounded a frame at a time, and the *record* lists who play
 | Swaps never alter the picture | A swap leaves the picture as it was, trades the two children's parts, and changes nobody else's. | The clicks, drags and keys that ask for one, and Shuffle. |
 | The record is what was played | No beat ends until every child who's credited with it has had a knock in it, and nobody else shakes while it plays. Only playing adds to the record, and no earlier beat is rewritten. Pauses, warm-ups and replays leave it alone, and only a kick-off wipes it. | Back to the start, which replaces the whole show. That the page gives the show the piece that's on the field. |
 | Every statistic is true of the record | Playing time, note counts, longest waits, partnerships and best partners. A leaderboard has everyone who has a score, once, best first, and its ties are counted exactly. The commentator's names and figures are those ones, for the beats that the heading names, and a tie is never called a lead. | That the page puts each figure and caption in its place, and the rest of the captions' words. |
-| A long-awaited only note gets a replay | The highlights are just the children whose one note followed a wait of 24 beats or more, longest wait first. A piece ends in the first one's replay, unless it's on Repeat and the sweep before had the same one, and any can be asked for at full time. Only that child shakes. Her replay goes through the true length of her note, with no gap or overlap, and doesn't end by itself before then. | That a replay slows down and does end, that its knocks are heard apart, and the close-up. |
+| A long-awaited only note gets a replay | The highlights are just the children whose one note followed a wait of 24 beats or more, longest wait first. A piece ends in the first one's replay, and any can be asked for at full time. On Repeat, each sweep ends in the first that hasn't been replayed yet. Only that child shakes. Her replay goes through the true length of her note, with no gap or overlap, and doesn't end by itself before then. | That a replay slows down and does end, that its knocks are heard apart, and the close-up. |
 | A saved piece is kept until you change that very piece | A save keeps the new piece, and removes only the one that it's told the new one was made from. | That the page names the right one, through links, Undo, reloads and other tabs, and that a piece reads back. |
 
 The proofs are about calls that return, and they stop at the page's handlers, its views and Web Audio. The one about whose sound is synthesized also relies on Stet's experimental model of a page. The compiler checks that only the broadcast sends knocks to the speaker, and that only the speaker uses the browser's audio (package.stet).
@@ -41,7 +41,7 @@ Most page tests listen at the `Speaker` port. Those in test/listening go beyond 
 - The tuning is the do-re-mi scale of school angklung sets, from C3 to D7. Colors all sound the same.
 - Paint on consecutive beats is one long note. New paint and swaps take effect at the next beat, and a beat is counted as it begins.
 - The statistics start afresh with each sweep, on Repeat too. A wait counts even if it never ends in a note. In a tie, the lower note comes first, or is the best partner.
-- "All piece" means the first three quarters, down to the dashed line. The replay comes at full time, since until then you could paint the child a second note. If several children qualify, the longest wait is shown, and the others can be chosen at full time. While Repeat is on, it doesn't stop for the same highlight two sweeps running.
+- "All piece" means the first three quarters, down to the dashed line. The replay comes at full time, since until then you could paint the child a second note. If several children qualify, the longest wait is shown, and the others can be chosen at full time. While Repeat is on they take turns, one to a sweep, and a note that stays the same is replayed only once.
 - While no piece is sounding, a child gives a short warm-up shake when she's picked or her lane is painted.
 - Two notes clash if they're a whole tone apart, or a semitone or a tritone apart in any octave.
 - Sound follows a shake by up to 70 ms plus the device's own delay, and the last knock rings for about 150 ms. A browser may allow no sound until the first click or tap is over. Hiding the tab pauses the piece.

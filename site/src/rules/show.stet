@@ -16,8 +16,8 @@ pub type Show {
   pub readonly phase: Phase = :ready,
   pub readonly performance: Performance = Performance(),
   pub readonly frame: Frame = Frame {},
-  // The highlight of the last sweep to end since Play was pressed. It's none again at full time.
-  replayed: Highlight? = none,
+  // Those of the last sweep's highlights that have had their replay. Play and full time empty it.
+  replayed: List<Highlight> = [],
 }
   claim suits(@phase, @performance)
   // Nobody shakes in a piece unless it's on the record, or in a replay unless it's hers.
@@ -31,6 +31,12 @@ pub type Show {
   // Only playing adds to the record, and only a kick-off wipes it.
   claim every method except [advance] {
     identical(@performance, old @performance) or @has_just_kicked_off()
+  }
+  // Nothing counts as replayed until its replay has begun.
+  claim every method {
+    every found in @replayed {
+      (old @replayed).has(found) or (@phase is :replay(replay) and replay.highlight == found)
+    }
   }
 
 // A replay is always of a note that really was a child's only one, in a piece that's over.
@@ -73,14 +79,14 @@ pub fn Show.play_or_pause(edit self) {
   claim if old @phase is :playing | :paused {
     identical(@performance, old @performance)
   } else {
-    @has_just_kicked_off() and @replayed is none
+    @has_just_kicked_off() and @replayed.is_empty()
   }
 
   match @phase {
     :playing => @enter(:paused)
     :paused => @enter(:playing)
     else => {
-      @replayed = none
+      @replayed = []
       @kick_off()
     }
   }
@@ -119,12 +125,12 @@ pub fn Show.advance(edit self, piece: Piece, settings: Settings, time: Duration)
       and every shake in @frame.shakes { (old @frame).is_shaking(shake.child) }
   }
 
-  // A piece ends in its longest wait's replay. The one exception is on Repeat, if the sweep just
-  // before had that very highlight.
+  // A piece ends in its longest wait's replay. On Repeat, that's of those still to be replayed.
   claim if old @phase is :playing and old @performance.is_over() {
-    spec best = highlights_of(old @performance.played).first()
-    @replayed == best
-      and if best is some(found) and not (settings.repeats and old @replayed == best) {
+    spec earned = highlights_of(old @performance.played)
+    spec due = earned.first_where(it => not (settings.repeats and (old @replayed).has(it)))
+    @replayed.all(it => earned.has(it))
+      and if due is some(found) {
         @phase == :replay(Replay(found))
       } else if settings.repeats {
         @has_just_kicked_off()
@@ -135,7 +141,7 @@ pub fn Show.advance(edit self, piece: Piece, settings: Settings, time: Duration)
 
   // No sweep ends without a replay while a child is still owed one.
   claim if old @phase is :playing and old @performance.is_over() and @phase is not :replay(_) {
-    every found in highlights_of(old @performance.played) { old @replayed == found }
+    every found in highlights_of(old @performance.played) { (old @replayed).has(found) }
   }
 
   match @phase {
@@ -168,18 +174,16 @@ fn replayed_on(take replay: Replay, time: Duration) -> (Replay, Frame) {
 }
 
 // A replay waits for the end, since only then is it certain that a note was a child's only one. A
-// piece that's on repeat doesn't stop for the same replay twice running.
+// piece that's on repeat shows one after each sweep, until every child has had hers.
 fn Show.end_piece(edit self, repeats: Bool) {
   proved require @performance.is_over()
 
-  best = highlights_of(@performance.played).first()
-  is_stale = repeats and @replayed == best
-  @replayed = best
-  if best is some(highlight) and not is_stale {
-    @enter(:replay(Replay(highlight)))
-  } else {
-    @go_on(repeats)
-  }
+  earned = highlights_of(@performance.played)
+  due = earned.first_where(it => not (repeats and @replayed.has(it)))
+  @replayed.retain(it => earned.has(it))
+  highlight = due else return @go_on(repeats)
+  @enter(:replay(Replay(highlight)))
+  @replayed.push(highlight)
 }
 
 // Shows a child's highlight on request.
@@ -198,14 +202,14 @@ pub fn Show.watch(edit self, child: Child) {
 pub fn Show.end_replay(edit self, repeats: Bool) {
   claim repeats or identical(@performance, old @performance)
 
-  if @phase is :replay(_) { @go_on(repeats and @replayed is not none) }
+  if @phase is :replay(_) { @go_on(repeats and not @replayed.is_empty()) }
 }
 
 fn Show.go_on(edit self, repeats: Bool) {
   proved require @performance.is_over()
 
   if repeats { return @kick_off() }
-  @replayed = none
+  @replayed = []
   @enter(:full_time)
 }
 

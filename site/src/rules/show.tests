@@ -109,6 +109,21 @@ test "on repeat, a second child who earns a replay gets it, though she waited le
   expect show.phase is :replay(replay) and replay.highlight.child == :siti
 }
 
+test "on repeat, the children take turns, and then the piece stops for none of them" {
+  piece = piece_of([(:siti, 26, 26), (:nia, 31, 31), (:ujo, 28, 28)])
+  var show = after_first_replay(piece)
+  for child in [Child.ujo, :siti] {
+    finish_sweep(edit show, piece, on_repeat)
+    expect show.phase is :replay(replay) and replay.highlight.child == child
+    show.end_replay(true)
+  }
+
+  for _ in 0..2 {
+    finish_sweep(edit show, piece, on_repeat)
+    expect show.phase is :playing
+  }
+}
+
 type Step =
   | frames(u8)
   | play_or_pause
