@@ -1,5 +1,5 @@
-import test_tabs { css, role }
-import ./helpers { SilentSpeaker, open_bare_field, open_page, player, point_at, shows_paint }
+import test_tabs { css, role, wait }
+import ./helpers { SilentSpeaker, open_bare_field, open_page, paint, player, point_at, shows_paint }
 import ./sound/speaker { Speaker }
 
 with test_tabs, Speaker = SilentSpeaker {}
@@ -15,6 +15,29 @@ test "Space plays and pauses, but still presses a button that the keys have reac
   tab.click("Shuffle")
   tab.press("space")
   expect tab.is_visible("Pause")
+}
+
+test "Space plays the new tune after a swap" {
+  tab = open_page()
+  tab.click(player(:asep))
+  tab.click(player(:euis))
+  tab.press("space")
+  expect tab.is_visible("Pause") and tab.attribute(player(:euis), "aria-pressed") == "false"
+}
+
+test "Space chooses a replay from a menu that was opened by a click" {
+  set_time_limit(120s)
+  tab = open_bare_field()
+  paint(tab, 0, 24, 24)
+  paint(tab, 7, 31, 31)
+  tab.click("Sprint")
+  tab.click("Play")
+  wait(8s)
+  tab.click("Skip replay")
+  tab.click("2 replays")
+  tab.press("end")
+  tab.press("space")
+  expect tab.texts(css(".count h2")) == ["Asep"]
 }
 
 test "Escape calls off a swap, even in the middle of a drag" {
