@@ -1,5 +1,7 @@
 import test_tabs { css, role, wait }
 import ./helpers { SilentSpeaker, open_bare_field, open_page, paint, player, point_at, shows_paint }
+import ./rules/piece { Piece }
+import ./rules/starters { Starter }
 import ./sound/speaker { Speaker }
 
 with test_tabs, Speaker = SilentSpeaker {}
@@ -38,6 +40,45 @@ test "Space chooses a replay from a menu that was opened by a click" {
   tab.press("end")
   tab.press("space")
   expect tab.texts(css(".count h2")) == ["Asep"]
+}
+
+test "whichever part of the page was clicked, Space plays" {
+  set_time_limit(120s)
+  tab = open_page()
+  parts = [
+    "Kite", "Sprint", css("[aria-label=Sky]"), css(".picture"), css(".assistant button"), "Shuffle",
+    "Lane", css("h1"), player(:siti),
+  ]
+  for part in parts {
+    // Down only scrolls or moves the brush, so the focus stays where the click put it.
+    for keys in ["space", "down space"] {
+      tab.click(part)
+      for key in keys.words() { tab.press(key) }
+      expect (part, keys, tab.texts(css(".play"))) == (part, keys, ["Pause"])
+      tab.click(css(".play"))
+    }
+  }
+}
+
+test "whichever key has moved the focus since a click, Space presses what it reached" {
+  set_time_limit(120s)
+  tab = open_page()
+  tab.click("Kite")
+  tab.visit("/#{Piece(Starter.bicycle.picture()).code()}")
+  for (part, keys) in [
+    ("My other pieces", "up down home end"),
+    (player(:siti), "left right home end"),
+    ("Shuffle", "tab"),
+  ] {
+    for key in keys.words() {
+      tab.click(part)
+      before = tab.stored(:local, "shelf")
+      tab.press(key)
+      tab.press("space")
+      expect (part, key, tab.texts(css(".play"))) == (part, key, ["Play"])
+      expect tab.stored(:local, "shelf") != before
+    }
+  }
 }
 
 test "Escape calls off a swap, even in the middle of a drag" {
