@@ -14,7 +14,7 @@ import ./views/touchline { Touchline }
 with Speaker = WebSpeaker {}
 
 view Page() {
-  <main on.keydown={keys.press(event)} on.pointerdown={keys.notice_click()}>
+  <main on.keydown={keys.press(event)} on.pointerup={keys.notice_click()}>
     <Masthead/>
     <Toolbar/>
     <section class="stage" aria-label="The sports field">

@@ -1,5 +1,6 @@
 // The keyboard shortcuts.
 import browser
+import widgets/list_keys
 import widgets/shortcuts { Command }
 import ./broadcast
 import ./coaching
@@ -19,15 +20,21 @@ var listener = shortcuts.Listener()
 // Whether the focus is where it is only because of a click.
 var follows_click = false
 
+// Call this as the pointer lifts. A press on a child may start a drag, and doesn't bubble.
 pub fn notice_click() { @follows_click = true }
 
 // Space has to press a button that was reached by the keys. After a click, it's free to play.
 fn is_for_button(event: KeyEvent) -> Bool {
-  event.key == " " and not @follows_click and document.active_element?.tag_name == "BUTTON"
+  focused = document.active_element else return false
+  is_in_menu = focused.closest("[role=menu]") is not none
+  event.key == " " and (is_in_menu or (focused.tag_name == "BUTTON" and not @follows_click))
 }
 
 pub fn press(event: KeyEvent) {
-  if event.key == "Tab" or event.key.starts_with("Arrow") { @follows_click = false }
+  if event.key == "Tab" or list_keys.move_for(event.key, :row) is not none {
+    @follows_click = false
+  }
+
   if is_for_button(event) { return }
   shortcut = @listener.press(event, commands) else return
   match shortcut {

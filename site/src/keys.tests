@@ -21,10 +21,15 @@ test "Space plays and pauses, but still presses a button that the keys have reac
 
 test "Space plays the new tune after a swap" {
   tab = open_page()
-  tab.click(player(:asep))
-  tab.click(player(:euis))
+  if each("click", "drag") == "drag" {
+    tab.drag(player(:asep), player(:euis))
+  } else {
+    tab.click(player(:asep))
+    tab.click(player(:euis))
+  }
+
   tab.press("space")
-  expect tab.is_visible("Pause") and tab.attribute(player(:euis), "aria-pressed") == "false"
+  expect tab.is_visible("Pause") and tab.count(css(".player[aria-pressed=true]")) == 0
 }
 
 test "Space chooses a replay from a menu that was opened by a click" {
@@ -65,6 +70,7 @@ test "whichever key has moved the focus since a click, Space presses what it rea
   tab = open_page()
   tab.click("Kite")
   tab.visit("/#{Piece(Starter.bicycle.picture()).code()}")
+  tab.click("Shuffle")
   for (part, keys) in [
     ("My other pieces", "up down home end"),
     (player(:siti), "left right home end"),
