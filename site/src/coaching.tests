@@ -49,6 +49,16 @@ test "dragging a child onto another swaps them, and dropping her off the field d
   expect tab.is_visible("Asep, C3, lane 1") and tab.count(css(".player[aria-pressed=true]")) == 0
 }
 
+test "a second click that slips a few pixels still makes the swap" {
+  tab = open_page()
+  tab.click(player(:asep))
+  tab.point_at(player(:euis), 10.0, 40.0)
+  tab.pointer_down()
+  tab.point_at(player(:euis), 10.0, 46.0)
+  tab.pointer_up()
+  expect tab.count(css("[aria-label='Euis, D7, lane 1']")) == 1
+}
+
 test "the arrow keys follow the lineup as it stands" {
   tab = open_page()
   tab.focus(player(:asep))
