@@ -19,6 +19,10 @@ pub view Touchline() {
   var carried_to = 0.0
   var was_dragged = false
 
+  // A drag that never leaves the child's lane is only an unsteady click.
+  var has_left_lane = false
+  var picked_before_drag: Child? = none
+
   live drag = dragging.drag<Child>(
     on.lift: lift(value),
     on.follow: follow(),
@@ -39,6 +43,8 @@ pub view Touchline() {
 
   fn lift(child: Child) {
     @was_dragged = true
+    @has_left_lane = false
+    @picked_before_drag = coaching.picked
     coaching.pick(child)
     follow()
   }
@@ -50,11 +56,16 @@ pub view Touchline() {
     @carried_to = (lanes - 0.5).clamp(0.0, F64(lane_count - 1))
     lane = if 0.0 <= y <= stage.height { lanes.floor().to_int(0, lane_count - 1) } else { none }
     @drop_target = lane.map(it => studio.piece.lineup.child_in(it))
+    if @drop_target != coaching.picked { @has_left_lane = true }
   }
 
   fn put_down() {
     carried = coaching.picked else return
-    coaching.substitute(carried, @drop_target else carried)
+    if @has_left_lane {
+      coaching.substitute(carried, @drop_target else carried)
+    } else if @picked_before_drag is some(first) {
+      coaching.substitute(first, carried)
+    }
   }
 
   fn move_focus(event: KeyEvent) {
