@@ -66,6 +66,16 @@ test "a second finger paints nothing, and an interrupted stroke can be undone" {
   expect shows_paint(tab, [(2, 2, 5)])
 }
 
+test "lifting a second finger leaves no gap in a stroke" {
+  tab = open_bare_field()
+  field = css(".picture")
+  tab.finger_down(field, 2.5, 0.5)
+  tab.finger_down(field, 20.5, 20.5, finger: 2)
+  tab.finger_up(finger: 2)
+  tab.finger_move(field, 2.5, 31.5)
+  expect shows_paint(tab, [(2, 0, 32)])
+}
+
 test "the keys paint too" {
   tab = open_bare_field()
   tab.focus(css(".picture"))
