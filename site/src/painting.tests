@@ -76,6 +76,25 @@ test "lifting a second finger leaves no gap in a stroke" {
   expect shows_paint(tab, [(2, 0, 32)])
 }
 
+type Distraction = finger_rests | finger_slides_off | finger_taps | focus_leaves
+
+test "a stroke is whole, whatever else happens on the field meanwhile" {
+  (tab, field) = (open_bare_field(), css(".picture"))
+  tab.focus(field)
+  tab.finger_down(field, 2.5, 0.5)
+  tab.finger_down(field, 20.5, 20.5, finger: 2)
+  match Distraction.all[each(0..4)] {
+    :finger_rests => {}
+    :finger_slides_off => tab.finger_move(field, 20.5, 34.0, finger: 2)
+    :finger_taps => tab.finger_up(finger: 2)
+    :focus_leaves => tab.press("tab")
+  }
+
+  tab.finger_move(field, 2.5, 31.5)
+  tab.finger_up()
+  expect shows_paint(tab, [(2, 0, 32)]) and tab.count(css(".cursor")) == 0
+}
+
 test "the keys paint too" {
   tab = open_bare_field()
   tab.focus(css(".picture"))
