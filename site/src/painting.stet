@@ -57,7 +57,10 @@ pub fn clear() {
   broadcast.skip_replay()
 }
 
-pub fn hide_cursor() { @cursor = none }
+// A stroke goes on from the cursor, so that stays until the stroke ends.
+pub fn hide_cursor() {
+  if @pointer_id is none { @cursor = none }
+}
 
 pub fn press_key(event: KeyEvent) {
   (across, down) = step_for(event.key) else return
