@@ -23,6 +23,17 @@ test "after a swap, the same paint is played by the other child, on her own note
   expect tab.is_visible("Asep, C3, lane 1") and shows_paint(tab, [(0, 0, 4)])
 }
 
+test "a swap in the middle of a beat puts no spot on the picture" {
+  tab = open_bare_field()
+  paint(tab, 0, 0, 3)
+  tab.click("Play")
+  wait(200ms)
+  expect tab.count(css(".lit-spot[x='0']")) == 1
+  tab.click(player(:asep))
+  tab.click(player(:euis))
+  expect shaking(tab) == ["Asep"] and tab.count(css(".lit-spot[x='29']")) == 0
+}
+
 test "clicking a child twice swaps nobody" {
   tab = open_page()
   tab.click(player(:siti))
