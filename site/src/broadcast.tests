@@ -1,7 +1,7 @@
 import test_tabs { becomes_true, css, wait }
 import ./helpers {
   SilentSpeaker, caption, listen, names_in, open_bare_field, open_page, open_trio, paint, player,
-  shaking,
+  shaking, shows_paint_at,
 }
 import ./sound/speaker { Speaker }
 
@@ -28,6 +28,20 @@ test "the children shake where the playhead crosses paint, and stop at the end" 
 
   wait(30s)
   expect shaking(tab).is_empty() and tab.is_visible("Play")
+}
+
+test "the playhead lights only paint, whatever is changed in the middle of a beat" {
+  tab = open_page()
+  tab.click("Stroll")
+  tab.click("Play")
+  wait(3s)
+  expect tab.count(css(".lit-spot[y='5']")) == 6
+  tab.click(each("Shuffle", "Kite", "Clear field"))
+  expect tab.texts(css(".clock")) == ["Beat 6 of 32"]
+  for lane in 0..30 {
+    if tab.count(css(".lit-spot[x='{lane}']")) == 0 { continue }
+    expect shows_paint_at(tab, lane, 5)
+  }
 }
 
 test "a pause stills everyone, and the piece resumes where it was" {

@@ -57,6 +57,16 @@ pub fn shows_paint(tab: BrowserTab, streaks: [(Int, Int, Int)]) -> Bool {
     )
 }
 
+pub fn shows_paint_at(tab: BrowserTab, lane: Int, beat: Int) -> Bool {
+  for first in 0..=beat {
+    streak = css(".paint[x='{lane}'][y='{first}']")
+    if tab.count(streak) == 0 { continue }
+    if tab.attribute(streak, "height")?.to_int() is some(beats) and beat < first + beats { return true }
+  }
+
+  false
+}
+
 pub fn open_bare_field() -> BrowserTab {
   tab = open_page()
   tab.click("Clear field")
