@@ -10,11 +10,15 @@ pub view Playhead() {
     if broadcast.phase is :playing {
       for shake in broadcast.frame.shakes key shake.child {
         lane = studio.piece.lineup.lane_of(shake.child)
+        beat = broadcast.played.size - 1
+
+        // A child finishes her beat even if she's swapped away from her paint, or it's wiped.
+        if not studio.piece.picture.is_painted(lane, beat) { continue }
         <rect class="lit-lane" x={lane} width="1" height={broadcast.position}/>
         <rect
           class="lit-spot"
           x={lane}
-          y={broadcast.played.size - 1}
+          y={beat}
           width="1"
           height="1"
           rx="0.2"
