@@ -12,7 +12,11 @@ pub view OtherPieces() {
       view label() { "My other pieces" }
       for place, piece in studio.other_pieces key place {
         <menus.MenuItem on.click={painting.open_saved(piece)}>
-          <svg viewBox="0 0 {lane_count} {beat_count}" preserveAspectRatio="none" aria-hidden="true">
+          <svg
+            viewBox="0 0 {lane_count} {beat_count}"
+            preserveAspectRatio="none"
+            aria-hidden="true"
+          >
             <Paint picture={piece.picture}/>
           </svg>
           "Piece {place + 1}"

@@ -15,15 +15,7 @@ pub view Playhead() {
         // A child finishes her beat even if she's swapped away from her paint, or it's wiped.
         if not studio.piece.picture.is_painted(lane, beat) { continue }
         <rect class="lit-lane" x={lane} width="1" height={broadcast.position}/>
-        <rect
-          class="lit-spot"
-          x={lane}
-          y={beat}
-          width="1"
-          height="1"
-          rx="0.2"
-          ry="0.45"
-        />
+        <rect class="lit-spot" x={lane} y={beat} width="1" height="1" rx="0.2" ry="0.45"/>
       }
     }
     if broadcast.phase is :playing | :paused {
