@@ -63,7 +63,14 @@ spec fn Performance.micros_before_beat(self, child: Child) -> Int {
 
 pub fn Performance.new() -> Performance { Performance {} }
 
-pub fn Performance.is_over(self) -> Bool { @played.size >= beat_count and @time_left_in_beat == 0s }
+pub fn Performance.is_over(self) -> Bool {
+  // No piece ends short of its last beat, or before that beat's players have been heard.
+  claim if result {
+    @played.size == beat_count and every child: Child { not @credits(child) or @heard.has(child) }
+  }
+
+  @played.size >= beat_count and @time_left_in_beat == 0s
+}
 
 // How many beats the playhead has crossed.
 pub fn Performance.position(self) -> F64 {

@@ -74,6 +74,8 @@ fn Show.kick_off(edit self) {
 }
 
 pub fn Show.play_or_pause(edit self) {
+  claim if old @phase is :playing { @phase is :paused } else { @phase is :playing }
+
   // A pause stills everybody, and loses nothing of the piece.
   claim @frame.shakes.is_empty()
   claim if old @phase is :playing | :paused {
@@ -95,7 +97,14 @@ pub fn Show.play_or_pause(edit self) {
 // The child gives a short shake, so that her note can be heard. That would spoil a piece, so she
 // only does it while none is sounding.
 pub fn Show.warm_up(edit self, child: Child) {
-  claim if old @is_on_air() { identical(self, old self) }
+  claim if old @is_on_air() {
+    identical(self, old self)
+  } else {
+    every other: Child {
+      @frame.is_shaking(other) == (other == child or (old @frame).is_shaking(other))
+    }
+  }
+
   claim identical(@performance, old @performance)
 
   if @is_on_air() or @frame.is_shaking(child) { return }
@@ -121,8 +130,9 @@ pub fn Show.advance(edit self, piece: Piece, settings: Settings, time: Duration)
       and (next, @frame) == replayed_on(replay, time)
       and identical(@performance, old @performance)
     :playing | :replay(_) => @frame.shakes.is_empty()
-    else => @phase == old @phase
-      and every shake in @frame.shakes { (old @frame).is_shaking(shake.child) }
+    else => @phase == old @phase and every shake in @frame.shakes {
+      any earlier in old @frame.shakes { earlier.child == shake.child and earlier.to == shake.from }
+    }
   }
 
   // A piece ends in its longest wait's replay. On Repeat, that's of those still to be replayed.
@@ -200,6 +210,7 @@ pub fn Show.watch(edit self, child: Child) {
 
 // A replay that was asked for at full time goes back there, even if the piece is set to repeat.
 pub fn Show.end_replay(edit self, repeats: Bool) {
+  claim @phase is not :replay(_)
   claim repeats or identical(@performance, old @performance)
 
   if @phase is :replay(_) { @go_on(repeats and not @replayed.is_empty()) }
