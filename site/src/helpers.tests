@@ -25,9 +25,11 @@ pub SilentSpeaker is Speaker {
 }
 
 // Lets time pass, and returns the knocks that were sent to the speaker meanwhile.
-pub fn listen(time: Duration) -> List<Knock> {
+pub fn listen(time: Duration) -> List<Knock> { listen_to(() => wait(time)) }
+
+pub fn listen_to(steps: fn()) -> List<Knock> {
   earlier = Speaker.play.calls.size
-  wait(time)
+  steps()
   Speaker.play.calls[earlier..].flat_map(call => call.args.cues.map(cue => cue.knock))
 }
 
@@ -61,7 +63,9 @@ pub fn shows_paint_at(tab: BrowserTab, lane: Int, beat: Int) -> Bool {
   for first in 0..=beat {
     streak = css(".paint[x='{lane}'][y='{first}']")
     if tab.count(streak) == 0 { continue }
-    if tab.attribute(streak, "height")?.to_int() is some(beats) and beat < first + beats { return true }
+    if tab.attribute(streak, "height")?.to_int() is some(beats) and beat < first + beats {
+      return true
+    }
   }
 
   false

@@ -16,6 +16,7 @@ test "a caption keeps to the beats that its heading names" {
 test "there's something true to say of silence, and of a field full of paint" {
   silence = record_of(List.filled(32, []))
   expect during(silence[..6]).text.starts_with("Nobody has played yet.")
+  expect during(silence[..13]).text.starts_with("No two children have played together yet.")
   expect at_full_time(silence).text.starts_with("A flawless silence")
 
   uproar = record_of(List.filled(32, Child.all))

@@ -1,6 +1,6 @@
 import test_tabs { css, wait }
 import ../helpers {
-  SilentSpeaker, caption, listen, names_in, open_bare_field, open_page, paint, shaking,
+  SilentSpeaker, caption, listen, listen_to, names_in, open_bare_field, open_page, paint, shaking,
 }
 import ../sound/speaker { Speaker }
 
@@ -32,6 +32,20 @@ test "Euis's one note is replayed knock by knock, and isn't counted twice" {
   tab.click("Replay Euis")
   tab.click("Skip replay")
   expect caption(tab).starts_with("Full time: 1 note from 1 child.")
+}
+
+test "a replay waits in a hidden tab, and its knocks don't come in a burst afterward" {
+  set_time_limit(120s)
+  tab = open_bare_field()
+  paint(tab, 29, 28, 30)
+  tab.click("Sprint")
+  tab.click("Play")
+  wait(8s)
+  early = listen(2500ms)
+  tab.hide()
+  expect listen(1m).is_empty()
+  next = listen_to(() => tab.show()) + listen(300ms)
+  expect next.size <= 1 and early.size + next.size + listen(6s).size == 13
 }
 
 test "the longest wait is replayed first, and the others are there to choose" {
