@@ -15,15 +15,6 @@ It's written in Stet, and Stet's pages are experimental. This one has been tried
     stet test --thorough --scripts    # runs the tests, some of which need Chromium and Python
     stet release                      # writes the site to site/dist
 
-## Questions for the owner
-
-1. **Should the children stand still until the browser allows sound?** Today they shake, silently, until it does: for instance, all through the first stroke on a phone. Waiting would keep "exactly when" to the letter, but would freeze the page on a device that has no sound.
-2. **Should a swap cut a note short?** Today a child finishes her beat, for up to 560 ms, in a lane that may have no paint, and a beat counts in full as soon as it begins. Otherwise the statistics would need parts of beats.
-3. **Should a replay interrupt the piece, and should every child who earns one get it unasked?** Today it comes at the end, one to a sweep. A single line across a bare field can earn thirty.
-4. **Should the statistics add up over Repeat?** Today each sweep wipes them, and there's no full-time caption until Repeat is off.
-5. **Should a starter picture or Clear field begin a new piece?** Today they change the one on the field, and Undo brings its painting back only until the page is reloaded or another tab changes that piece. Keeping every painting would call for a way to delete saved pieces, and there's none.
-6. **Should painting end a replay?** Today the keys, or a stroke that's under way, go on painting unseen behind the close-up.
-
 ## The rules that it keeps
 
 The page is drawn and sounded a frame at a time, and the *record* lists who played on each beat so far.
@@ -45,17 +36,23 @@ Some rules are checked on every call. A swap that Bu Ratna offers does leave the
 
 Most page tests listen at the `Speaker` port. Those in test/listening go beyond it: they record what the built page plays through Chromium's Web Audio, and compare its pitch, timing, loudness and side with the children on the screen. Their clock is made up, so they say nothing of a real device's delay. Whether the sound is warm and hollow isn't tested, and nobody has yet judged it by ear.
 
-## What the brief left open
+## Its other rules
 
 - The tuning is the do-re-mi scale of school angklung sets, from C3 to D7. Colors all sound the same.
-- Paint on consecutive beats is one long note. New paint and swaps take effect at the next beat, and a beat is counted as it begins.
-- The statistics start afresh with each sweep, on Repeat too. A wait counts even if it never ends in a note. In a tie, the lower note comes first, or is the best partner.
-- "All piece" means the first three quarters, down to the dashed line. The replay comes at full time, since until then you could paint the child a second note. If several children qualify, the longest wait is shown, and the others can be chosen at full time. While Repeat is on they take turns, one to a sweep, and a note that stays the same is replayed only once.
+- Paint on consecutive beats is one long note. New paint and swaps take effect at the next beat, so a swapped child finishes hers. A beat counts as it begins.
+- The statistics start afresh with each sweep, on Repeat too. Warm-ups don't count. A wait counts even if it never ends in a note. In a tie, the lower note comes first, or is the best partner.
+- On Repeat, the first eight beats of each later sweep show the last sweep's full-time caption, headed "Last time round". Coaching captions come first. A sweep that Play begins is a first sweep.
+- A wait of 24 beats, down to the dashed line, earns a child's only note a replay. It comes at the end, one to a sweep, since until then you could paint the child a second note. If several children qualify, the longest wait is shown, and the others can be chosen at full time. While Repeat is on they take turns, one to a sweep, and a note that stays the same is replayed only once.
+- Painting or erasing ends a replay, as skipping does.
 - While no piece is sounding, a child gives a short warm-up shake when she's picked or her lane is painted.
 - Space plays or pauses, unless a menu is open or the keys have moved to a button. A drag that stays in the child's own lane counts as a click.
 - Two notes clash if they're a whole tone apart, or a semitone or a tritone apart in any octave.
-- Sound follows a shake by up to 70 ms plus the device's own delay, or more after a slow frame, and the last knock rings for about 150 ms. A browser may allow no sound until the first click or tap is over. Hiding the tab pauses the piece.
-- A friend's piece is saved once you change it, beside yours and never in its place. The page opens with the piece that was saved last, and **My other pieces** has the rest. A stroke is saved as it ends.
+- Apart from the device's own delay, sound follows a shake by at most 70 ms at 60 frames a second, even with all thirty playing. After a slow frame, it's at most that frame's length more. The last knock rings for about 150 ms. Hiding the tab pauses the piece.
+- While the browser holds sound back, or if it has no audio, nobody shakes and no beat is counted. A warm-up that can't be heard promptly is dropped. A piece or a replay waits where it is, and goes on when sound comes. Painting and swapping always work.
+- After a second of waiting, the page says that sound is blocked, and offers **Watch without sound**. Only that lets the children shake silently, and "No sound" is shown until sound comes or the page is reloaded.
+- A starter or Clear field begins a new piece with the same lineup, and Undo returns to the one that you left. Like a friend's piece, it's saved once you change its paint or lineup, beside yours and never in its place, however alike they look.
+- The page opens with the piece that was saved last, and **My other pieces** has the rest. A stroke is saved as it ends.
+- Any of My other pieces can be deleted, after a confirmation that shows its picture. A tab that's showing it keeps it on the field, unsaved until it's changed.
 - Tabs that show the same piece follow each other's changes, and Undo stops at another tab's change.
 
 ## The code
