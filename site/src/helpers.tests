@@ -88,3 +88,15 @@ pub fn open_trio() -> BrowserTab {
 
   tab
 }
+
+// Asep plays on beats 0 to 3.
+pub fn open_streak() -> BrowserTab {
+  tab = open_bare_field()
+  paint(tab, 0, 0, 3)
+  tab
+}
+
+pub fn swap_asep_and_euis(tab: BrowserTab) {
+  tab.click(player(:asep))
+  tab.click(player(:euis))
+}
