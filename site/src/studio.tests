@@ -1,5 +1,9 @@
+import json { Json }
+import random
 import test_tabs { BrowserTab, css }
-import ./helpers { SilentSpeaker, open_streak, shows_paint }
+import ./helpers {
+  SilentSpeaker, open_bare_field, open_page, open_streak, shows_paint, swap_asep_and_euis,
+}
 import ./sound/speaker { Speaker }
 
 with test_tabs, Speaker = SilentSpeaker {}
@@ -44,4 +48,125 @@ test "my piece survives a friend's version that looks like it for a while" {
   expect other_pictures(tab) == [1]
   open_other_piece(tab, 1)
   expect shows_my_streak(tab)
+}
+
+// The rest of this file compares two tabs with a model, in which each piece has its own number.
+// A piece can look only a few ways here, so it often looks like another.
+data Numbered { number: Int, beats: Int, first_child: Child }
+
+data ModelTab { field: Numbered, undone: List<Numbered> = [], done: List<Numbered> = [] }
+
+// The person is using the first of the tabs.
+data Model { saved: List<Numbered>, tabs: List<ModelTab> }
+
+fn Model.keep(edit self, made: Numbered) {
+  @saved = [made] + @saved.filter(it => it.number != made.number)
+  for edit tab in @tabs {
+    if tab.field.number == made.number and tab.field != made { tab = ModelTab { field: made } }
+  }
+}
+
+fn Model.go_to(edit self, next: Numbered) {
+  is_change = next.number == @tabs[0].field.number
+  @tabs[0].field = next
+  if is_change {
+    @keep(next)
+  } else if @saved.first_where(it => it.number == next.number) is some(opened) {
+    @keep(opened)
+  }
+}
+
+fn Model.step_to(edit self, next: Numbered) {
+  @tabs[0].done.push(@tabs[0].field)
+  @tabs[0].undone = []
+  @go_to(next)
+}
+
+type Move =
+  | paint_or_erase
+  | swap
+  | undo
+  | redo
+  | follow_link
+  | open_afresh
+  | open_other
+  | change_tab
+
+// A piece that the move begins gets `number`.
+fn make_move(move: Move, tab: BrowserTab, edit model: Model, number: Int, edit rng: random.Rng) {
+  field = model.tabs[0].field
+  others = model.saved.filter(it => it.number != field.number)
+  match move {
+    :paint_or_erase => {
+      tab.click(if field.beats == 2 { "Eraser" } else { "Turmeric" })
+      helpers.paint(tab, 0, min(field.beats, 1), min(field.beats, 1))
+      model.step_to(Numbered { ..field, beats: field.beats % 2 + 1 })
+    }
+    :swap => {
+      swap_asep_and_euis(tab)
+      first_child: Child = if field.first_child == :asep { :euis } else { :asep }
+      model.step_to(Numbered { ..field, first_child })
+    }
+    :undo => {
+      tab.press("ctrl+z")
+      earlier = model.tabs[0].done.pop() else return
+      model.tabs[0].undone.push(field)
+      model.go_to(earlier)
+    }
+    :redo => {
+      tab.press("ctrl+shift+z")
+      later = model.tabs[0].undone.pop() else return
+      model.tabs[0].done.push(field)
+      model.go_to(later)
+    }
+    :follow_link => {
+      linked = Numbered { number, beats: 1 + rng.below(2), first_child: :asep }
+      tab.visit("/#{streak(linked.beats, :asep).code()}")
+      model.tabs[0] = ModelTab { field: linked, done: [model.saved[0]] }
+    }
+    :open_afresh => {
+      tab.visit("/")
+      model.tabs[0] = ModelTab { field: model.saved[0] }
+    }
+    :open_other => if not others.is_empty() {
+      place = rng.below(others.size)
+      open_other_piece(tab, place + 1)
+      model.step_to(others[place])
+    }
+    :change_tab => model.tabs.reverse()
+  }
+}
+
+data Stored { codes: List<Text> }
+
+Stored is Json
+
+// Each saved piece's spots of paint, and its first child.
+fn stored_pieces(tab: BrowserTab) -> List<(Int, Child)> {
+  codes = json.try_decode<Stored>(tab.stored(:local, "shelf") else "")?.codes else []
+  codes
+    .filter_map(code => Piece.from_code(code))
+    .map(it => (it.picture.streaks().sum(run => run.beats), it.lineup.child_in(0)))
+}
+
+test "just the pieces that I've made are saved, however alike they look" {
+  set_time_limit(300s)
+  mine = Numbered { number: 0, beats: 1, first_child: :asep }
+  first = open_bare_field()
+  helpers.paint(first, 0, 0, 0)
+  first.reload()
+  var tabs = [first, open_page()], rng = random.new(each(1, 2, 3))
+  var model = Model { saved: [mine], tabs: List.filled(2, ModelTab { field: mine }) }
+  for number in 1..=50 {
+    move = Move.all[rng.below(Move.all.size)]
+    make_move(move, tabs[0], edit model, number, edit rng)
+    if move == :change_tab { tabs.reverse() }
+
+    expect (move, stored_pieces(first)) == (move, model.saved.map(it => (it.beats, it.first_child)))
+    for at, tab in tabs {
+      field = model.tabs[at].field
+      expect shows_paint(tab, [(0, 0, field.beats)])
+      expect tab.texts(css(".player[aria-label$='lane 1'] b")) == [field.first_child.title]
+    }
+  }
 }
