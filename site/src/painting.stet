@@ -2,7 +2,7 @@
 import ./broadcast
 import ./rules/lineup { lane_count }
 import ./rules/picture { Picture, Spot, beat_count }
-import ./rules/piece { Piece }
+import ./rules/shelf { Version }
 import ./sound/speaker { Speaker }
 import ./studio
 
@@ -47,8 +47,8 @@ pub fn load(picture: Picture) {
   broadcast.skip_replay()
 }
 
-pub fn open_saved(piece: Piece) {
-  studio.open_saved(piece)
+pub fn open_saved(saved: Version) {
+  studio.open(saved)
   broadcast.skip_replay()
 }
 

@@ -5,6 +5,9 @@ import widgets/toasts
 import ./rules/piece { Piece }
 import ./studio
 
+// What Copy a link last put in the address bar, which is no friend's piece.
+var own_code = ""
+
 pub action copy_link() {
   skip if running
 
@@ -12,6 +15,7 @@ pub action copy_link() {
   if await Clipboard.write("{window.origin}{window.location.pathname}#{code}") {
     toasts.show("Copied a link to this picture and lineup.", kind: :success)
   } else {
+    @own_code = code
     router.replace("#{code}")
     toasts.show("This browser wouldn't copy the link, so it's in the address bar.")
   }
@@ -26,9 +30,10 @@ task open_link {
     kind: :warning,
   )
 
-  studio.open_shared(shared)
+  if router.fragment() != @own_code or shared != studio.piece { studio.open_new(shared) }
 
   // Once the piece has changed, a reload has to bring back the change and not the link.
-  await until studio.piece != shared
+  opened = copy studio.id
+  await until studio.piece != shared or studio.id != opened
   router.replace("#")
 }

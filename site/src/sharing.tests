@@ -132,6 +132,9 @@ test "a tab that slept through another's painting doesn't save over it" {
 
   paint(tab, 0, 1, 1)
   expect is_kept(tab, code_of(0, 2)) and is_kept(tab, code_of(0, 20))
+  expect shows_paint(tab, [(0, 0, 2)]) and tab.is_disabled("Undo")
+  open_other_piece(tab)
+  expect shows_paint(tab, [(0, 0, 20)])
 }
 
 test "Undo doesn't erase what was painted in another tab" {

@@ -1,10 +1,11 @@
 // The piece that's on the field, and the changes that a person can make to it.
+import page
 import storage
 import extra/undo { History }
 import ./rules/lineup { Lineup }
 import ./rules/picture { Color, Picture, Spot }
 import ./rules/piece { Piece }
-import ./rules/shelf { Shelf }
+import ./rules/shelf { Shelf, Version }
 import ./rules/starters { Starter }
 import ./rules/team { Child }
 
@@ -15,25 +16,21 @@ live only_piece = storage.slot("piece", "")
 live shelf = storage.slot("shelf", Shelf(@only_piece.found), on.outside_change: follow_other_tab())
 live saved_pieces = @shelf.value.pieces()
 
-pub var piece = @saved_pieces.first() else Piece(Starter.fish.picture())
+pub var piece = @saved_pieces.first()?.piece else Piece(Starter.fish.picture())
+
+// Until a browser has saved something, the fish in each of its tabs is the same piece.
+pub var id = @saved_pieces.first()?.id else if @shelf.found is none { "fish" } else { page.uuid() }
 
 // This is none for the eraser.
 pub var brush: Color? = first_color
 
-// Undo can go back to a piece that was open earlier. `opening` counts the times that one has been
-// opened, so versions of the same piece have the same number.
-data Version { piece: Piece, opening: Int }
-
+// Undo can go back to a piece that was open earlier.
 var history = History<Version>.new(max_steps: 200)
-var opening = 0
-
-// Whether the piece is in this tab alone, as a link's is until it's changed.
-var is_unsaved = false
 
 // The piece as it was after the last finished step. It differs only during a stroke.
 pub var settled = @piece
 
-pub live other_pieces = @saved_pieces.filter(other => other != @settled)
+pub live other_pieces = @saved_pieces.filter(other => other.id != @id)
 pub live can_undo = @history.can_undo() or @piece != @settled
 pub live can_redo = @history.can_redo()
 
@@ -45,46 +42,50 @@ pub fn paint(from: Spot, to: Spot) { @piece.picture.stroke(from, to, @brush) }
 pub fn finish_step() {
   if @piece == @settled { return }
   @history.record(settled_version())
-  settle(Version { piece: @piece, opening: @opening })
+  save_change(@piece)
 }
 
-fn settled_version() -> Version { Version { piece: @settled, opening: @opening } }
+fn settled_version() -> Version { Version { id: @id, piece: @settled } }
 
 fn put_on_field(version: Version) {
+  @id = version.id
   @piece = version.piece
   @settled = version.piece
-  @opening = version.opening
+}
+
+fn save_change(changed: Piece) {
+  (made_from, spare_id) = (settled_version().entry(), page.uuid())
+  saved_id = @shelf.change(it => it.put(changed.code(), made_from, spare_id))
+  put_on_field(Version { id: saved_id, piece: changed })
+}
+
+// Going to another piece changes neither of them, so one that's unsaved stays so.
+fn switch_to(other: Version) {
+  put_on_field(other)
+  if @saved_pieces.any(it => it.id == other.id) { @shelf.change(it => it.bring_forward(other.id)) }
+  follow_other_tab()
 }
 
 fn settle(version: Version) {
-  made_from = if version.opening == @opening { @settled.code() } else { none }
-  @shelf.change(it => it.put(version.piece.code(), made_from))
-  @is_unsaved = @shelf.has_failed
-  put_on_field(version)
+  if version.id == @id { save_change(version.piece) } else { switch_to(version) }
 }
 
 // Opening another piece is a step that can be undone.
-fn begin_opening(other: Piece) -> Version {
+pub fn open(other: Version) {
   finish_step()
   @history.record(settled_version())
-  Version { piece: other, opening: @opening + 1 }
+  switch_to(other)
 }
 
-pub fn open_saved(other: Piece) { settle(begin_opening(other)) }
-
-pub fn open_shared(other: Piece) {
-  if other == @piece { return }
-  put_on_field(begin_opening(other))
-  @is_unsaved = true
-}
+pub fn open_new(other: Piece) { open(Version { id: page.uuid(), piece: other }) }
 
 // If another tab has changed this very piece, this one goes on from there. Its own steps can't be
 // undone after that, since they would take the other tab's work with them.
 fn follow_other_tab() {
-  if @is_unsaved or @saved_pieces.has(@settled) { return }
-  latest = @saved_pieces.first() else return
+  latest = @saved_pieces.first_where(it => it.id == @id) else return
+  if latest.piece == @settled { return }
   @history.clear()
-  put_on_field(Version { piece: latest, opening: @opening })
+  put_on_field(latest)
 }
 
 fn change_piece(change: fn(edit Piece)) {

@@ -1,6 +1,6 @@
 import json { Json }
 import random
-import test_tabs { BrowserTab, css }
+import test_tabs { BrowserTab, css, open_blank_tab }
 import ./helpers {
   SilentSpeaker, open_bare_field, open_page, open_streak, shows_paint, swap_asep_and_euis,
 }
@@ -48,6 +48,30 @@ test "my piece survives a friend's version that looks like it for a while" {
   expect other_pictures(tab) == [1]
   open_other_piece(tab, 1)
   expect shows_my_streak(tab)
+}
+
+test "pieces that were saved without ids are all opened, and changing one leaves no copy" {
+  tab = open_blank_tab()
+  tab.store(:local, "shelf", json.encode(Stored {
+    codes: [1, 4].map(it => streak(it, :asep).code()),
+  }))
+
+  tab.visit("/")
+  second = open_page()
+  open_other_piece(tab, 1)
+  swap_asep_and_euis(tab)
+  expect shows_paint(second, [(0, 0, 1)])
+  helpers.paint(second, 0, 1, 1)
+  expect stored_pieces(tab) == [(2, :asep), (4, :euis)]
+}
+
+test "Undo returns to a piece as another tab has left it, and stops there" {
+  tab = open_streak()
+  tab.visit("/#{streak(1, :euis).code()}")
+  helpers.paint(open_page(), 0, 4, 5)
+  tab.click("Undo")
+  expect shows_paint(tab, [(0, 0, 6)]) and tab.is_disabled("Undo")
+  expect stored_pieces(tab) == [(6, :asep)]
 }
 
 // The rest of this file compares two tabs with a model, in which each piece has its own number.
@@ -121,8 +145,12 @@ fn make_move(move: Move, tab: BrowserTab, edit model: Model, number: Int, edit r
     }
     :follow_link => {
       linked = Numbered { number, beats: 1 + rng.below(2), first_child: :asep }
-      tab.visit("/#{streak(linked.beats, :asep).code()}")
-      model.tabs[0] = ModelTab { field: linked, done: [model.saved[0]] }
+      link = "/#{streak(linked.beats, :asep).code()}"
+
+      // Only the address's `#` changes, so the page isn't loaded again.
+      if tab.address() == link { return }
+      tab.visit(link)
+      model.step_to(linked)
     }
     :open_afresh => {
       tab.visit("/")

@@ -2,27 +2,59 @@
 import json { Json }
 import ./piece { Piece }
 
-// The piece that was saved last comes first.
-pub type Shelf { codes: List<Text> }
+// A piece as it was at some time. It keeps its id as it changes, and no other piece has that id,
+// however alike they look.
+pub data Version { key id: Text, piece: Piece }
+
+// A version as it's stored.
+pub data Entry { id: Text, code: Text }
+
+pub fn Version.entry(self) -> Entry { Entry { id: @id, code: @piece.code() } }
+
+// The piece that was saved last comes first. The ids have a list of their own, since the page once
+// saved only the codes.
+pub type Shelf { codes: List<Text>, ids: List<Text> = [] }
 
 pub Shelf is Json
 
 // A browser that has no shelf yet may have a single piece's code, from an earlier version.
 pub fn Shelf.new(code: Text?) -> Shelf {
-  Shelf { codes: if code is some(only) { [only] } else { [] } }
+  Shelf { codes: if code is some(only) { [only] } else { [] }, ids: [] }
 }
 
-pub fn Shelf.pieces(self) -> List<Piece> { @codes.filter_map(code => Piece.from_code(code)) }
+fn Shelf.of(entries: [Entry]) -> Shelf {
+  claim result.entries() == entries
 
-// Saves a piece. If it was made by changing another, it takes that one's place.
-pub fn Shelf.put(edit self, code: Text, made_from: Text?) {
-  claim @codes.first() == code
-  claim every other in @codes[1..] {
-    other != code and other != made_from and (old @codes).has(other)
-  }
+  Shelf { codes: entries.map(it => it.code), ids: entries.map(it => it.id) }
+}
 
-  // No piece is ever lost but the one that was changed.
-  claim every other in old @codes { other == made_from or @codes.has(other) }
+// A piece that was saved with no id is named for its place, which every tab agrees on.
+fn Shelf.entries(self) -> List<Entry> {
+  List.filled_by(@codes.size, at => Entry { id: @ids.get(at) else "{at}", code: @codes[at] })
+}
 
-  @codes = [code] + @codes.filter(other => other != code and other != made_from)
+pub fn Shelf.pieces(self) -> List<Version> {
+  @entries().filter_map(it => Version { id: it.id, piece: try Piece.from_code(it.code) })
+}
+
+// Saves a change to a piece, and returns its id. If the shelf has a version of it that this one
+// wasn't made from, as another tab may have saved, both are kept, and this one gets `spare_id`.
+pub fn Shelf.put(edit self, code: Text, made_from: Entry, spare_id: Text) -> Text {
+  claim @entries() == [Entry { id: result, code }] + (old @entries()).filter(it => it != made_from)
+
+  // No piece is ever lost but the very one that was changed.
+  claim every other in old @entries() { other == made_from or @entries().has(other) }
+
+  others = @entries().filter(it => it != made_from)
+  id = if others.any(it => it.id == made_from.id) { spare_id } else { made_from.id }
+  self = Shelf.of([Entry { id, code }] + others)
+  id
+}
+
+// Makes a piece the one that the page opens with.
+pub fn Shelf.bring_forward(edit self, id: Text) {
+  claim every entry in old @entries() { @entries().has(entry) }
+  claim every entry in @entries() { (old @entries()).has(entry) }
+
+  self = Shelf.of(@entries().sorted_by(it => it.id != id))
 }

@@ -10,14 +10,14 @@ pub view OtherPieces() {
   if not studio.other_pieces.is_empty() {
     <menus.Menu class="other-pieces">
       view label() { "My other pieces" }
-      for place, piece in studio.other_pieces key place {
-        <menus.MenuItem on.click={painting.open_saved(piece)}>
+      for place, saved in studio.other_pieces {
+        <menus.MenuItem on.click={painting.open_saved(saved)}>
           <svg
             viewBox="0 0 {lane_count} {beat_count}"
             preserveAspectRatio="none"
             aria-hidden="true"
           >
-            <Paint picture={piece.picture}/>
+            <Paint picture={saved.piece.picture}/>
           </svg>
           "Piece {place + 1}"
         </menus.MenuItem>
