@@ -38,6 +38,39 @@ fn open_other_piece(tab: BrowserTab, number: Int) {
   tab.click("Piece {number}")
 }
 
+// My streak is saved, and so is the kite with Euis in the first lane, which is on the field.
+fn open_streak_and_kite() -> BrowserTab {
+  tab = open_streak()
+  tab.click("Kite")
+  tab.reload()
+  expect shows_my_streak(tab) and other_pictures(tab).is_empty()
+
+  tab.click("Kite")
+  swap_asep_and_euis(tab)
+  tab.reload()
+  tab
+}
+
+fn shows_my_kite(tab: BrowserTab) -> Bool {
+  tab.attribute("Kite", "aria-pressed") == "true" and tab.is_visible("Euis, D7, lane 1")
+}
+
+test "a starter begins a new piece, which is saved only once I change it" {
+  tab = open_streak_and_kite()
+  expect shows_my_kite(tab) and other_pictures(tab) == [1]
+  open_other_piece(tab, 1)
+  expect shows_my_streak(tab)
+}
+
+test "browsing the starters saves nothing, and Undo returns to the piece that I left" {
+  tab = open_streak_and_kite()
+  for button in ["Fish", "Bicycle", "Mountains", "Clear field"] { tab.click(button) }
+  expect tab.is_visible("Euis, D7, lane 1")
+  expect other_pictures(tab) == [Starter.kite.picture().streaks().size, 1]
+  for _ in 0..4 { tab.click("Undo") }
+  expect shows_my_kite(tab) and other_pictures(tab) == [1]
+}
+
 test "my piece survives a friend's version that looks like it for a while" {
   tab = open_streak()
   tab.visit("/#{streak(4, :euis).code()}")
