@@ -144,6 +144,7 @@ type Move =
   | swap
   | undo
   | redo
+  | clear
   | follow_link
   | open_afresh
   | open_other
@@ -175,6 +176,10 @@ fn make_move(move: Move, tab: BrowserTab, edit model: Model, number: Int, edit r
       later = model.tabs[0].undone.pop() else return
       model.tabs[0].done.push(field)
       model.go_to(later)
+    }
+    :clear => if field.beats > 0 {
+      tab.click("Clear field")
+      model.step_to(Numbered { ..field, number, beats: 0 })
     }
     :follow_link => {
       linked = Numbered { number, beats: 1 + rng.below(2), first_child: :asep }
@@ -226,7 +231,7 @@ test "just the pieces that I've made are saved, however alike they look" {
     expect (move, stored_pieces(first)) == (move, model.saved.map(it => (it.beats, it.first_child)))
     for at, tab in tabs {
       field = model.tabs[at].field
-      expect shows_paint(tab, [(0, 0, field.beats)])
+      expect shows_paint(tab, [(0, 0, field.beats)].filter(it => it.2 > 0))
       expect tab.texts(css(".player[aria-label$='lane 1'] b")) == [field.first_child.title]
     }
   }
