@@ -68,7 +68,7 @@ test "whichever part of the page was clicked, Space plays" {
 test "whichever key has moved the focus since a click, Space presses what it reached" {
   set_time_limit(120s)
   tab = open_page()
-  tab.click("Kite")
+  tab.click("Shuffle")
   tab.visit("/#{Piece(Starter.bicycle.picture()).code()}")
   tab.click("Shuffle")
   for (part, keys) in [

@@ -43,7 +43,7 @@ pub fn release(event: PointerEvent) {
 
 // A replay would hide the new picture, so these three end it.
 pub fn load(picture: Picture) {
-  studio.set_picture(picture)
+  studio.start_from(picture)
   broadcast.skip_replay()
 }
 

@@ -1,6 +1,8 @@
 import random
 import test_tabs { BrowserTab, css, open_blank_tab, open_tab, role }
-import ./helpers { SilentSpeaker, open_bare_field, open_page, paint, player, shows_paint }
+import ./helpers {
+  SilentSpeaker, open_bare_field, open_page, paint, player, shows_paint, shows_paint_at,
+}
 import ./rules/picture { Picture, Spot }
 import ./sound/speaker { Speaker }
 
@@ -25,9 +27,10 @@ test "a damaged save gives way to the fish" {
 
 test "two tabs build on each other's changes" {
   (first, second) = (open_page(), open_page())
-  first.click("Kite")
+  expect not shows_paint_at(first, 0, 0)
+  paint(first, 0, 0, 0)
   second.click("Shuffle")
-  expect first.attribute("Kite", "aria-pressed") == "true" and first.is_enabled("Low to high")
+  expect shows_paint_at(first, 0, 0) and first.is_enabled("Low to high")
 }
 
 test "a link shows a friend the piece, which is saved only once she changes it" {
@@ -40,6 +43,7 @@ test "a link shows a friend the piece, which is saved only once she changes it" 
 
   friend = open_tab("/", browser: "friend")
   friend.click("Bicycle")
+  friend.click("Shuffle")
   friend.visit(link)
   expect friend.attribute("Kite", "aria-pressed") == "true"
     and friend.is_visible("Euis, D7, lane 1")
@@ -47,9 +51,9 @@ test "a link shows a friend the piece, which is saved only once she changes it" 
   expect friend.attribute("Bicycle", "aria-pressed") == "true"
 
   friend.visit(link)
-  friend.click("Mountains")
+  friend.click("Low to high")
   friend.reload()
-  expect friend.attribute("Mountains", "aria-pressed") == "true"
+  expect friend.attribute("Kite", "aria-pressed") == "true" and friend.is_disabled("Low to high")
 }
 
 test "a link that was cut short says so" {

@@ -30,6 +30,7 @@ var history = History<Version>.new(max_steps: 200)
 // The piece as it was after the last finished step. It differs only during a stroke.
 pub var settled = @piece
 
+live is_saved = @saved_pieces.any(it => it.id == @id)
 pub live other_pieces = @saved_pieces.filter(other => other.id != @id)
 pub live can_undo = @history.can_undo() or @piece != @settled
 pub live can_redo = @history.can_redo()
@@ -62,7 +63,7 @@ fn save_change(changed: Piece) {
 // Going to another piece changes neither of them, so one that's unsaved stays so.
 fn switch_to(other: Version) {
   put_on_field(other)
-  if @saved_pieces.any(it => it.id == other.id) { @shelf.change(it => it.bring_forward(other.id)) }
+  if @is_saved { @shelf.change(it => it.bring_forward(other.id)) }
   follow_other_tab()
 }
 
@@ -79,6 +80,12 @@ pub fn open(other: Version) {
 
 pub fn open_new(other: Piece) { open(Version { id: page.uuid(), piece: other }) }
 
+// The lineup stays, so that a coach can hear what it makes of another picture.
+pub fn start_from(picture: Picture) {
+  finish_step()
+  if @is_saved or picture != @piece.picture { open_new(Piece { ..@piece, picture }) }
+}
+
 // If another tab has changed this very piece, this one goes on from there. Its own steps can't be
 // undone after that, since they would take the other tab's work with them.
 fn follow_other_tab() {
@@ -94,15 +101,12 @@ fn change_piece(change: fn(edit Piece)) {
   finish_step()
 }
 
-// The lineup stays, so that a coach can hear what it makes of another picture.
-pub fn set_picture(picture: Picture) { change_piece(it => it.picture = picture) }
-
 pub fn swap(first: Child, second: Child) { change_piece(it => it.swap(first, second)) }
 
 pub fn set_lineup(lineup: Lineup) { change_piece(it => it.lineup = lineup) }
 
 pub fn clear_field() {
-  set_picture(Picture())
+  start_from(Picture())
 
   // An eraser would seem broken on a bare field.
   @brush = @brush else first_color

@@ -71,6 +71,14 @@ test "browsing the starters saves nothing, and Undo returns to the piece that I 
   expect shows_my_kite(tab) and other_pictures(tab) == [1]
 }
 
+test "a starter begins a new piece even if mine has the same picture" {
+  tab = open_streak_and_kite()
+  tab.click("Kite")
+  tab.click("Low to high")
+  open_other_piece(tab, 1)
+  expect shows_my_kite(tab)
+}
+
 test "my piece survives a friend's version that looks like it for a while" {
   tab = open_streak()
   tab.visit("/#{streak(4, :euis).code()}")
