@@ -82,7 +82,13 @@ test "whichever key has moved the focus since a click, Space presses what it rea
       tab.press(key)
       tab.press("space")
       expect (part, key, tab.texts(css(".play"))) == (part, key, ["Play"])
-      expect tab.stored(:local, "shelf") != before
+
+      // The menu's last item asks whether to delete a piece.
+      if part == "My other pieces" and key is "up" | "end" {
+        tab.click("Cancel")
+      } else {
+        expect tab.stored(:local, "shelf") != before
+      }
     }
   }
 }

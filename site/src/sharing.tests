@@ -1,5 +1,5 @@
 import random
-import test_tabs { BrowserTab, css, open_blank_tab, open_tab, role }
+import test_tabs { BrowserTab, css, open_blank_tab, open_tab }
 import ./helpers {
   SilentSpeaker, open_bare_field, open_page, paint, player, shows_paint, shows_paint_at,
 }
@@ -82,7 +82,7 @@ fn is_kept(tab: BrowserTab, code: Str) -> Bool {
 
 fn open_other_piece(tab: BrowserTab) {
   tab.click("My other pieces")
-  expect tab.texts(role(:menuitem)) == ["Piece 1"]
+  expect tab.texts(css(".saved-piece")) == ["Piece 1"]
   tab.click("Piece 1")
 }
 

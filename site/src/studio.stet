@@ -86,6 +86,12 @@ pub fn start_from(picture: Picture) {
   if @is_saved or picture != @piece.picture { open_new(Piece { ..@piece, picture }) }
 }
 
+// Returns false, and keeps the piece, if another tab has changed it since it was `seen`.
+pub fn delete(seen: Version) -> Bool {
+  @shelf.change(it => it.remove(seen.entry()))
+  @saved_pieces.all(it => it.id != seen.id)
+}
+
 // If another tab has changed this very piece, this one goes on from there. Its own steps can't be
 // undone after that, since they would take the other tab's work with them.
 fn follow_other_tab() {

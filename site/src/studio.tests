@@ -25,8 +25,8 @@ fn other_pictures(tab: BrowserTab) -> List<Int> {
   if not tab.is_visible("My other pieces") { return [] }
   tab.click("My other pieces")
   pictures = List.filled_by(
-    tab.count(css("[role=menuitem]")),
-    at => tab.count(css("[role=menuitem]:nth-of-type({at + 1}) .paint")),
+    tab.count(css(".saved-piece")),
+    at => tab.count(css(".saved-piece:nth-of-type({at + 1}) .paint")),
   )
 
   tab.press("escape")
@@ -115,6 +115,60 @@ test "Undo returns to a piece as another tab has left it, and stops there" {
   expect stored_pieces(tab) == [(6, :asep)]
 }
 
+fn ask_to_delete(tab: BrowserTab, number: Int) {
+  tab.click("My other pieces")
+  tab.click("Delete piece {number}")
+}
+
+test "a piece is deleted once I confirm, and stays in another tab, unsaved until it's changed" {
+  set_time_limit(120s)
+  (first, second) = (open_streak_and_kite(), open_page())
+  open_other_piece(second, 1)
+  ask_to_delete(first, 1)
+  expect first.count(css("dialog .paint")) == 1
+    and first.attribute(css("dialog .paint"), "height") == "4"
+    and first.has_text(css("dialog"), "From the left: Asep, Imas,")
+  first.click("Cancel")
+  expect other_pictures(first) == [1]
+
+  ask_to_delete(first, 1)
+  first.click("Delete")
+  expect shows_my_kite(first) and shows_my_streak(second) and first.count(css(".toast")) == 0
+  third = open_page()
+  expect shows_my_kite(third) and other_pictures(third).is_empty()
+
+  second.click("Fish")
+  second.click("Undo")
+  expect shows_my_streak(second) and other_pictures(third).is_empty()
+  helpers.paint(second, 5, 0, 0)
+  expect shows_my_kite(third) and other_pictures(third) == [2]
+}
+
+test "the keys can delete a piece too, or think better of it" {
+  tab = open_streak()
+  tab.click("Kite")
+  for (answer, left) in [("escape", 1), ("enter", 1), ("tab space", 0)] {
+    tab.focus("My other pieces")
+    for key in "enter down enter {answer}".words() { tab.press(key) }
+    expect stored_pieces(tab).size == left and tab.count(css("dialog")) == 0
+    if left > 0 { expect tab.is_focused("My other pieces") }
+  }
+
+  tab.press("ctrl+z")
+  expect shows_my_streak(tab)
+  tab.reload()
+  expect tab.attribute("Fish", "aria-pressed") == "true"
+}
+
+test "a piece that another tab changes while I'm asked about it isn't deleted" {
+  (first, second) = (open_streak(), open_page())
+  first.click("Kite")
+  ask_to_delete(first, 1)
+  helpers.paint(second, 0, 4, 5)
+  first.click("Delete")
+  expect stored_pieces(first) == [(6, :asep)] and first.has_text(css(".toast"), "wasn't deleted")
+}
+
 // The rest of this file compares two tabs with a model, in which each piece has its own number.
 // A piece can look only a few ways here, so it often looks like another.
 data Numbered { number: Int, beats: Int, first_child: Child }
@@ -156,6 +210,7 @@ type Move =
   | follow_link
   | open_afresh
   | open_other
+  | delete_other
   | change_tab
 
 // A piece that the move begins gets `number`.
@@ -206,6 +261,12 @@ fn make_move(move: Move, tab: BrowserTab, edit model: Model, number: Int, edit r
       place = rng.below(others.size)
       open_other_piece(tab, place + 1)
       model.step_to(others[place])
+    }
+    :delete_other => if not others.is_empty() {
+      place = rng.below(others.size)
+      ask_to_delete(tab, place + 1)
+      tab.click("Delete")
+      model.saved.retain(it => it != others[place])
     }
     :change_tab => model.tabs.reverse()
   }

@@ -58,3 +58,12 @@ pub fn Shelf.bring_forward(edit self, id: Text) {
 
   self = Shelf.of(@entries().sorted_by(it => it.id != id))
 }
+
+// Deletes a piece, unless it has been changed since it was `seen`.
+pub fn Shelf.remove(edit self, seen: Entry) {
+  claim every entry: Entry {
+    @entries().has(entry) == (entry != seen and (old @entries()).has(entry))
+  }
+
+  self = Shelf.of(@entries().filter(it => it != seen))
+}

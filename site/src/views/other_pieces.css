@@ -1,4 +1,7 @@
 svg { width: 126px; height: 56px; margin-block: 4px; border-radius: 4px; background: #27714a }
+.saved-piece { display: grid; grid-template-columns: 1fr auto }
+figure { margin: 0; font-size: 13px }
+figure svg { width: 100%; height: auto; aspect-ratio: 2.25 }
 
 @media (max-width: 640px) {
   .other-pieces { order: 1; width: 100% }
