@@ -71,6 +71,10 @@ class Booth {
     return [...this.#page.document.querySelectorAll(selector)];
   }
 
+  shows(text) {
+    return this.#page.document.body.textContent.includes(text);
+  }
+
   async click(label) {
     const nameOf = (button) => button.ariaLabel ?? button.textContent.trim();
     this.find("button").find((button) => nameOf(button) === label).click();

@@ -139,6 +139,22 @@ await test("no knock is sent while the browser holds sound back", async () => {
   expectHeard(recording.between(1, 1.2), booth.shakes[0]);
 });
 
+await test("a piece waits for sound, and is then seen and heard in full", async () => {
+  const booth = await openBooth([[0, 0, 3]]);
+  booth.allowsSound = false;
+  await booth.click("Play");
+  await booth.wait(3);
+  expect(booth.shakes.length === 0, "Asep shook in silence");
+  expect(booth.shows("Beat 0 of 32"), "a beat was counted");
+
+  booth.allowsSound = true;
+  await booth.wait(13);
+  const [{ from, to }] = booth.shakes;
+  expect(Math.abs(to - from - 1.6) < 0.04, `Asep shook for ${to - from} s`);
+  expect(booth.shows("Full time") && booth.shows("Asep 4"), "Asep's playing time isn't 4");
+  await expectSoundWithShakes(booth, "Asep");
+});
+
 await test("a replay's knocks come apart at the same pitch, as they're counted", async () => {
   const booth = await openBooth([[29, 28, 30]]);
   await booth.click("Sprint");
