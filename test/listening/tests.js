@@ -20,6 +20,11 @@ function expect(holds, complaint) {
   if (!holds) throw new Error(complaint);
 }
 
+// Returns a function that draws from a list, in a way that the seed repeats.
+function chooser(seed) {
+  return (choices) => choices[(seed = (seed * 48271) % 2147483647) % choices.length];
+}
+
 function expectHeard(sound, { name, note }) {
   expect(sound.peak() > audible, `${name} is too quiet, at ${sound.peak()}`);
   const [heard] = sound.strongestNotes(1);
@@ -153,6 +158,36 @@ await test("a piece waits for sound, and is then seen and heard in full", async 
   expect(Math.abs(to - from - 1.6) < 0.04, `Asep shook for ${to - from} s`);
   expect(booth.shows("Full time") && booth.shows("Asep 4"), "Asep's playing time isn't 4");
   await expectSoundWithShakes(booth, "Asep");
+});
+
+await test("whenever sound is held back, nobody shakes and nothing moves on", async () => {
+  for (const seed of [1, 2, 3, 4]) {
+    const choose = chooser(seed);
+    const booth = await openBooth([[7, 0, 23], [29, 24, 31]]);
+    const progress = () => booth.find(".clock, .playhead, .tally").map((it) => it.outerHTML).join();
+    await booth.click("Sprint");
+    await booth.click("Play");
+
+    // Half of the sessions begin in Euis's replay.
+    await booth.wait(seed % 2 === 0 ? 9.5 : 0);
+    for (let step = 0; step < 30; step++) {
+      booth.allowsSound = choose([true, false]);
+      const before = progress();
+      await booth.wait(0.001);
+      const from = booth.now;
+      await booth.wait(choose([0, 0.1, 0.5]));
+      if (!booth.allowsSound) {
+        const silent = booth.shakes.find((shake) => shake.to >= from);
+        expect(!silent, `${silent?.name} shook in silence, at step ${step} of seed ${seed}`);
+        expect(progress() === before, `the show went on, at step ${step} of seed ${seed}`);
+      }
+
+      const play = booth.find(".play")[0].textContent.trim();
+      const child = choose(booth.find(".player")).ariaLabel;
+      const label = choose([play, child, child, "Back to the start", null, null, null]);
+      if (label) await booth.click(label);
+    }
+  }
 });
 
 await test("a replay's knocks come apart at the same pitch, as they're counted", async () => {
