@@ -9,23 +9,41 @@ import ./studio
 // After a stall, the show goes on from where it was, and skips nothing.
 const longest_frame = 100ms
 
-var current = Show()
+// A warm-up waits this long for the browser to start its sound, and is then dropped.
+const latest_warm_up = 200ms
+
+const between_wakes = 250ms
+
+var current = Show(sound: :held_back(0s))
 pub var settings = Settings {}
 
 pub live phase = @current.phase
 pub live frame = @current.frame
 pub live played = @current.performance.played
 pub live position = @current.performance.position()
+pub live is_blocked = @current.is_blocked()
+pub live is_silent = @current.sound is :waived
 
 pub fn play_or_pause() {
   Speaker.wake()
   @current.play_or_pause()
 }
 
-pub fn rewind() { @current = Show() }
+pub fn rewind() { @current = Show(sound: @current.sound) }
 
-pub fn warm_up(child: Child) {
+pub action warm_up(child: Child) {
+  overlap if running
+
   Speaker.wake()
+  check_sound()
+  if @current.is_waiting() { return }
+  if @current.sound is :held_back(_) {
+    asked = await next_frame_time()
+    while @current.sound is :held_back(_) {
+      if (await next_frame_time()) - asked > latest_warm_up { return }
+    }
+  }
+
   @current.warm_up(child)
 }
 
@@ -35,6 +53,8 @@ pub fn watch(child: Child) {
 }
 
 pub fn skip_replay() { @current.end_replay(@settings.repeats) }
+
+pub fn watch_without_sound() { @current.waive_sound() }
 
 pub fn set_pace(pace: Pace) { @settings.pace = pace }
 
@@ -52,8 +72,23 @@ task run_frames {
   }
 }
 
+fn check_sound() { @current.notice_sound(Speaker.is_awake()) }
+
+// A browser that has stopped its sound may not start it again until it's asked.
+task ask_for_sound {
+  run while @current.is_waiting() or @is_silent
+
+  loop {
+    await sleep(between_wakes)
+    Speaker.wake()
+    check_sound()
+  }
+}
+
+// Sound can come or go at any moment, so it's checked before each frame is drawn.
 fn next_frame_time() -> Duration {
   ms = await Window.next_frame()
+  check_sound()
   Duration.from_float_seconds(ms / 1000.0) else panic("a frame has a finite time")
 }
 

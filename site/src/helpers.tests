@@ -16,10 +16,12 @@ pub fn player(child: Child) -> Text { css("#child-{child.name}") }
 // The names of the children who are seen shaking, from the lowest note to the highest.
 pub fn shaking(tab: BrowserTab) -> List<Text> { tab.texts(css(".player.shaking b")) }
 
-pub data SilentSpeaker {}
+pub data SilentSpeaker { is_allowed: Bool = true }
 
 pub SilentSpeaker is Speaker {
   fn wake(self) {}
+
+  fn is_awake(self) -> Bool { @is_allowed }
 
   fn play(self, _cues: [Cue], _length: Duration) {}
 }

@@ -32,11 +32,12 @@ function settle() {
 
 class Booth {
   now = 0;
-  allowsSound = true;
 
   // Each shake that has been seen, with the seconds at which it was first and last seen.
   shakes = [];
 
+  #allowsSound = true;
+  #wasResumed = false;
   #page;
   #frameGaps;
   #frameCount = 0;
@@ -55,16 +56,39 @@ class Booth {
     };
 
     // As in a browser, the audio is suspended until the page resumes it.
-    let wasResumed = false;
     const audio = new page.OfflineAudioContext(2, longestRecording * sampleRate, sampleRate);
     this.#audio = Object.defineProperties(audio, {
       currentTime: { get: () => Math.floor(this.now / audioClockStep) * audioClockStep },
-      state: { get: () => (wasResumed && this.allowsSound ? "running" : "suspended") },
-      resume: { value: async () => void (wasResumed = true) },
+      state: { get: () => (this.#wasResumed && this.allowsSound ? "running" : "suspended") },
+      resume: { value: async () => void (this.#wasResumed = true) },
     });
     page.AudioContext = function () {
       return audio;
     };
+  }
+
+  get allowsSound() {
+    return this.#allowsSound;
+  }
+
+  // The recording goes on while sound is held back, so it has what a browser would save up.
+  set allowsSound(isAllowed) {
+    this.#allowsSound = isAllowed;
+    this.#audio.dispatchEvent(new this.#page.Event("statechange"));
+  }
+
+  // Stops the sound until the page asks for it again, and waits for that in real time.
+  async suspend() {
+    this.#wasResumed = false;
+    await this.wait(0.5);
+    for (let tries = 0; !this.#wasResumed && tries < 200; tries++) {
+      await new Promise((resolve) => setTimeout(resolve, 50));
+    }
+  }
+
+  replaceAudio(constructor) {
+    if (constructor) this.#page.AudioContext = constructor;
+    else delete this.#page.AudioContext;
   }
 
   find(selector) {

@@ -160,6 +160,57 @@ await test("a piece waits for sound, and is then seen and heard in full", async 
   await expectSoundWithShakes(booth, "Asep");
 });
 
+await test("no knock is let out later, if sound is lost or I watch without it", async () => {
+  const booth = await openBooth([[0, 0, 31]]);
+  await booth.click("Play");
+  await booth.wait(1);
+  const lostAt = booth.now;
+  booth.allowsSound = false;
+  await booth.wait(1.1);
+  await booth.click("Watch without sound");
+  await booth.wait(1);
+  await booth.click("Pause");
+  booth.allowsSound = true;
+  await booth.wait(1);
+  await booth.click("Resume");
+  await booth.wait(1);
+
+  const recording = await booth.recording();
+  const [first, , last] = booth.shakes;
+  expectHeard(recording.between(first.from, first.to), first);
+
+  // The limiter holds on to the sound for 6 ms.
+  expectSilence(recording, lostAt + 0.01, last.from);
+  expectHeard(recording.between(last.from, last.to), last);
+});
+
+await test("a piece asks for its sound again, if the browser stops it", async () => {
+  const booth = await openBooth([[0, 0, 31]]);
+  await booth.click("Play");
+  await booth.wait(1);
+  await booth.suspend();
+  await booth.wait(1);
+  const recording = await booth.recording();
+  expectHeard(recording.between(booth.now - 0.5, booth.now), booth.shakes[0]);
+});
+
+await test("a browser that has no audio offers to go on without it", async () => {
+  function failToOpen() {
+    throw new DOMException("There's no audio device.", "NotSupportedError");
+  }
+
+  for (const constructor of [null, failToOpen]) {
+    const booth = await openBooth([[0, 0, 3]]);
+    booth.replaceAudio(constructor);
+    await booth.click("Play");
+    await booth.wait(1.1);
+    expect(booth.shakes.length === 0, "Asep shook unasked");
+    await booth.click("Watch without sound");
+    await booth.wait(1);
+    expect(booth.shakes.length === 1 && booth.shows("No sound"), "Asep should shake in silence");
+  }
+});
+
 await test("whenever sound is held back, nobody shakes and nothing moves on", async () => {
   for (const seed of [1, 2, 3, 4]) {
     const choose = chooser(seed);

@@ -10,16 +10,27 @@ pub type Phase = ready | playing | paused | replay(Replay) | full_time
 
 pub data Settings { pace: Pace = :jog, repeats: Bool = false }
 
+// Sound is `waived` if the browser holds it back, and the person has chosen to watch without it.
+// `waited` is how long a piece or a replay has been waiting for it.
+pub type Sound = allowed | held_back(waited: Duration) | waived
+
 const warm_up_length = 360ms
+
+// A browser takes a moment to start its sound, so a shorter wait isn't worth a mention.
+const patience = 1s
 
 pub type Show {
   pub readonly phase: Phase = :ready,
   pub readonly performance: Performance = Performance(),
   pub readonly frame: Frame = Frame {},
+  pub readonly sound: Sound,
   // Those of the last sweep's highlights that have had their replay. Play and full time empty it.
   replayed: List<Highlight> = [],
 }
   claim suits(@phase, @performance)
+  // Nobody shakes in silence, unless the person has chosen that.
+  claim if @sound is :held_back(_) { @frame.shakes.is_empty() }
+  claim every method except [waive_sound] { @sound is not :waived or old @sound is :waived }
   // Nobody shakes in a piece unless it's on the record, or in a replay unless it's hers.
   claim every shake in @frame.shakes {
     match @phase {
@@ -53,7 +64,31 @@ spec fn Show.has_just_kicked_off(self) -> Bool {
   @phase is :playing and @performance.played.is_empty()
 }
 
-pub fn Show.new() -> Show { Show {} }
+pub fn Show.new(sound: Sound = :allowed) -> Show { Show { sound } }
+
+// Tells the show whether the browser is letting sound out.
+pub fn Show.notice_sound(edit self, is_allowed: Bool) {
+  claim (@sound is :allowed) == is_allowed
+  claim if old @sound is :waived and not is_allowed { identical(self, old self) }
+  claim @phase == old @phase and identical(@performance, old @performance)
+
+  if is_allowed {
+    @sound = :allowed
+  } else if @sound is :allowed {
+    @sound = :held_back(0s)
+    @frame = Frame {}
+  }
+}
+
+pub fn Show.waive_sound(edit self) {
+  if @sound is :held_back(_) { @sound = :waived }
+}
+
+pub fn Show.is_waiting(self) -> Bool { @is_on_air() and @sound is :held_back(_) }
+
+pub fn Show.is_blocked(self) -> Bool {
+  @is_on_air() and @sound is :held_back(waited) and waited >= patience
+}
 
 // Whether there's any need for another frame.
 pub fn Show.is_moving(self) -> Bool { @is_on_air() or not @frame.shakes.is_empty() }
@@ -66,6 +101,7 @@ fn Show.enter(edit self, phase: Phase) {
 
   @phase = phase
   @frame = Frame {}
+  if @sound is :held_back(_) { @sound = :held_back(0s) }
 }
 
 fn Show.kick_off(edit self) {
@@ -95,9 +131,9 @@ pub fn Show.play_or_pause(edit self) {
 }
 
 // The child gives a short shake, so that her note can be heard. That would spoil a piece, so she
-// only does it while none is sounding.
+// only does it while none is sounding. Nor does she while sound is held back.
 pub fn Show.warm_up(edit self, child: Child) {
-  claim if old @is_on_air() {
+  claim if old @is_on_air() or old @sound is :held_back(_) {
     identical(self, old self)
   } else {
     every other: Child {
@@ -107,12 +143,16 @@ pub fn Show.warm_up(edit self, child: Child) {
 
   claim identical(@performance, old @performance)
 
-  if @is_on_air() or @frame.is_shaking(child) { return }
+  if @is_on_air() or @sound is :held_back(_) or @frame.is_shaking(child) { return }
   @frame.shakes.push(Shake { child, from: 0s, to: 0s })
 }
 
 pub fn Show.advance(edit self, piece: Piece, settings: Settings, time: Duration) {
   require time >= 0s
+
+  // While sound is held back, a piece or a replay waits where it is, and no beat is counted.
+  spec goes_on = old @sound is not :held_back(_)
+  claim goes_on or (@phase == old @phase and identical(@performance, old @performance))
 
   // Warm-ups never get into the statistics.
   claim old @is_on_air() or identical(@performance, old @performance)
@@ -124,6 +164,7 @@ pub fn Show.advance(edit self, piece: Piece, settings: Settings, time: Duration)
 
   // What's shown is just the next frame of the piece or of the replay.
   claim match old @phase {
+    _ if not goes_on => @frame.shakes.is_empty()
     :playing if not old @performance.is_over() => @phase is :playing
       and identical((@performance, @frame), played_on(old @performance, piece, settings.pace, time))
     :replay(replay) if not replay.is_over() => @phase is :replay(next)
@@ -136,7 +177,8 @@ pub fn Show.advance(edit self, piece: Piece, settings: Settings, time: Duration)
   }
 
   // A piece ends in its longest wait's replay. On Repeat, that's of those still to be replayed.
-  claim if old @phase is :playing and old @performance.is_over() {
+  spec ends_piece = goes_on and old @phase is :playing and old @performance.is_over()
+  claim if ends_piece {
     spec earned = highlights_of(old @performance.played)
     spec due = earned.first_where(it => not (settings.repeats and (old @replayed).has(it)))
     @replayed.all(it => earned.has(it))
@@ -150,8 +192,13 @@ pub fn Show.advance(edit self, piece: Piece, settings: Settings, time: Duration)
   }
 
   // No sweep ends without a replay while a child is still owed one.
-  claim if old @phase is :playing and old @performance.is_over() and @phase is not :replay(_) {
+  claim if ends_piece and @phase is not :replay(_) {
     every found in highlights_of(old @performance.played) { (old @replayed).has(found) }
+  }
+
+  if @sound is :held_back(waited) {
+    if @is_on_air() { @sound = :held_back(waited + time) }
+    return
   }
 
   match @phase {

@@ -11,6 +11,9 @@ pub port Speaker {
   // A browser allows sound only after a click or a key press, so call this from one.
   wake()
 
+  // Whether a knock would be heard now. In a browser that has no audio, it never would.
+  is_awake() -> Bool
+
   // Plays the knocks of a frame that lasts for `length`.
   play(cues: [Cue], length: Duration)
 }
@@ -20,6 +23,8 @@ pub data WebSpeaker {}
 pub WebSpeaker is Speaker {
   fn wake(self) { wake_output() }
 
+  fn is_awake(self) -> Bool { running_output() is not none }
+
   fn play(self, cues: [Cue], length: Duration) { play_frame(cues, length) }
 }
 
@@ -28,6 +33,28 @@ data Output { context: AudioContext, bus: AudioNode }
 var output: Output? = none
 var takes = Map<(Child, Int), AudioBuffer>()
 var last_frame_end = 0.0
+
+// Every knock since the sound last stopped has gone through this.
+var fader: GainNode? = none
+
+fn running_output() -> Output? {
+  opened = try @output
+  if opened.context.state == :running { opened } else { none }
+}
+
+// The knocks that are under way when sound stops would be let out whenever it came back.
+task drop_stranded_knocks {
+  run while @output is not none
+
+  opened = @output else return
+  opened.context.on_statechange(_ => if running_output() is none {
+    if @fader.take() is some(stranded) {
+      stranded.gain.set_value_at_time(0, opened.context.current_time)
+    }
+  })
+
+  await until @output is none
+}
 
 fn wake_output() {
   if @output is none and window.supports("AudioContext") { @output = open_output() }
@@ -41,8 +68,8 @@ action resume(context: AudioContext) {
   await context.resume() catch _ {}
 }
 
-fn open_output() -> Output {
-  context = AudioContext(sample_rate: bamboo.sample_rate)
+fn open_output() -> Output? {
+  context = AudioContext(sample_rate: bamboo.sample_rate) catch _ { return none }
   warmth = BiquadFilterNode(context, type: :lowpass, frequency: 5200, q: -3)
   limiter = DynamicsCompressorNode(context, threshold: -9, knee: 6, ratio: 16, attack: 0.001)
   warmth.connect(limiter)
@@ -51,10 +78,8 @@ fn open_output() -> Output {
 }
 
 fn play_frame(cues: [Cue], length: Duration) {
-  opened = @output else return
-
   // A suspended context would save these knocks up, and let them all out when it resumed.
-  if opened.context.state != :running { return }
+  opened = running_output() else return
 
   start = mix.frame_start(opened.context.current_time, @last_frame_end)
   @last_frame_end = start + length.float_seconds()
@@ -70,8 +95,16 @@ fn play_cue(opened: Output, cue: Cue, seconds: F64) {
   panner = StereoPannerNode(opened.context, pan: cue.pan)
   source.connect(volume)
   volume.connect(panner)
-  panner.connect(opened.bus)
+  panner.connect(fader_for(opened))
   source.start(bamboo.in_step(cue.knock.child, seconds))
+}
+
+fn fader_for(opened: Output) -> GainNode {
+  if @fader is some(kept) { return kept }
+  fresh = GainNode(opened.context)
+  fresh.connect(opened.bus)
+  @fader = fresh
+  fresh
 }
 
 // A take is made when it's first needed, and then kept.
