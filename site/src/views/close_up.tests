@@ -1,6 +1,7 @@
-import test_tabs { css, wait }
+import test_tabs { BrowserTab, css, wait }
 import ../helpers {
   SilentSpeaker, caption, listen, listen_to, names_in, open_bare_field, open_page, paint, shaking,
+  shows_paint_at,
 }
 import ../sound/speaker { Speaker }
 
@@ -64,4 +65,18 @@ test "the longest wait is replayed first, and the others are there to choose" {
 
   tab.click("Play")
   expect tab.count(css(".close-up")) == 0 and listen(1s).is_empty()
+}
+
+fn statistics(tab: BrowserTab) -> List<Text> { tab.texts(css(".standing, .squad tbody tr")) }
+
+test "Enter on the field ends a replay, and leaves the statistics as they were" {
+  set_time_limit(120s)
+  tab = open_page()
+  tab.click("Play")
+  wait(13500ms)
+  expect tab.texts(css(".count h2")) == ["Imas"] and not shows_paint_at(tab, 15, 16)
+  before = statistics(tab)
+  tab.press_in(css(".picture"), "enter")
+  expect tab.count(css(".close-up")) == 0 and shows_paint_at(tab, 15, 16)
+  expect caption(tab).starts_with("Full time") and statistics(tab) == before
 }
