@@ -1,7 +1,7 @@
 import test_tabs { BrowserTab, css, wait }
 import ../helpers {
-  SilentSpeaker, caption, listen, listen_to, names_in, open_bare_field, open_page, paint, shaking,
-  shows_paint_at,
+  SilentSpeaker, caption, listen, listen_to, names_in, open_bare_field, open_page, paint, point_at,
+  shaking, swap_asep_and_euis, shows_paint_at,
 }
 import ../sound/speaker { Speaker }
 
@@ -79,4 +79,45 @@ test "Enter on the field ends a replay, and leaves the statistics as they were" 
   tab.press_in(css(".picture"), "enter")
   expect tab.count(css(".close-up")) == 0 and shows_paint_at(tab, 15, 16)
   expect caption(tab).starts_with("Full time") and statistics(tab) == before
+}
+
+// How many spots have paint, in a picture whose streaks are short.
+fn spots_painted(tab: BrowserTab) -> Int {
+  [1, 2, 3].sum(beats => beats * tab.count(css(".paint[height='{beats}']")))
+}
+
+test "a replay ends just when something that I do changes the picture behind it" {
+  set_time_limit(120s)
+  tab = open_bare_field()
+  paint(tab, 7, 31, 31)
+  tab.click("Sprint")
+  tab.click("Play")
+  point_at(tab, 0, 0)
+  tab.pointer_down()
+  wait(8s)
+  var changes = 0
+  steps =
+    "stroke down enter shift+left ctrl+z ctrl+shift+z swap ctrl+z eraser shift+left down enter"
+  for step in steps.words() {
+    expect tab.count(css(".close-up")) == 1
+    before = spots_painted(tab)
+    match step {
+      "stroke" => {
+        point_at(tab, 0, 1)
+        tab.pointer_up()
+      }
+      "swap" => swap_asep_and_euis(tab)
+      "eraser" => tab.click("Eraser")
+      else => tab.press_in(css(".picture"), step)
+    }
+
+    has_changed = spots_painted(tab) != before
+    expect (step, tab.count(css(".close-up")) == 0) == (step, has_changed)
+    if has_changed {
+      changes += 1
+      tab.click("Replay Siti")
+    }
+  }
+
+  expect changes == 7
 }
