@@ -41,7 +41,7 @@ pub fn release(event: PointerEvent) {
   Speaker.wake()
 }
 
-// A replay would hide the new picture, so these three end it.
+// A replay would hide the new picture, so everything here that changes the picture ends it.
 pub fn load(picture: Picture) {
   studio.start_from(picture)
   broadcast.skip_replay()
@@ -55,6 +55,16 @@ pub fn open_saved(saved: Version) {
 pub fn clear() {
   studio.clear_field()
   broadcast.skip_replay()
+}
+
+pub fn undo() { retrace(() => studio.undo()) }
+
+pub fn redo() { retrace(() => studio.redo()) }
+
+fn retrace(step: fn()) {
+  before = copy studio.piece.picture
+  step()
+  if studio.piece.picture != before { broadcast.skip_replay() }
 }
 
 // A stroke goes on from the cursor, so that stays until the stroke ends.
@@ -90,6 +100,7 @@ table step_for(key: Str) -> (Int, Int)? {
 
 fn paint_to(spot: Spot) {
   studio.paint(@cursor else spot, spot)
+  broadcast.skip_replay()
   if studio.brush is not none { broadcast.warm_up(studio.piece.lineup.child_in(spot.lane)) }
 }
 

@@ -62,10 +62,10 @@ view Paints() {
     </Tool>
   </div>
   <div class="tools">
-    <Tool label="Undo" disabled={not studio.can_undo} on.click={studio.undo()}>
+    <Tool label="Undo" disabled={not studio.can_undo} on.click={painting.undo()}>
       <Icon name={icons.undo_2}/>
     </Tool>
-    <Tool label="Redo" disabled={not studio.can_redo} on.click={studio.redo()}>
+    <Tool label="Redo" disabled={not studio.can_redo} on.click={painting.redo()}>
       <Icon name={icons.redo_2}/>
     </Tool>
     <button disabled={studio.piece.picture.is_blank()} on.click={painting.clear()}>
