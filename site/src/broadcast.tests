@@ -1,7 +1,7 @@
 import test_tabs { becomes_true, css, wait }
 import ./helpers {
-  SilentSpeaker, caption, listen, names_in, open_bare_field, open_page, open_trio, paint, player,
-  shaking, shows_paint_at,
+  SilentSpeaker, caption, listen, names_in, open_bare_field, open_page, open_streak, open_trio,
+  paint, player, shaking, shows_paint_at,
 }
 import ./sound/speaker { Speaker }
 
@@ -77,6 +77,46 @@ test "at a sprint and on repeat, the piece takes under eight seconds, and starts
   wait(8s)
   expect caption(tab).starts_with("Let's see that again")
   expect becomes_true(10s, () => shaking(tab) == ["Opik"])
+}
+
+test "on repeat, each later sweep begins with the result of the one before" {
+  set_time_limit(180s)
+  tab = open_streak()
+  tab.click("Repeat")
+  tab.click("Play")
+  wait(300ms)
+  for _ in 0..32 {
+    expect not caption(tab).starts_with("Last time round")
+    wait(400ms)
+  }
+
+  for beat in 1..=8 {
+    expect tab.texts(css(".clock")) == ["Beat {beat} of 32"]
+    expect caption(tab)
+      == "Last time round: 1 note from 1 child. "
+        + "A hand, too, for Imas, Jaja and 27 others, who stood ready throughout."
+    if beat == 2 {
+      expect tab.texts(css(".squad tbody tr")).has("Asep C3 1 2 1 0 –")
+      paint(tab, 1, 5, 5)
+    }
+
+    wait(400ms)
+  }
+
+  expect tab.is_visible("Beat 9 of 32") and caption(tab).starts_with("Playing time after 6 beats")
+  wait(400ms * 24)
+  expect caption(tab).starts_with("Last time round: 2 notes from 2 children.")
+  tab.click(player(:rina))
+  expect caption(tab).starts_with("Rina plays E4")
+  tab.click(player(:ujo))
+  expect caption(tab).starts_with("Substitution")
+
+  tab.click("Pause")
+  wait(3s)
+  expect caption(tab).starts_with("Last time round: 2 notes")
+  tab.click("Back to the start")
+  tab.click("Play")
+  expect caption(tab).starts_with("Kick-off")
 }
 
 test "on every beat, just the children who are seen shaking are heard" {

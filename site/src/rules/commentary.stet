@@ -145,6 +145,19 @@ pub fn at_full_time(played: [PlayedBeat]) -> Caption {
   Caption { heading: "Full time", text }
 }
 
+const recap_beats = 8
+
+// On Repeat there's no full time, so a sweep's result is given as the next one begins.
+pub fn last_time_round(last_sweep: List<PlayedBeat>?, played: [PlayedBeat]) -> Caption? {
+  claim (result is not none) == (last_sweep is not none and played.size <= 8)
+  claim if result is some(caption) and last_sweep is some(last) {
+    caption.text == at_full_time(last).text
+  }
+
+  if played.size > recap_beats { return none }
+  Caption { ..at_full_time(try last_sweep), heading: "Last time round" }
+}
+
 pub fn in_beats(beats: Int) -> Text {
   claim if 0 <= beats < 1000 { result.starts_with("{beats} beat") }
 

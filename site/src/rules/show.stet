@@ -2,8 +2,10 @@
 import ./frame { Frame, Shake }
 import ./highlights { Highlight, highlights_of }
 import ./performance { Pace, Performance }
+import ./picture { beat_count }
 import ./piece { Piece }
 import ./replay { Replay }
+import ./stats { PlayedBeat }
 import ./team { Child }
 
 pub type Phase = ready | playing | paused | replay(Replay) | full_time
@@ -24,6 +26,8 @@ pub type Show {
   pub readonly performance: Performance = Performance(),
   pub readonly frame: Frame = Frame {},
   pub readonly sound: Sound,
+  // The record of the sweep before this one, if it was Repeat that began this one.
+  pub readonly last_sweep: List<PlayedBeat>? = none,
   // Those of the last sweep's highlights that have had their replay. Play and full time empty it.
   replayed: List<Highlight> = [],
 }
@@ -42,6 +46,15 @@ pub type Show {
   // Only playing adds to the record, and only a kick-off wipes it.
   claim every method except [advance] {
     identical(@performance, old @performance) or @has_just_kicked_off()
+  }
+  // The last sweep is a whole one, and it's the very one that Repeat's latest kick-off wiped.
+  claim if @last_sweep is some(played) { played.size == beat_count }
+  claim every method except [play_or_pause, kick_off] {
+    if @performance.played.size < old @performance.played.size {
+      @last_sweep == old @performance.played
+    } else {
+      @last_sweep == old @last_sweep
+    }
   }
   // Nothing counts as replayed until its replay has begun.
   claim every method {
@@ -104,8 +117,11 @@ fn Show.enter(edit self, phase: Phase) {
   if @sound is :held_back(_) { @sound = :held_back(0s) }
 }
 
-fn Show.kick_off(edit self) {
+fn Show.kick_off(edit self, last_sweep: List<PlayedBeat>?) {
+  proved require if last_sweep is some(played) { played.size == beat_count }
+
   @enter(:playing)
+  @last_sweep = last_sweep
   @performance = Performance()
 }
 
@@ -115,9 +131,9 @@ pub fn Show.play_or_pause(edit self) {
   // A pause stills everybody, and loses nothing of the piece.
   claim @frame.shakes.is_empty()
   claim if old @phase is :playing | :paused {
-    identical(@performance, old @performance)
+    identical(@performance, old @performance) and @last_sweep == old @last_sweep
   } else {
-    @has_just_kicked_off() and @replayed.is_empty()
+    @has_just_kicked_off() and @replayed.is_empty() and @last_sweep is none
   }
 
   match @phase {
@@ -125,7 +141,7 @@ pub fn Show.play_or_pause(edit self) {
     :paused => @enter(:playing)
     else => {
       @replayed = []
-      @kick_off()
+      @kick_off(none)
     }
   }
 }
@@ -266,7 +282,7 @@ pub fn Show.end_replay(edit self, repeats: Bool) {
 fn Show.go_on(edit self, repeats: Bool) {
   proved require @performance.is_over()
 
-  if repeats { return @kick_off() }
+  if repeats { return @kick_off(@performance.played) }
   @replayed = []
   @enter(:full_time)
 }

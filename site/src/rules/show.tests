@@ -87,6 +87,15 @@ fn finish_sweep(edit show: Show, piece: Piece, settings: Settings) {
   show.advance(piece, settings, frame_length)
 }
 
+test "a sweep's record is carried over its replay on repeat, but not if Play starts afresh" {
+  piece = piece_of([(:nia, 31, 31)])
+  var show = after_first_replay(piece)
+  expect show.last_sweep?.last()?.players == [:nia]
+  finish_sweep(edit show, piece, Settings { ..on_repeat, repeats: false })
+  show.play_or_pause()
+  expect show.last_sweep is none
+}
+
 test "once Repeat is turned off, the last sweep ends in its replay" {
   piece = piece_of([(:nia, 31, 31)])
   var show = after_first_replay(piece)

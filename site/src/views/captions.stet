@@ -30,7 +30,8 @@ fn show_caption() -> Caption {
       heading: "Live from West Java",
       text: "One angklung each, and one note each. They shake wherever you paint.",
     }
-    :playing | :paused => commentary.during(broadcast.played)
+    :playing | :paused => commentary.last_time_round(broadcast.last_sweep, broadcast.played)
+      else commentary.during(broadcast.played)
     :replay(replay) => commentary.over_replay(replay.highlight)
     :full_time => commentary.at_full_time(broadcast.played)
   }
