@@ -64,12 +64,12 @@ pub fn toggle_repeat() { @settings.repeats = not @settings.repeats }
 task run_frames {
   run while @current.is_moving()
 
-  var last_frame = await next_frame_time()
+  var last_frame: Duration? = none
   loop {
     now = await next_frame_time()
-    @current.advance(studio.piece, @settings, (now - last_frame).clamp(0s, longest_frame))
+    before = replace(edit last_frame, now) else continue
+    @current.advance(studio.piece, @settings, (now - before).clamp(0s, longest_frame))
     Speaker.play(mix.cues(@frame, studio.piece.lineup), @frame.length)
-    last_frame = now
   }
 }
 

@@ -29,7 +29,9 @@ pub view OtherPieces() {
       }
     </menus.Menu>
   }
-  if @to_delete is some(saved) { <ConfirmDeletion saved={saved} on.close={@to_delete = none}/> }
+  if @to_delete is some(saved) {
+    <ConfirmDeletion saved={saved} on.close={@to_delete = none}/>
+  }
 }
 
 view ConfirmDeletion(saved: Version, on.close) {
