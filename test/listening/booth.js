@@ -36,11 +36,16 @@ class Booth {
   // Each shake that has been seen, with the seconds at which it was first and last seen.
   shakes = [];
 
+  // Each knock that has been sent, with the seconds at which its frame was drawn and at which it
+  // starts, and how long that frame was in coming.
+  knocks = [];
+
   #allowsSound = true;
   #wasResumed = false;
   #page;
   #frameGaps;
   #frameCount = 0;
+  #frameGap = 0;
   #waitingForFrame = new Map();
   #audio;
 
@@ -64,6 +69,14 @@ class Booth {
     });
     page.AudioContext = function () {
       return audio;
+    };
+
+    const sources = page.AudioBufferSourceNode.prototype;
+    const start = sources.start;
+    const note = (starts) => this.knocks.push({ drawn: this.now, starts, gap: this.#frameGap });
+    sources.start = function (seconds) {
+      note(seconds);
+      start.call(this, seconds);
     };
   }
 
@@ -108,7 +121,8 @@ class Booth {
   async wait(seconds) {
     for (const end = this.now + seconds; this.now < end; ) {
       const before = this.now;
-      this.now += this.#frameGaps[this.#frameCount++ % this.#frameGaps.length];
+      this.#frameGap = this.#frameGaps[this.#frameCount++ % this.#frameGaps.length];
+      this.now += this.#frameGap;
       const callbacks = [...this.#waitingForFrame.values()];
       this.#waitingForFrame.clear();
       for (const callback of callbacks) callback(this.now * 1000);

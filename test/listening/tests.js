@@ -9,6 +9,9 @@ const silent = 0.003;
 const longestDelay = 0.07;
 const longestRing = 0.15;
 
+// Web Audio's limiter holds on to the sound for 6 ms, and a knock takes another to swell.
+const timeToSound = 0.007;
+
 const lanes = [...Array(30).keys()];
 const results = [];
 
@@ -131,6 +134,32 @@ await test("all thirty at once are loud, and don't clip", async () => {
   expect(0.3 < peak && peak < 1, `their peak is ${peak}`);
 });
 
+// All thirty start a note on every fourth beat, and hold it for two.
+async function expectNoKnockLate(frameGaps, pace) {
+  const notes = lanes.flatMap((lane) => [0, 4, 8, 12].map((beat) => [lane, beat, beat + 1]));
+  const booth = await openBooth(notes, frameGaps);
+  await booth.click(pace);
+  await booth.click("Play");
+  await booth.wait(4);
+  expect(booth.knocks.length > 600, `there were only ${booth.knocks.length} knocks`);
+  for (const { drawn, starts, gap } of booth.knocks) {
+    const delay = starts + timeToSound - drawn;
+    const limit = longestDelay + (gap > 0.02 ? gap : 0);
+    expect(delay <= limit, `a knock came ${delay} s after a frame of ${gap} s, at ${drawn} s`);
+  }
+
+  return booth;
+}
+
+await test("all thirty are heard within 70 ms, before a slow frame and once it's past", async () => {
+  const booth = await expectNoKnockLate(Array(300).fill(1 / 60).with(20, 0.1), "Jog");
+  const recording = await booth.recording();
+  for (const from of new Set(booth.shakes.map((shake) => shake.from))) {
+    expectSilence(recording, from - 0.03, from);
+    expect(recording.between(from, from + longestDelay).peak() > audible, `no sound at ${from} s`);
+  }
+});
+
 await test("no knock is sent while the browser holds sound back", async () => {
   const booth = await openBooth([[7, 0, 31]]);
   booth.allowsSound = false;
@@ -178,9 +207,7 @@ await test("no knock is let out later, if sound is lost or I watch without it", 
   const recording = await booth.recording();
   const [first, , last] = booth.shakes;
   expectHeard(recording.between(first.from, first.to), first);
-
-  // The limiter holds on to the sound for 6 ms.
-  expectSilence(recording, lostAt + 0.01, last.from);
+  expectSilence(recording, lostAt + timeToSound, last.from);
   expectHeard(recording.between(last.from, last.to), last);
 });
 
