@@ -160,6 +160,15 @@ await test("all thirty are heard within 70 ms, before a slow frame and once it's
   }
 });
 
+await test("however the frames fall, a slow one adds no more than its own length", async () => {
+  const gaps = [1 / 144, 1 / 60, 1 / 60, 1 / 60, 0.02, 1 / 30, 0.06, 0.09, 0.25];
+  const sessions = [[1 / 60], [0.09]];
+  for (const choose of [1, 2, 3].map(chooser)) sessions.push(lanes.map(() => choose(gaps)));
+  for (const frameGaps of sessions) {
+    for (const pace of ["Jog", "Sprint"]) await expectNoKnockLate(frameGaps, pace);
+  }
+});
+
 await test("no knock is sent while the browser holds sound back", async () => {
   const booth = await openBooth([[7, 0, 31]]);
   booth.allowsSound = false;
