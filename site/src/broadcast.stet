@@ -68,8 +68,9 @@ task run_frames {
   loop {
     now = await next_frame_time()
     before = replace(edit last_frame, now) else continue
-    @current.advance(studio.piece, @settings, (now - before).clamp(0s, longest_frame))
-    Speaker.play(mix.cues(@frame, studio.piece.lineup), @frame.length)
+    gap = (now - before).clamp(0s, longest_frame)
+    @current.advance(studio.piece, @settings, gap)
+    Speaker.play(mix.cues(@frame, studio.piece.lineup), @frame.length, gap)
   }
 }
 

@@ -23,7 +23,7 @@ pub SilentSpeaker is Speaker {
 
   fn is_awake(self) -> Bool { @is_allowed }
 
-  fn play(self, _cues: [Cue], _length: Duration) {}
+  fn play(self, _cues: [Cue], _length: Duration, _gap: Duration) {}
 }
 
 // Lets time pass, and returns the knocks that were sent to the speaker meanwhile.

@@ -29,7 +29,7 @@ pub type Performance {
   // The last of these is the beat that's sounding now.
   pub readonly played: List<PlayedBeat> = [],
   time_left_in_beat: Duration = 0s,
-  // A frame stops at the end of a beat, and leaves the rest of its time to the next frame.
+  // A frame stops at the end of a beat, and leaves the rest of its time to the next few.
   time_owed: Duration = 0s,
   // The children who have knocked in this beat so far.
   heard: ProofOnly<List<Child>> = proof_only([]),
@@ -103,6 +103,9 @@ pub fn Performance.advance(edit self, piece: Piece, pace: Pace, time: Duration) 
       and shake.to - shake.from == result.length
   }
 
+  // Time is made up gradually, or a frame's last knocks would come too long after it's drawn.
+  claim 0s <= result.length and result.length.micros() * 2 <= time.micros() * 3
+
   // A beat begins just when the last has run out, and only a real knock in it counts as heard.
   spec begins_beat = old @time_left_in_beat == 0s
   claim begins_beat == (@played.size > old @played.size)
@@ -117,7 +120,7 @@ pub fn Performance.advance(edit self, piece: Piece, pace: Pace, time: Duration) 
     @time_left_in_beat = pace.beat_length
   }
 
-  length = min(time + @time_owed, @time_left_in_beat)
+  length = min(time + min(@time_owed, time / 2), @time_left_in_beat)
   frame = Frame { shakes: @shakes_for(length), length }
   prove every child: Child {
     if @credits(child) and not @heard.has(child) {

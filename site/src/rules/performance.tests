@@ -39,8 +39,8 @@ test "whoever is credited with a beat knocks in it, however the frames fall" (
 test "a held note goes on across beats, even if the pace changes" {
   piece = piece_of([(:siti, 0, 1), (:ade, 1, 1)])
   var performance = Performance()
-  _ = performance.advance(piece, :jog, 430ms)
-  expect performance.advance(piece, :sprint, 30ms).shakes
+  _ = performance.advance(piece, :jog, 420ms)
+  expect performance.advance(piece, :sprint, 40ms).shakes
     == [Shake { child: :siti, from: 400ms, to: 460ms }, Shake { child: :ade, from: 0s, to: 60ms }]
   expect performance.position() == 1.25
 }

@@ -170,6 +170,9 @@ pub fn Show.advance(edit self, piece: Piece, settings: Settings, time: Duration)
   spec goes_on = old @sound is not :held_back(_)
   claim goes_on or (@phase == old @phase and identical(@performance, old @performance))
 
+  // No frame is too long for its knocks to be prompt.
+  claim if goes_on { 0s <= @frame.length and @frame.length.micros() * 2 <= time.micros() * 3 }
+
   // Warm-ups never get into the statistics.
   claim old @is_on_air() or identical(@performance, old @performance)
 

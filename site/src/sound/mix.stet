@@ -23,19 +23,38 @@ pub fn cues(frame: Frame, lineup: Lineup) -> List<Cue> {
   })
 }
 
-// A frame's sound starts between these many seconds after the frame.
-const least_delay = 0.005
-const most_delay = 0.05
+// A frame's sound starts between these times after the frame.
+const least_delay = 5ms
+const most_delay = 50ms
+
+// Frames come within this time of each other at 60 a second, however they jitter.
+const quick_frame = 20ms
+
+// How long after a frame its sound may start. The frame plays `length` of the show, and came `gap`
+// after the one before. Its last knock has to be prompt too, so a longer frame starts sooner.
+pub fn latest_start(length: Duration, gap: Duration) -> Duration {
+  claim 5ms <= result <= 50ms
+
+  // Its last knock is heard within 70 ms, or a slow frame's length more. That allows 15 ms for the
+  // knock to get in step with its note, pass the limiter and swell.
+  claim if 0s <= length and length.micros() * 2 <= gap.micros() * 3 and gap <= 100ms {
+    result + length + 15ms <= if gap <= 20ms { 70ms } else { 70ms + gap }
+  }
+
+  grace = if gap > quick_frame { gap } else { 0s }
+  (most_delay + grace - length).clamp(least_delay, most_delay)
+}
 
 const seconds_in_a_year = 365.0 * 24.0 * 3600.0
 
 // Frames come unevenly, so each one's sound follows on from the last where it can. These times are
 // in seconds since the audio was opened.
-pub fn frame_start(now: F64, last_frame_end: F64) -> F64 {
+pub fn frame_start(now: F64, last_frame_end: F64, length: Duration, gap: Duration) -> F64 {
   // The sound is never due in the past, and never trails its frame by over 50 ms, but for rounding.
   claim if 0.0 <= now <= seconds_in_a_year and 0.0 <= last_frame_end <= seconds_in_a_year {
-    0.0 < result - now < 0.0501
+    0.0 < result - now < 0.0501 and result <= now + latest_start(length, gap).float_seconds()
   }
 
-  last_frame_end.clamp(now + least_delay, now + most_delay)
+  latest = latest_start(length, gap)
+  last_frame_end.clamp(now + least_delay.float_seconds(), now + latest.float_seconds())
 }

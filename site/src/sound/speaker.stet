@@ -14,8 +14,8 @@ pub port Speaker {
   // Whether a knock would be heard now. In a browser that has no audio, it never would.
   is_awake() -> Bool
 
-  // Plays the knocks of a frame that lasts for `length`.
-  play(cues: [Cue], length: Duration)
+  // Plays the knocks of a frame that lasts for `length`, and came `gap` after the one before.
+  play(cues: [Cue], length: Duration, gap: Duration)
 }
 
 pub data WebSpeaker {}
@@ -25,7 +25,7 @@ pub WebSpeaker is Speaker {
 
   fn is_awake(self) -> Bool { running_output() is not none }
 
-  fn play(self, cues: [Cue], length: Duration) { play_frame(cues, length) }
+  fn play(self, cues: [Cue], length: Duration, gap: Duration) { play_frame(cues, length, gap) }
 }
 
 data Output { context: AudioContext, bus: AudioNode }
@@ -77,11 +77,11 @@ fn open_output() -> Output? {
   Output { context, bus: warmth }
 }
 
-fn play_frame(cues: [Cue], length: Duration) {
+fn play_frame(cues: [Cue], length: Duration, gap: Duration) {
   // A suspended context would save these knocks up, and let them all out when it resumed.
   opened = running_output() else return
 
-  start = mix.frame_start(opened.context.current_time, @last_frame_end)
+  start = mix.frame_start(opened.context.current_time, @last_frame_end, length, gap)
   @last_frame_end = start + length.float_seconds()
 
   for cue in cues {
