@@ -6,7 +6,7 @@ Thirty schoolchildren stand along a sports field, each with an angklung, the Wes
 - **Coach** by clicking two children, or dragging one onto another, even in the middle of a piece. The picture stays, and the tune changes. The side panel counts the notes that clash, and Bu Ratna suggests a swap that leaves fewer.
 - **Watch** the captions, the leaders and the squad's table. A long-awaited only note is replayed in slow motion, until you hear each knock of bamboo.
 
-Your picture and lineup are kept in the browser, and the link button shares both. The ⓘ button lists the keys.
+Your pieces, each a picture and a lineup, are kept in the browser, and the link button shares the one on the field. The ⓘ button lists the keys.
 
 It's written in Stet, and Stet's pages are experimental. This one has been tried only in Chromium.
 
@@ -22,13 +22,15 @@ The page is drawn and sounded a frame at a time, and the *record* lists who play
 | Rule | Proved | Only tested |
 |-|-|-|
 | Each child keeps one pitch forever | The pitches are constants, and no two are alike. Every lineup has each child just once. When a knock's sound is synthesized, it's for the child who knocked. | That the sound is at her pitch, that a sound which was kept is reused only for her, and that her pitch is what comes out, before and after swaps. |
-| A child sounds exactly when she's seen shaking | A frame's knocks belong only to children who are shaking in it. Each has its right moment, and none that falls due is left out. The mix keeps them all, at a gain from 0.2 to 1. The time that's worked out for a frame's sound to start is within about 50 ms, for the first year that the page is open. | That the page draws those children, and passes those knocks, gains and times to Web Audio. That the sound is audible all through a shake and silent between shakes, and that none is saved up while the browser holds it back. |
+| A child sounds exactly when she's seen shaking | A frame's knocks belong only to children who are shaking in it. Each has its right moment, and none that falls due is left out. The mix keeps them all, at a gain from 0.2 to 1. | That the page draws those children, and passes those knocks, gains and times to Web Audio. That the sound is audible all through a shake and silent between shakes, and that none is saved up while the browser holds it back. |
+| Nobody shakes in silence, unless you chose that | While the show has been told that sound is held back, nobody shakes, no beat is counted, and no frame moves a piece or a replay on. Only sound, or the choice to do without it, ends that. | That the page asks the browser on every frame and passes on your choice, also over Back to the start. The notices, and the dropping of a late warm-up. |
+| Sound is prompt | The time that's worked out for a frame's sound to start is within about 50 ms, for the first year that the page is open. No frame plays more than half as much again as the time that has passed, and the sound of such a frame is timed to end 15 ms inside the limit on delay (below). | That the page passes on the true times, and that those 15 ms are enough for Web Audio. Each knock's start is checked against the limit, with all thirty playing, at 60 frames a second and with slow frames. |
 | Children shake wherever there's paint | A beat's players are just the children who have paint in their lanes as it begins. Each frame that the show plays shakes just those children, from where their notes had got to. Pausing stills them all. No piece ends before its last beat. | That the beats keep time and the piece ends, where a stroke lands, and the drawing of the paint. |
 | Swaps never alter the picture | A swap leaves the picture as it was, trades the two children's parts, and changes nobody else's. | The clicks, drags and keys that ask for one, and Shuffle. That the playhead lights no bare grass after one. |
 | The record is what was played | No beat ends until every child who's credited with it has had a knock in it, and nobody else shakes while it plays. Only playing adds to the record, and no earlier beat is rewritten. Pauses, warm-ups and replays leave it alone, and only a kick-off wipes it. | Back to the start, which replaces the whole show. That the page gives the show the piece that's on the field. |
-| Every statistic is true of the record | Playing time, note counts, longest waits, partnerships and best partners. A leaderboard has everyone who has a score, once, best first, and its ties are counted exactly. The commentator's names and figures are those ones, for the beats that the heading names, and a tie is never called a lead. | That the page puts each figure and caption in its place, and the rest of the captions' words. |
-| A long-awaited only note gets a replay | The highlights are just the children whose one note followed a wait of 24 beats or more, longest wait first. A piece ends in the first one's replay, and any can be asked for at full time. On Repeat, each sweep ends in the first that hasn't been replayed yet. Only that child shakes. Her replay goes through the true length of her note, with no gap or overlap, and doesn't end by itself before then. | That a replay slows down and does end, that its knocks are heard apart, and the close-up. |
-| A saved piece is kept until you change that very piece | A save keeps the new piece, and removes only the one that it's told the new one was made from. | That the page names the right one, through links, Undo, reloads and other tabs, and that a piece reads back. |
+| Every statistic is true of the record | Playing time, note counts, longest waits, partnerships and best partners. A leaderboard has everyone who has a score, once, best first, and its ties are counted exactly. The commentator's names and figures are those ones, for the beats that the heading names, and a tie is never called a lead. "Last time round" is the full-time caption of the whole sweep that Repeat has just wiped, for just eight beats. | That the page puts each figure and caption in its place, and the rest of the captions' words. |
+| A long-awaited only note gets a replay | The highlights are just the children whose one note followed a wait of 24 beats or more, longest wait first. A piece ends in the first one's replay, and any can be asked for at full time. On Repeat, each sweep ends in the first that hasn't been replayed yet. Only that child shakes. Her replay goes through the true length of her note, with no gap or overlap, and doesn't end by itself before then. | That a replay slows down and does end, that its knocks are heard apart, the close-up, and that painting ends it. |
+| A saved piece stays until you change or delete that very piece | A save keeps the new piece, and removes only the one that it's told the new one was made from. Deleting removes just the one that it's given. In both, the piece's id has to match as well as its picture and lineup. Opening a saved piece adds and removes none. | That each piece has an id of its own, and that the page names the right one, through starters, links, Undo, reloads and other tabs. That it asks before deleting, and that a piece reads back. |
 
 The proofs are about calls that return, and they stop at the page's handlers, its views and Web Audio. The one about whose sound is synthesized also relies on Stet's experimental model of a page. The compiler checks that only the broadcast sends knocks to the speaker, and that only the speaker uses the browser's audio (package.stet).
 
@@ -43,16 +45,16 @@ Most page tests listen at the `Speaker` port. Those in test/listening go beyond 
 - The statistics start afresh with each sweep, on Repeat too. Warm-ups don't count. A wait counts even if it never ends in a note. In a tie, the lower note comes first, or is the best partner.
 - On Repeat, the first eight beats of each later sweep show the last sweep's full-time caption, headed "Last time round". Coaching captions come first. A sweep that Play begins is a first sweep.
 - A wait of 24 beats, down to the dashed line, earns a child's only note a replay. It comes at the end, one to a sweep, since until then you could paint the child a second note. If several children qualify, the longest wait is shown, and the others can be chosen at full time. While Repeat is on they take turns, one to a sweep, and a note that stays the same is replayed only once.
-- Painting or erasing ends a replay, as skipping does.
+- Painting or erasing ends a replay, as skipping does. So does an Undo or a Redo that changes the picture.
 - While no piece is sounding, a child gives a short warm-up shake when she's picked or her lane is painted.
 - Space plays or pauses, unless a menu is open or the keys have moved to a button. A drag that stays in the child's own lane counts as a click.
 - Two notes clash if they're a whole tone apart, or a semitone or a tritone apart in any octave.
-- Apart from the device's own delay, sound follows a shake by at most 70 ms at 60 frames a second, even with all thirty playing. After a slow frame, it's at most that frame's length more. The last knock rings for about 150 ms. Hiding the tab pauses the piece.
-- While the browser holds sound back, or if it has no audio, nobody shakes and no beat is counted. A warm-up that can't be heard promptly is dropped. A piece or a replay waits where it is, and goes on when sound comes. Painting and swapping always work.
+- Apart from the device's own delay, sound follows a shake by at most 70 ms at 60 frames a second, even with all thirty playing. After a slow frame, which is one of over 20 ms, it's at most that frame's length more. The last knock rings for about 150 ms. Hiding the tab pauses the piece.
+- While the browser holds sound back, or if it has no audio, nobody shakes and no beat is counted. A warm-up that can't be heard within 200 ms is dropped. A piece or a replay waits where it is, and goes on when sound comes. Painting and swapping always work.
 - After a second of waiting, the page says that sound is blocked, and offers **Watch without sound**. Only that lets the children shake silently, and "No sound" is shown until sound comes or the page is reloaded.
-- A starter or Clear field begins a new piece with the same lineup, and Undo returns to the one that you left. Like a friend's piece, it's saved once you change its paint or lineup, beside yours and never in its place, however alike they look.
-- The page opens with the piece that was saved last, and **My other pieces** has the rest. A stroke is saved as it ends.
-- Any of My other pieces can be deleted, after a confirmation that shows its picture. A tab that's showing it keeps it on the field, unsaved until it's changed.
+- A starter or Clear field begins a new piece with the same lineup, and Undo returns to the one that you left. Like a friend's piece, it's saved once you change its paint or lineup, beside yours and never in its place, however alike they look. Every link opens as a friend's piece, even your own.
+- The page opens with the piece that was saved last, and **My other pieces** has the rest. Going back to a saved piece, from that menu or by Undo or Redo, counts as saving it. A stroke is saved as it ends.
+- Any of My other pieces can be deleted, after a confirmation that shows its picture. A tab that's showing it keeps it on the field, unsaved until it's changed. If another tab changes it while you're being asked, it isn't deleted.
 - Tabs that show the same piece follow each other's changes, and Undo stops at another tab's change.
 
 ## The code
