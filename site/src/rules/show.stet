@@ -35,6 +35,7 @@ pub type Show {
   // Nobody shakes in silence, unless the person has chosen that.
   claim if @sound is :held_back(_) { @frame.shakes.is_empty() }
   claim every method except [waive_sound] { @sound is not :waived or old @sound is :waived }
+  claim every method except [notice_sound] { (@sound is :allowed) == (old @sound is :allowed) }
   // Nobody shakes in a piece unless it's on the record, or in a replay unless it's hers.
   claim every shake in @frame.shakes {
     match @phase {
@@ -171,7 +172,9 @@ pub fn Show.advance(edit self, piece: Piece, settings: Settings, time: Duration)
   claim goes_on or (@phase == old @phase and identical(@performance, old @performance))
 
   // No frame is too long for its knocks to be prompt.
-  claim if goes_on { 0s <= @frame.length and @frame.length.micros() * 2 <= time.micros() * 3 }
+  claim if goes_on {
+    0s <= @frame.length and @frame.length.micros() * 2 <= time.micros() * 3
+  }
 
   // Warm-ups never get into the statistics.
   claim old @is_on_air() or identical(@performance, old @performance)
