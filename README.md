@@ -4,9 +4,10 @@ Thirty schoolchildren stand along a sports field, each with an angklung, the Wes
 
 - **Paint** by dragging on the field, or start from the fish, the bicycle, the kite or the mountains. Press **Play**, and the playhead sweeps down 32 beats.
 - **Coach** by clicking two children, or dragging one onto another, even in the middle of a piece. The picture stays, and the tune changes. The side panel counts the notes that clash, and Bu Ratna suggests a swap that leaves fewer.
+- **Keep** up to six lineups as the verses of a song. The buttons under the field compare their clashes, and **Play song** plays them in turn.
 - **Watch** the captions, the leaders and the squad's table. A long-awaited only note is replayed in slow motion, until you hear each knock of bamboo.
 
-Your pieces, each a picture and a lineup, are kept in the browser, and the link button shares the one on the field. The ⓘ button lists the keys.
+Your pieces, each a picture and its verses, are kept in the browser, and the link button shares the one on the field. The ⓘ button lists the keys.
 
 It's written in Stet, and Stet's pages are experimental. This one has been tried only in Chromium.
 
@@ -42,20 +43,27 @@ Most page tests listen at the `Speaker` port. Those in test/listening go beyond 
 
 - The tuning is the do-re-mi scale of school angklung sets, from C3 to D7. Colors all sound the same.
 - Paint on consecutive beats is one long note. New paint and swaps take effect at the next beat, so a swapped child finishes hers. A beat counts as it begins.
+- A piece has one to six verses, each a lineup. Coaching, the tune panel and Play concern the verse on show, and showing another takes effect at the next beat.
+- **Add verse** shows a copy just after the verse on show. **Earlier** and **Later** move it, and **Remove verse** shows the next, or else the last. Each is saved and is a step of Undo, even a move past a verse that's just like it. Choosing a verse is neither.
+- Undo shows the verse that was on show before the change, and Redo the one after, also where the change was to open another piece.
+- **Play song** starts afresh, and plays every verse without a gap. A whole song is one sweep, so notes and waits run across its verses. Until full time, which comes after its replay, the verse on show follows the playhead and the verse controls are disabled. The children are in their new lanes as a verse begins, and don't slide there.
+- Back to the start ends a song and shows verse 1, and does so at the song's full time too. After a sweep of one verse, it keeps that verse. Until full time, a song is ended in the same way by going to another piece, or by a change in the number of verses.
+- A later verse's first five beats are headed "Verse 2", and so on. The commentator turns to the boards after beats 6, 13 and 20 of every verse, and counts from the song's start.
 - The statistics start afresh with each sweep, on Repeat too. Warm-ups don't count. A wait counts even if it never ends in a note. In a tie, the lower note comes first, or is the best partner.
 - On Repeat, the first eight beats of each later sweep show the last sweep's full-time caption, headed "Last time round". Coaching captions come first. A sweep that Play begins is a first sweep.
-- A wait of 24 beats, down to the dashed line, earns a child's only note a replay. It comes at the end, one to a sweep, since until then you could paint the child a second note. If several children qualify, the longest wait is shown, and the others can be chosen at full time. While Repeat is on they take turns, one to a sweep, and a note that stays the same is replayed only once.
+- A wait of 24 beats, down to the dashed line, earns a child's only note a replay. In a song it's the last verse's line, and earlier verses hide theirs. The replay comes at the end, one to a sweep, since until then you could paint the child a second note. If several children qualify, the longest wait is shown, and the others can be chosen at full time. While Repeat is on they take turns, one to a sweep, and a note that stays the same is replayed only once.
 - Painting or erasing ends a replay, as skipping does. So does an Undo or a Redo that changes the picture.
 - While no piece is sounding, a child gives a short warm-up shake when she's picked or her lane is painted.
 - Space plays or pauses, unless a menu is open or the keys have moved to a button. A drag that stays in the child's own lane counts as a click.
 - Two notes clash if they're a whole tone apart, or a semitone or a tritone apart in any octave.
 - Apart from the device's own delay, sound follows a shake by at most 70 ms at 60 frames a second, even with all thirty playing. After a slow frame, which is one of over 20 ms, it's at most that frame's length more. The last knock rings for about 150 ms. Hiding the tab pauses the piece.
 - While the browser holds sound back, or if it has no audio, nobody shakes and no beat is counted. A warm-up that can't be heard within 200 ms is dropped. A piece or a replay waits where it is, and goes on when sound comes. Painting and swapping always work.
-- After a second of waiting, the page says that sound is blocked, and offers **Watch without sound**. Only that lets the children shake silently, and "No sound" is shown until sound comes or the page is reloaded.
-- A starter or Clear field begins a new piece with the same lineup, and Undo returns to the one that you left. Like a friend's piece, it's saved once you change its paint or lineup, beside yours and never in its place, however alike they look. Every link opens as a friend's piece, even your own.
+- After a second of waiting, the page says beside the caption that sound is blocked, and offers **Watch without sound**. Only that lets the children shake silently, and "No sound" is shown until sound comes or the page is reloaded.
+- A starter or Clear field begins a new piece whose one verse is the lineup on show, and Undo returns to the one that you left. Like a friend's piece, it's saved once you change its paint or verses, beside yours and never in its place, however alike they look. Every link opens as a friend's piece, even your own.
+- Saves and links carry every verse, and a piece opens at verse 1. Those from before there were verses open as one. A link that's cut short anywhere is refused.
 - The page opens with the piece that was saved last, and **My other pieces** has the rest. Going back to a saved piece, from that menu or by Undo or Redo, counts as saving it. A stroke is saved as it ends.
-- Any of My other pieces can be deleted, after a confirmation that shows its picture. A tab that's showing it keeps it on the field, unsaved until it's changed. If another tab changes it while you're being asked, it isn't deleted.
-- Tabs that show the same piece follow each other's changes, and Undo stops at another tab's change.
+- Any of My other pieces can be deleted, after a confirmation that shows its picture and each verse's lineup. A tab that's showing it keeps it on the field, unsaved until it's changed. If another tab changes it while you're being asked, it isn't deleted.
+- Tabs that show the same piece follow each other's changes, and Undo stops at another tab's change. Each tab keeps its own verse number, or else shows the last.
 
 ## The code
 
