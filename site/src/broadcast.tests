@@ -180,7 +180,7 @@ test "the leaders and the squad show what was played, whatever is changed afterw
   expect tab.texts(css("#board-partnership .standing"))
     == ["Siti & Tuti 5", "Siti & Rina 4", "Rina & Tuti 1"]
   expect tab.texts(css("#board-wait .standing")) == ["Asep 32", "Imas 32", "Jaja 32"]
-  expect tab.texts(css("aside h3 small")) == ["24 more on 32"]
+  expect tab.texts(css("aside h3 small")) == ["24 others also have 32"]
 
   rows = tab.texts(css(".squad tbody tr"))
   expect rows.has("Siti C4 1 12 2 10 Tuti (5)") and rows.has("Rina E4 10 4 1 24 Siti (4)")
@@ -200,7 +200,8 @@ test "in the middle of a piece, each board says how many more are level with its
   expect tab.texts(css("#board-partnership .standing"))
     == ["Asep & Jaja 4", "Asep & Agus 2", "Asep & Siti 2"]
   expect tab.texts(css("#board-wait .standing")) == ["Imas 6", "Wati 6", "Dewi 6"]
-  expect tab.texts(css("aside h3 small")) == ["1 more on 2", "2 more on 2", "22 more on 6"]
+  expect tab.texts(css("aside h3 small"))
+    == ["1 other also has 2", "2 others also have 2", "22 others also have 6"]
   expect tab.texts(css(".squad tbody tr")).has("Siti C4 8 2 1 2 Asep (2)")
 }
 
