@@ -18,6 +18,8 @@ main {
   box-shadow: 0 12px 40px #0007;
 }
 
+.strip { display: grid; grid-template-columns: minmax(0, 1fr) auto }
+
 aside {
   display: grid;
   grid-area: 2 / 2 / span 2;
@@ -28,4 +30,8 @@ aside {
 @media (max-width: 1080px) {
   main { grid-template-columns: minmax(0, 1fr); padding-inline: 8px }
   aside { grid-area: auto }
+}
+
+@media (max-width: 640px) {
+  .strip { grid-template-columns: minmax(0, 1fr) }
 }

@@ -7,6 +7,7 @@ import ./views/dugout { Dugout }
 import ./views/field { Field }
 import ./views/leaders { Leaders }
 import ./views/masthead { Masthead }
+import ./views/sound_notice { SoundNotice }
 import ./views/squad { Squad }
 import ./views/toolbar { Toolbar }
 import ./views/touchline { Touchline }
@@ -20,7 +21,10 @@ view Page() {
     <section class="stage" aria-label="The sports field">
       <Touchline/>
       <Field/>
-      <Captions/>
+      <div class="strip">
+        <Captions/>
+        <SoundNotice/>
+      </div>
     </section>
     <aside>
       <Dugout/>

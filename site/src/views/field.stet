@@ -7,7 +7,6 @@ import ../rules/picture { Picture, beat_count }
 import ../studio
 import ./close_up { CloseUp }
 import ./playhead { Playhead }
-import ./sound_notice { SoundNotice }
 
 pub view Field() {
   <div class="field">
@@ -38,7 +37,6 @@ pub view Field() {
     }
     <Playhead/>
     if broadcast.phase is :replay(replay) { <CloseUp replay={replay}/> }
-    <SoundNotice/>
   </div>
 }
 

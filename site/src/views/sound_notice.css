@@ -1,15 +1,18 @@
-/* The field can be painted through all of this but its button. */
-.sound-notice { position: absolute; inset: auto 8px 8px; display: flex; outline: none; pointer-events: none }
-button { pointer-events: auto }
+.sound-notice { display: grid; background: var(--muted); outline: none }
 
 p {
   display: flex;
+  flex-wrap: wrap;
+  place-content: center;
   align-items: center;
-  gap: 8px;
+  gap: 3px 8px;
+  max-width: 190px;
   margin: 0;
-  padding: 5px 10px;
-  border-radius: var(--radius);
-  background: #101c18b3;
+  padding: 3px 12px;
   font-size: 14px;
   font-weight: 700;
+}
+
+@media (max-width: 640px) {
+  p { max-width: none; padding-block: 6px }
 }

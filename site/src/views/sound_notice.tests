@@ -114,3 +114,17 @@ test "a replay that loses its sound waits, and loses no knock" {
   Speaker.is_allowed = true
   expect early.size + listen(6s).size == 13
 }
+
+test "neither notice covers the picture, the children or the caption" {
+  set_time_limit(120s)
+  tab = open_blocked_streak()
+  tab.resize(each(1280, 390), 800)
+  for is_waived in [false, true] {
+    if is_waived { tab.click("Watch without sound") }
+    box = tab.bounding_box(css(".sound-notice p"))
+    expect box.height > 0.0 and box.y + box.height <= 800.0
+    for part in [".picture", ".touchline", ".caption"] {
+      expect not box.overlaps(tab.bounding_box(css(part)))
+    }
+  }
+}
