@@ -69,8 +69,8 @@ task run_frames {
     now = await next_frame_time()
     before = replace(edit last_frame, now) else continue
     gap = (now - before).clamp(0s, longest_frame)
-    @current.advance(studio.piece, @settings, gap)
-    Speaker.play(mix.cues(@frame, studio.piece.lineup), @frame.length, gap)
+    @current.advance(studio.piece, studio.on_show, @settings, gap)
+    Speaker.play(mix.cues(@frame, studio.lineup), @frame.length, gap)
   }
 }
 

@@ -35,12 +35,12 @@ pub fn click(child: Child) {
 pub fn substitute(first: Child, second: Child) {
   @picked = none
   if first == second { return }
-  clashes_before = clash_count(studio.piece)
+  clashes_before = clash_count(studio.verse)
   studio.swap(first, second)
   broadcast.warm_up(second)
   announce(
     "{first.title} and {second.title} trade lanes, and their notes go with them. "
-      + "Clashes: from {clashes_before} to {clash_count(studio.piece)}."
+      + "Clashes: from {clashes_before} to {clash_count(studio.verse)}."
   )
 }
 

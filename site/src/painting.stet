@@ -101,7 +101,7 @@ table step_for(key: Str) -> (Int, Int)? {
 fn paint_to(spot: Spot) {
   studio.paint(@cursor else spot, spot)
   broadcast.skip_replay()
-  if studio.brush is not none { broadcast.warm_up(studio.piece.lineup.child_in(spot.lane)) }
+  if studio.brush is not none { broadcast.warm_up(studio.lineup.child_in(spot.lane)) }
 }
 
 fn is_stray(event: PointerEvent) -> Bool { @pointer_id is some(id) and id != event.id }

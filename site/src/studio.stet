@@ -21,6 +21,11 @@ pub var piece = @saved_pieces.first()?.piece else Piece(Starter.fish.picture())
 // Until a browser has saved something, the fish in each of its tabs is the same piece.
 pub var id = @saved_pieces.first()?.id else if @shelf.found is none { "fish" } else { page.uuid() }
 
+// Which of the piece's verses is on show.
+pub var on_show = 0
+pub live verse = @piece.verse(@on_show)
+pub live lineup = @piece.verses[@on_show]
+
 // This is none for the eraser.
 pub var brush: Color? = first_color
 
@@ -83,7 +88,7 @@ pub fn open_new(other: Piece) { open(Version { id: page.uuid(), piece: other }) 
 // The lineup stays, so that a coach can hear what it makes of another picture.
 pub fn start_from(picture: Picture) {
   finish_step()
-  if @is_saved or picture != @piece.picture { open_new(Piece { ..@piece, picture }) }
+  if @is_saved or picture != @piece.picture { open_new(Piece(picture, @lineup)) }
 }
 
 // Returns false, and keeps the piece, if another tab has changed it since it was `seen`.
@@ -107,9 +112,9 @@ fn change_piece(change: fn(edit Piece)) {
   finish_step()
 }
 
-pub fn swap(first: Child, second: Child) { change_piece(it => it.swap(first, second)) }
+pub fn swap(first: Child, second: Child) { change_piece(it => it.swap(@on_show, first, second)) }
 
-pub fn set_lineup(lineup: Lineup) { change_piece(it => it.lineup = lineup) }
+pub fn set_lineup(chosen: Lineup) { change_piece(it => it.set_lineup(@on_show, chosen)) }
 
 pub fn clear_field() {
   start_from(Picture())

@@ -12,7 +12,7 @@ with test_tabs, Speaker = SilentSpeaker {}
 fn streak(beats: Int, first_child: Child) -> Piece {
   var made = Piece(Picture())
   for beat in 0..beats { made.picture.dab(Spot { lane: 0, beat }, first_color) }
-  made.swap(:asep, first_child)
+  made.swap(0, :asep, first_child)
   made
 }
 
@@ -281,7 +281,7 @@ fn stored_pieces(tab: BrowserTab) -> List<(Int, Child)> {
   codes = json.try_decode<Stored>(tab.stored(:local, "shelf") else "")?.codes else []
   codes
     .filter_map(code => Piece.from_code(code))
-    .map(it => (it.picture.streaks().sum(run => run.beats), it.lineup.child_in(0)))
+    .map(it => (it.picture.streaks().sum(run => run.beats), it.verses[0].child_in(0)))
 }
 
 test "just the pieces that I've made are saved, however alike they look" {

@@ -1,8 +1,8 @@
-// The assistant coach, who counts the clashes in a piece and looks for a swap that removes some.
+// The assistant coach, who counts the clashes in a verse and looks for a swap that removes some.
 import ./lineup { Lane, Lineup, lane_count }
 import ./picture { Picture, beat_count }
-import ./piece { Piece }
 import ./team { Child }
+import ./verse { Verse }
 
 // Two notes clash if they're a whole tone apart, or a semitone or a tritone apart in any octave.
 pub fn clash(a: Child, b: Child) -> Bool {
@@ -11,8 +11,8 @@ pub fn clash(a: Child, b: Child) -> Bool {
 }
 
 // Each clashing pair counts once for every beat that they share.
-pub fn clash_count(piece: Piece) -> Int {
-  List.filled_by(beat_count, beat => beat).sum(beat => clashes_among(piece.players_on(beat)))
+pub fn clash_count(verse: Verse) -> Int {
+  List.filled_by(beat_count, beat => beat).sum(beat => clashes_among(verse.players_on(beat)))
 }
 
 fn clashes_among(players: [Child]) -> Int {
@@ -29,20 +29,20 @@ pub table verdict(clashes: Int) -> Str {
 pub data Advice { first: Child, second: Child, clashes_after: Int }
 
 // Returns none if no single swap would remove a clash.
-pub fn advise(piece: Piece) -> Advice? {
+pub fn advise(verse: Verse) -> Advice? {
   claim if result is some(advice) {
-    advice.clashes_after == clash_count(swapped(piece, advice.first, advice.second))
-      and advice.clashes_after < clash_count(piece)
+    advice.clashes_after == clash_count(swapped(verse, advice.first, advice.second))
+      and advice.clashes_after < clash_count(verse)
   }
 
-  (first, second) = try best_swap(piece)
-  clashes_after = clash_count(swapped(piece, first, second))
-  if clashes_after < clash_count(piece) { Advice { first, second, clashes_after } } else { none }
+  (first, second) = try best_swap(verse)
+  clashes_after = clash_count(swapped(verse, first, second))
+  if clashes_after < clash_count(verse) { Advice { first, second, clashes_after } } else { none }
 }
 
-fn swapped(take piece: Piece, first: Child, second: Child) -> Piece {
-  piece.swap(first, second)
-  piece
+fn swapped(take verse: Verse, first: Child, second: Child) -> Verse {
+  verse.lineup.swap(first, second)
+  verse
 }
 
 // Counting only clashes would hand the busiest lanes to the shrillest notes. So the search also
@@ -50,13 +50,13 @@ fn swapped(take piece: Piece, first: Child, second: Child) -> Piece {
 const warmest_pitch = 67
 const semitones_a_clash_is_worth = 40
 
-fn best_swap(piece: Piece) -> (Child, Child)? {
-  overlaps = overlaps_in(piece.picture)
-  clashes_now = clashes_in(overlaps, piece.lineup)
+fn best_swap(verse: Verse) -> (Child, Child)? {
+  overlaps = overlaps_in(verse.picture)
+  clashes_now = clashes_in(overlaps, verse.lineup)
   var choices = List<(Int, (Child, Child))>()
   for index, first in Child.all {
     for second in Child.all[index + 1..] {
-      var trial = copy piece.lineup
+      var trial = copy verse.lineup
       trial.swap(first, second)
       clashes = clashes_in(overlaps, trial)
       if clashes >= clashes_now { continue }

@@ -78,9 +78,15 @@ pub fn Performance.position(self) -> F64 {
   F64(@played.size) - @time_left_in_beat.float_seconds() / beat.length.float_seconds()
 }
 
-// Plays the next frame. A beat's players are settled as it begins, so new paint and substitutions
-// take effect from the beat after.
-pub fn Performance.advance(edit self, piece: Piece, pace: Pace, time: Duration) -> Frame {
+// Plays the next frame. A beat's players are settled as it begins, so new paint, substitutions
+// and another verse on show take effect from the beat after.
+pub fn Performance.advance(
+  edit self,
+  piece: Piece,
+  on_show: Int,
+  pace: Pace,
+  time: Duration,
+) -> Frame {
   require not @is_over(), time >= 0s
 
   // The record is never rewritten, and a new beat has just the children who have paint on it.
@@ -88,7 +94,7 @@ pub fn Performance.advance(edit self, piece: Piece, pace: Pace, time: Duration) 
     or (old @played.size < beat_count
       and @played.size == old @played.size + 1
       and @played[..old @played.size] == old @played
-      and @played[old @played.size].players == piece.players_on(old @played.size))
+      and @played[old @played.size].players == piece.verse(on_show).players_on(old @played.size))
 
   // The children who shake are just those whom the record credits with this beat.
   claim every child: Child {
@@ -116,7 +122,11 @@ pub fn Performance.advance(edit self, piece: Piece, pace: Pace, time: Duration) 
 
   if @played.is_empty() or @time_left_in_beat == 0s {
     @heard = proof_only([])
-    @played.push(PlayedBeat { players: piece.players_on(@played.size), length: pace.beat_length })
+    @played.push(PlayedBeat {
+      players: piece.verse(on_show).players_on(@played.size),
+      length: pace.beat_length,
+    })
+
     @time_left_in_beat = pace.beat_length
   }
 

@@ -164,7 +164,7 @@ pub fn Show.warm_up(edit self, child: Child) {
   @frame.shakes.push(Shake { child, from: 0s, to: 0s })
 }
 
-pub fn Show.advance(edit self, piece: Piece, settings: Settings, time: Duration) {
+pub fn Show.advance(edit self, piece: Piece, on_show: Int, settings: Settings, time: Duration) {
   require time >= 0s
 
   // While sound is held back, a piece or a replay waits where it is, and no beat is counted.
@@ -188,7 +188,10 @@ pub fn Show.advance(edit self, piece: Piece, settings: Settings, time: Duration)
   claim match old @phase {
     _ if not goes_on => @frame.shakes.is_empty()
     :playing if not old @performance.is_over() => @phase is :playing
-      and identical((@performance, @frame), played_on(old @performance, piece, settings.pace, time))
+      and identical(
+        (@performance, @frame),
+        played_on(old @performance, piece, on_show, settings.pace, time),
+      )
     :replay(replay) if not replay.is_over() => @phase is :replay(next)
       and (next, @frame) == replayed_on(replay, time)
       and identical(@performance, old @performance)
@@ -225,7 +228,7 @@ pub fn Show.advance(edit self, piece: Piece, settings: Settings, time: Duration)
 
   match @phase {
     :playing if @performance.is_over() => @end_piece(settings.repeats)
-    :playing => @frame = @performance.advance(piece, settings.pace, time)
+    :playing => @frame = @performance.advance(piece, on_show, settings.pace, time)
     :replay(replay) if replay.is_over() => @end_replay(settings.repeats)
     :replay(replay) => {
       var next = replay
@@ -240,10 +243,11 @@ pub fn Show.advance(edit self, piece: Piece, settings: Settings, time: Duration)
 fn played_on(
   take performance: Performance,
   piece: Piece,
+  on_show: Int,
   pace: Pace,
   time: Duration,
 ) -> (Performance, Frame) {
-  frame = performance.advance(piece, pace, time)
+  frame = performance.advance(piece, on_show, pace, time)
   (performance, frame)
 }
 

@@ -14,7 +14,7 @@ fn run_until(
 ) -> List<(Duration, Knock)> {
   var heard = List<(Duration, Knock)>()
   for frames in 0..4000 {
-    show.advance(piece, settings, frame_length)
+    show.advance(piece, 0, settings, frame_length)
     if is_done(show) { return heard }
     for knock in show.frame.knocks() { heard.push((frame_length * frames, knock)) }
   }
@@ -57,7 +57,7 @@ test "every starter ends in a replay, which isn't shown again on repeat" (starte
   _ = run_until(edit show, piece, settings, it => it.phase is :replay(_))
   _ = run_until(edit show, piece, settings, it => it.phase is :playing)
   _ = run_until(edit show, piece, settings, it => it.performance.is_over())
-  show.advance(piece, settings, frame_length)
+  show.advance(piece, 0, settings, frame_length)
   expect show.phase is :playing and show.performance.played.is_empty()
 }
 
@@ -84,7 +84,7 @@ fn after_first_replay(piece: Piece) -> Show {
 
 fn finish_sweep(edit show: Show, piece: Piece, settings: Settings) {
   _ = run_until(edit show, piece, settings, it => it.performance.is_over())
-  show.advance(piece, settings, frame_length)
+  show.advance(piece, 0, settings, frame_length)
 }
 
 test "a sweep's record is carried over its replay on repeat, but not if Play starts afresh" {
@@ -147,9 +147,11 @@ test "whatever a coach does, the record lists just the children who were seen" (
     match step {
       :play_or_pause => show.play_or_pause()
       :warm_up(child) => show.warm_up(child)
-      :swap(first, second) => piece.swap(first, second)
+      :swap(first, second) => piece.swap(0, first, second)
       :paint(from, to, color) => piece.picture.stroke(from, to, color)
-      :frames(count) => for _ in 0..count { show.advance(piece, Settings { pace: :sprint }, 50ms) }
+      :frames(count) => for _ in 0..count {
+        show.advance(piece, 0, Settings { pace: :sprint }, 50ms)
+      }
     }
 
     // A frame of no length is one that's still to be played.

@@ -8,7 +8,7 @@ import ../studio
 import ./tune { Tune }
 
 pub view Dugout() {
-  live clashes = clash_count(studio.piece)
+  live clashes = clash_count(studio.verse)
 
   <section class="panel" aria-label="Coaching">
     <header>
@@ -31,7 +31,7 @@ pub view Dugout() {
       </button>
       <button
         class="small"
-        disabled={studio.piece.lineup == Lineup()}
+        disabled={studio.lineup == Lineup()}
         on.click={coaching.line_up(Lineup())}
       >
         <Icon name={icons.trending_up}/>"Low to high"
@@ -42,16 +42,17 @@ pub view Dugout() {
 
 view Assistant() {
   // The search is too slow to follow a brush, so it waits for the stroke to end.
-  live advice = advise(studio.settled)
+  live verse = studio.settled.verse(studio.on_show)
+  live advice = advise(@verse)
 
   <div class="assistant">
     <p class="advice">
       <b>"Bu Ratna, assistant coach: "</b>
       if @advice is some(found) {
         "“Try this. It leaves {found.clashes_after.with_noun("clash", "clashes")}.”"
-      } else if studio.settled.picture.is_blank() {
+      } else if @verse.picture.is_blank() {
         "“Paint first, and then we'll talk tactics.”"
-      } else if clash_count(studio.settled) == 0 {
+      } else if clash_count(@verse) == 0 {
         "“Lovely. I wouldn't change a thing.”"
       } else {
         "“No one swap will cut the clashes now.”"

@@ -24,7 +24,9 @@ view Leaderboard(board: Board) {
   <div id="board-{board.name}">
     <h3>
       {board.title} if @unlisted > 0 {
-        <small>"{@unlisted.with_noun("other also has", "others also have")} {@standings[places].beats}"</small>
+        <small>
+          "{@unlisted.with_noun("other also has", "others also have")} {@standings[places].beats}"
+        </small>
       }
     </h3>
     <ol>

@@ -50,7 +50,7 @@ view ConfirmDeletion(saved: Version, on.close) {
         <Thumbnail picture={saved.piece.picture}/>
         // Two pieces may differ only in their lineups.
         <figcaption class="muted">
-          "From the left: {saved.piece.lineup.children.map(child => child.title).join(", ")}."
+          "From the left: {saved.piece.verses[0].children.map(child => child.title).join(", ")}."
         </figcaption>
       </figure>
       <div class="row">

@@ -9,7 +9,7 @@ pub view Playhead() {
   <svg viewBox="0 0 {lane_count} {beat_count}" preserveAspectRatio="none" aria-hidden="true">
     if broadcast.phase is :playing {
       for shake in broadcast.frame.shakes key shake.child {
-        lane = studio.piece.lineup.lane_of(shake.child)
+        lane = studio.lineup.lane_of(shake.child)
         beat = broadcast.played.size - 1
 
         // A child finishes her beat even if she's swapped away from her paint, or it's wiped.

@@ -24,7 +24,7 @@ fn row_for(child: Child) -> SquadRow {
   SquadRow {
     name: child.title,
     note: child,
-    lane: studio.piece.lineup.lane_of(child) + 1,
+    lane: studio.lineup.lane_of(child) + 1,
     beats: stats.playing_time(broadcast.played, child),
     notes: stats.note_count(broadcast.played, child),
     wait: stats.longest_wait(broadcast.played, child),

@@ -55,7 +55,7 @@ pub view Touchline() {
     lanes = x / stage.width * F64(lane_count)
     @carried_to = (lanes - 0.5).clamp(0.0, F64(lane_count - 1))
     lane = if 0.0 <= y <= stage.height { lanes.floor().to_int(0, lane_count - 1) } else { none }
-    @drop_target = lane.map(it => studio.piece.lineup.child_in(it))
+    @drop_target = lane.map(it => studio.lineup.child_in(it))
     if @drop_target != coaching.picked { @has_left_lane = true }
   }
 
@@ -71,9 +71,9 @@ pub view Touchline() {
   fn move_focus(event: KeyEvent) {
     move = list_keys.move_for(event.key, :row) else return
     event.prevent_default()
-    from = studio.piece.lineup.lane_of(@tab_stop)
+    from = studio.lineup.lane_of(@tab_stop)
     to = list_keys.item_after(move, from, lane_count, :wrap, _ => true) else return
-    Window.focus("child-{studio.piece.lineup.child_in(to).name}")
+    Window.focus("child-{studio.lineup.child_in(to).name}")
   }
 
   <div
@@ -100,7 +100,7 @@ pub view Touchline() {
 }
 
 view Player(child: Child, carried_to: F64?, is_target: Bool, ...button) {
-  live lane = studio.piece.lineup.lane_of(child)
+  live lane = studio.lineup.lane_of(child)
   live swing = broadcast.frame.swing_of(child)
 
   <button

@@ -3,8 +3,8 @@
 import ../broadcast
 import ../rules/harmony { clash }
 import ../rules/picture { beat_count }
-import ../rules/piece { Piece }
 import ../rules/team { Child }
+import ../rules/verse { Verse }
 import ../studio
 
 pub view Tune() {
@@ -24,14 +24,14 @@ pub view Tune() {
 }
 
 view Notes() {
-  <path class="sweet" d={outline(studio.piece, are_clashing: false)}/>
-  <path class="sour" d={outline(studio.piece, are_clashing: true)}/>
+  <path class="sweet" d={outline(studio.verse, are_clashing: false)}/>
+  <path class="sour" d={outline(studio.verse, are_clashing: true)}/>
 }
 
-fn outline(piece: Piece, are_clashing: Bool) -> Text {
+fn outline(verse: Verse, are_clashing: Bool) -> Text {
   var path = ""
   for beat in 0..beat_count {
-    players = piece.players_on(beat)
+    players = verse.players_on(beat)
     for child in players {
       if players.any(other => clash(child, other)) != are_clashing { continue }
       path.add("M{beat} {Child.all.size - 1 - Int(child)}h1v1h-1z")
