@@ -54,20 +54,65 @@ pub fn Piece.set_lineup(edit self, at: Int, lineup: Lineup) {
   @verses[at] = lineup
 }
 
+// The copy comes just after the verse.
+pub fn Piece.copy_verse(edit self, at: Int) {
+  require 0 <= at < @verses.size < max_verses
+
+  claim identical(@picture, old @picture)
+  claim @verses == (old @verses)[..at + 1] + (old @verses)[at..]
+
+  @verses.insert(at + 1, @verses[at])
+}
+
+// Moves a verse one place, earlier or later.
+pub fn Piece.move_verse(edit self, from: Int, to: Int) {
+  require 0 <= from < @verses.size, 0 <= to < @verses.size, (to - from).abs() == 1
+
+  claim identical(@picture, old @picture) and @verses.size == old @verses.size
+  claim @verses[to] == (old @verses)[from] and @verses[from] == (old @verses)[to]
+  claim every at, lineup in old @verses { at == from or at == to or @verses[at] == lineup }
+
+  @verses.swap(from, to)
+}
+
+pub fn Piece.remove_verse(edit self, at: Int) {
+  require 0 <= at < @verses.size, @verses.size > 1
+
+  claim identical(@picture, old @picture)
+  claim @verses == (old @verses)[..at] + (old @verses)[at + 1..]
+
+  _ = @verses.remove(at)
+}
+
 const child_letters = "ABCDEFGHIJKLMNOPQRSTUVWXYZ1234"
 
-// The piece as text that needs no escaping in a link.
+// The piece as text that needs no escaping in a link: its picture and then its lineups.
 pub fn Piece.code(self) -> Text {
-  order = @verses[0].children.map(child => child_letters[Int(child)]).utf8_lossy()
-  "{@picture.letters()}-{order}"
+  orders = @verses.map(it => it.children.map(child => child_letters[Int(child)]).utf8_lossy())
+  "{count_mark(@verses.size)}{@picture.letters()}-{orders.join("-")}"
+}
+
+// A code begins with its number of verses, so that one which is cut between two can't pass for a
+// shorter song. A single verse has no number, so its code is what it was before there were verses.
+fn count_mark(verses: Int) -> Text {
+  if verses == 1 { "" } else { "{verses}" }
 }
 
 pub fn Piece.from_code(code: Str) -> Piece? {
-  (letters, some(order)) = code.cut('-') else return none
+  (head, some(orders)) = code.cut('-') else return none
+  var verses = List<Lineup>()
+  for order in orders.split('-') { verses.push(try lineup_from(order)) }
+  if not (1 <= verses.size <= max_verses) { return none }
+
+  letters = try head.strip_prefix(count_mark(verses.size))
+  Piece { picture: try Picture.from_letters(letters), verses }
+}
+
+fn lineup_from(order: Str) -> Lineup? {
   var children = List<Child>()
   for letter in order.bytes {
     children.push(Child.all[try child_letters.bytes.find(letter)])
   }
 
-  Piece(try Picture.from_letters(letters), try Lineup.of(children))
+  Lineup.of(children)
 }
