@@ -1,10 +1,10 @@
-/* The width follows the window's height, so that the whole field fits on the first screen. */
+/* The width follows the window's height, so that the field and its verses fit on the first screen. */
 main {
   display: grid;
   grid-template-columns: minmax(0, 1fr) 284px;
   grid-template-rows: auto auto 1fr;
   gap: 10px 14px;
-  max-width: max(1180px, 164vh);
+  max-width: max(1180px, 155vh);
   margin: 0 auto;
   padding: 12px 18px 40px;
 }

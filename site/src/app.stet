@@ -11,6 +11,7 @@ import ./views/sound_notice { SoundNotice }
 import ./views/squad { Squad }
 import ./views/toolbar { Toolbar }
 import ./views/touchline { Touchline }
+import ./views/verses { Verses }
 
 with Speaker = WebSpeaker {}
 
@@ -25,6 +26,7 @@ view Page() {
         <Captions/>
         <SoundNotice/>
       </div>
+      <Verses/>
     </section>
     <aside>
       <Dugout/>

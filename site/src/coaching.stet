@@ -11,10 +11,12 @@ import ./studio
 pub var picked: Child? = none
 
 // The news of a substitution, which takes over the captions for a moment. It ends early if the
-// piece changes again, as by Undo, since it may then be untrue.
-var news: (Piece, Caption)? = none
+// piece changes again, as by Undo, or another verse is shown, since it may then be untrue.
+var news: (Piece, Int, Caption)? = none
 
-pub live announcement = if @news is some((piece, caption)) and piece == studio.piece {
+pub live announcement = if @news is some((piece, verse, caption))
+  and piece == studio.piece
+  and verse == studio.on_show {
   caption
 } else {
   none
@@ -61,7 +63,7 @@ pub fn shuffle() {
 action announce(text: Text) {
   restart if running
 
-  @news = (studio.piece, Caption { heading: "Substitution", text })
+  @news = (studio.piece, studio.on_show, Caption { heading: "Substitution", text })
   await sleep(3s)
   @news = none
 }

@@ -102,3 +102,34 @@ pub fn swap_asep_and_euis(tab: BrowserTab) {
   tab.click(player(:asep))
   tab.click(player(:euis))
 }
+
+pub fn swap(tab: BrowserTab, first: Child, second: Child) {
+  tab.click(player(first))
+  tab.click(player(second))
+}
+
+// Verses are numbered from 1 here, as they are on the page.
+pub fn choose_verse(tab: BrowserTab, number: Int) { tab.click(css("#verse-{number}")) }
+
+// The number of the verse on show, and how many there are, as in "2 of 3".
+pub fn verse_on_show(tab: BrowserTab) -> Text {
+  "{tab.texts(css(".verse[aria-pressed=true] b")).join(", ")} of {tab.count(css(".verse"))}"
+}
+
+// Who stands in the first two lanes.
+pub fn first_two(tab: BrowserTab) -> Text {
+  [1, 2].flat_map(lane => tab.texts(css(".player[aria-label$='lane {lane}'] b"))).join(" ")
+}
+
+// The first lane has paint on its first four beats, and the second on its last two. They hold Asep
+// and Imas in verse 1, Imas and Asep in verse 2, and Imas and Euis in verse 3, which is on show.
+pub fn open_my_song() -> BrowserTab {
+  tab = open_streak()
+  paint(tab, 1, 30, 31)
+  for other in [Child.imas, :euis] {
+    tab.click("Add verse")
+    swap(tab, :asep, other)
+  }
+
+  tab
+}

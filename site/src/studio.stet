@@ -4,7 +4,7 @@ import storage
 import extra/undo { History }
 import ./rules/lineup { Lineup }
 import ./rules/picture { Color, Picture, Spot }
-import ./rules/piece { Piece }
+import ./rules/piece { Piece, VerseEdit }
 import ./rules/shelf { Shelf, Version }
 import ./rules/starters { Starter }
 import ./rules/team { Child }
@@ -29,11 +29,18 @@ pub live lineup = @piece.verses[@on_show]
 // This is none for the eraser.
 pub var brush: Color? = first_color
 
+// The verses that were on show after the step that led to a version, and before the step that led
+// away from it. Redo shows the first and Undo the second, whichever has been chosen since.
+data Bookmarks { arrived_on: Int = 0, left_on: Int = 0 }
+
+var bookmarks = Bookmarks {}
+
 // Undo can go back to a piece that was open earlier.
-var history = History<Version>.new(max_steps: 200)
+var history = History<(Version, Bookmarks)>.new(max_steps: 200)
 
 // The piece as it was after the last finished step. It differs only during a stroke.
 pub var settled = @piece
+var stroke_began_on = 0
 
 live is_saved = @saved_pieces.any(it => it.id == @id)
 pub live other_pieces = @saved_pieces.filter(other => other.id != @id)
@@ -42,53 +49,65 @@ pub live can_redo = @history.can_redo()
 
 pub fn choose_brush(color: Color?) { @brush = color }
 
+pub fn show_verse(at: Int) { @on_show = min(at, @piece.verses.size - 1) }
+
 // All the painting up to the next `finish_step` is undone together.
-pub fn paint(from: Spot, to: Spot) { @piece.picture.stroke(from, to, @brush) }
+pub fn paint(from: Spot, to: Spot) {
+  if @piece == @settled { @stroke_began_on = @on_show }
+  @piece.picture.stroke(from, to, @brush)
+}
 
 pub fn finish_step() {
   if @piece == @settled { return }
-  @history.record(settled_version())
-  save_change(@piece)
+  record_step(@stroke_began_on, @on_show)
+  save_change(@piece, @on_show)
+}
+
+fn record_step(verse_before: Int, verse_after: Int) {
+  @history.record((settled_version(), Bookmarks { ..@bookmarks, left_on: verse_before }))
+  @bookmarks = Bookmarks { arrived_on: verse_after }
 }
 
 fn settled_version() -> Version { Version { id: @id, piece: @settled } }
 
-fn put_on_field(version: Version) {
+fn put_on_field(version: Version, showing: Int) {
   @id = version.id
   @piece = version.piece
   @settled = version.piece
+  show_verse(showing)
 }
 
-fn save_change(changed: Piece) {
+fn save_change(changed: Piece, showing: Int) {
   (made_from, spare_id) = (settled_version().entry(), page.uuid())
   saved_id = @shelf.change(it => it.put(changed.code(), made_from, spare_id))
-  put_on_field(Version { id: saved_id, piece: changed })
+  put_on_field(Version { id: saved_id, piece: changed }, showing)
 }
 
 // Going to another piece changes neither of them, so one that's unsaved stays so.
-fn switch_to(other: Version) {
-  put_on_field(other)
+fn switch_to(other: Version, showing: Int) {
+  put_on_field(other, showing)
   if @is_saved { @shelf.change(it => it.bring_forward(other.id)) }
   follow_other_tab()
 }
 
-fn settle(version: Version) {
-  if version.id == @id { save_change(version.piece) } else { switch_to(version) }
+fn settle(version: Version, showing: Int) {
+  if version.id == @id { save_change(version.piece, showing) } else { switch_to(version, showing) }
 }
 
 // Opening another piece is a step that can be undone.
 pub fn open(other: Version) {
   finish_step()
-  @history.record(settled_version())
-  switch_to(other)
+  record_step(@on_show, 0)
+  switch_to(other, 0)
 }
 
 pub fn open_new(other: Piece) { open(Version { id: page.uuid(), piece: other }) }
 
-// The lineup stays, so that a coach can hear what it makes of another picture.
+// The lineup on show stays, so that a coach can hear what it makes of another picture.
 pub fn start_from(picture: Picture) {
   finish_step()
-  if @is_saved or picture != @piece.picture { open_new(Piece(picture, @lineup)) }
+  fresh = Piece(picture, @lineup)
+  if @is_saved or fresh != @piece { open_new(fresh) }
 }
 
 // Returns false, and keeps the piece, if another tab has changed it since it was `seen`.
@@ -103,18 +122,34 @@ fn follow_other_tab() {
   latest = @saved_pieces.first_where(it => it.id == @id) else return
   if latest.piece == @settled { return }
   @history.clear()
-  put_on_field(latest)
+  put_on_field(latest, @on_show)
 }
 
-fn change_piece(change: fn(edit Piece)) {
+// `change` is given the verse on show, and returns the one to show next. It's a step even if the
+// piece ends up as it was, as it does when a verse is moved past its own copy.
+fn change_verse(change: fn(edit Piece, Int) -> Int) {
   finish_step()
-  change(edit @piece)
-  finish_step()
+  var changed = copy @piece
+  next = change(edit changed, @on_show)
+  record_step(@on_show, next)
+  save_change(changed, next)
 }
 
-pub fn swap(first: Child, second: Child) { change_piece(it => it.swap(@on_show, first, second)) }
+pub fn swap(first: Child, second: Child) {
+  change_verse((it, at) => {
+    it.swap(at, first, second)
+    at
+  })
+}
 
-pub fn set_lineup(chosen: Lineup) { change_piece(it => it.set_lineup(@on_show, chosen)) }
+pub fn set_lineup(chosen: Lineup) {
+  change_verse((it, at) => {
+    it.set_lineup(at, chosen)
+    at
+  })
+}
+
+pub fn edit_verses(how: VerseEdit) { change_verse((it, at) => it.edit_verses(how, at)) }
 
 pub fn clear_field() {
   start_from(Picture())
@@ -125,12 +160,16 @@ pub fn clear_field() {
 
 pub fn undo() {
   finish_step()
-  var version = settled_version()
-  if @history.undo(edit version) { settle(version) }
+  var step = (settled_version(), copy @bookmarks)
+  if not @history.undo(edit step) { return }
+  @bookmarks = step.1
+  settle(step.0, @bookmarks.left_on)
 }
 
 pub fn redo() {
   finish_step()
-  var version = settled_version()
-  if @history.redo(edit version) { settle(version) }
+  var step = (settled_version(), copy @bookmarks)
+  if not @history.redo(edit step) { return }
+  @bookmarks = step.1
+  settle(step.0, @bookmarks.arrived_on)
 }

@@ -54,8 +54,52 @@ pub fn Piece.set_lineup(edit self, at: Int, lineup: Lineup) {
   @verses[at] = lineup
 }
 
+pub table VerseEdit | title: Str {
+  add               | "Add verse"
+  earlier           | "Earlier"
+  later             | "Later"
+  remove            | "Remove verse"
+}
+
+pub fn Piece.allows(self, how: VerseEdit, at: Int) -> Bool {
+  match how {
+    :add => @verses.size < max_verses
+    :earlier => at > 0
+    :later => at < @verses.size - 1
+    :remove => @verses.size > 1
+  }
+}
+
+// Returns the verse to show next.
+pub fn Piece.edit_verses(edit self, how: VerseEdit, at: Int) -> Int {
+  require 0 <= at < @verses.size, @allows(how, at)
+
+  claim 0 <= result < @verses.size
+  claim how == :remove or @verses[result] == (old @verses)[at]
+
+  // No paint changes, no lineup is made up, and none is lost but the one that's removed.
+  claim identical(@picture, old @picture)
+  claim every lineup in @verses { (old @verses).has(lineup) }
+  claim every other, lineup in old @verses {
+    @verses.has(lineup) or (how == :remove and other == at)
+  }
+
+  match how {
+    :add => @copy_verse(at)
+    :earlier => @move_verse(at, at - 1)
+    :later => @move_verse(at, at + 1)
+    :remove => @remove_verse(at)
+  }
+
+  match how {
+    :add | :later => at + 1
+    :earlier => at - 1
+    :remove => min(at, @verses.size - 1)
+  }
+}
+
 // The copy comes just after the verse.
-pub fn Piece.copy_verse(edit self, at: Int) {
+fn Piece.copy_verse(edit self, at: Int) {
   require 0 <= at < @verses.size < max_verses
 
   claim identical(@picture, old @picture)
@@ -65,7 +109,7 @@ pub fn Piece.copy_verse(edit self, at: Int) {
 }
 
 // Moves a verse one place, earlier or later.
-pub fn Piece.move_verse(edit self, from: Int, to: Int) {
+fn Piece.move_verse(edit self, from: Int, to: Int) {
   require 0 <= from < @verses.size, 0 <= to < @verses.size, (to - from).abs() == 1
 
   claim identical(@picture, old @picture) and @verses.size == old @verses.size
@@ -75,7 +119,7 @@ pub fn Piece.move_verse(edit self, from: Int, to: Int) {
   @verses.swap(from, to)
 }
 
-pub fn Piece.remove_verse(edit self, at: Int) {
+fn Piece.remove_verse(edit self, at: Int) {
   require 0 <= at < @verses.size, @verses.size > 1
 
   claim identical(@picture, old @picture)
