@@ -12,8 +12,9 @@ pub action copy_link() {
   skip if running
 
   code = studio.piece.code()
+  lineups = if studio.piece.verses.size == 1 { "lineup" } else { "its verses" }
   if await Clipboard.write("{window.origin}{window.location.pathname}#{code}") {
-    toasts.show("Copied a link to this picture and lineup.", kind: :success)
+    toasts.show("Copied a link to this picture and {lineups}.", kind: :success)
   } else {
     @own_code = code
     router.replace("#{code}")

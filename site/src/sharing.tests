@@ -1,9 +1,11 @@
 import random
 import test_tabs { BrowserTab, css, open_blank_tab, open_tab }
 import ./helpers {
-  SilentSpeaker, open_bare_field, open_page, paint, player, shows_paint, shows_paint_at,
+  SilentSpeaker, choose_verse, first_two, open_bare_field, open_my_song, open_page, paint, player,
+  shows_paint, shows_paint_at, verse_on_show,
 }
 import ./rules/picture { Picture, Spot }
+import ./rules/starters { Starter }
 import ./sound/speaker { Speaker }
 
 with test_tabs, Speaker = SilentSpeaker {}
@@ -60,6 +62,44 @@ test "a link that was cut short says so" {
   tab = open_tab("/#....ppp")
   expect tab.has_text(css(".toast"), "cut short")
     and tab.attribute("Fish", "aria-pressed") == "true"
+}
+
+fn expect_my_song(tab: BrowserTab) {
+  expect verse_on_show(tab) == "1 of 3" and shows_paint(tab, [(0, 0, 4), (1, 30, 2)])
+  for at, children in ["Asep Imas", "Imas Asep", "Imas Euis"] {
+    choose_verse(tab, at + 1)
+    expect first_two(tab) == children
+  }
+}
+
+test "a reload and a link bring every verse, and a link that lacks some is refused" {
+  set_time_limit(120s)
+  tab = open_my_song()
+  tab.reload()
+  expect_my_song(tab)
+  tab.click("Copy a link")
+  link = "/#" + ((tab.copied() else "").cut('#').1 else "")
+  expect_my_song(open_tab(link, browser: "friend"))
+
+  // A verse takes 31 letters. The rules' own tests try every other cut.
+  for lost in [1, 30, 31, 62] {
+    friend = open_tab(link.first_bytes(link.size - lost), browser: "friend {lost}")
+    expect friend.has_text(css(".toast"), "cut short") and verse_on_show(friend) == "1 of 1"
+    expect friend.attribute("Fish", "aria-pressed") == "true"
+  }
+
+  tab.visit("/#t{".".repeat(959)}-4BCDEFGHIJKLMNOPQRSTUVWXYZ123A")
+  expect verse_on_show(tab) == "1 of 1" and first_two(tab) == "Euis Imas"
+  expect shows_paint(tab, [(0, 0, 1)])
+}
+
+test "a starter takes just the lineup on show, even from a friend's song of the same picture" {
+  var song = Piece(Starter.kite.picture())
+  song.swap(song.edit_verses(:add, 0), :asep, :euis)
+  tab = open_tab("/#{song.code()}")
+  choose_verse(tab, 2)
+  tab.click("Kite")
+  expect verse_on_show(tab) == "1 of 1" and first_two(tab) == "Euis Imas"
 }
 
 // The code of a piece whose only paint runs down from the top of one lane.

@@ -2,7 +2,8 @@ import json { Json }
 import random
 import test_tabs { BrowserTab, css, open_blank_tab }
 import ./helpers {
-  SilentSpeaker, open_bare_field, open_page, open_streak, shows_paint, swap_asep_and_euis,
+  SilentSpeaker, choose_verse, first_two, open_bare_field, open_my_song, open_page, open_streak,
+  shows_paint, swap_asep_and_euis, verse_on_show,
 }
 import ./sound/speaker { Speaker }
 
@@ -167,6 +168,33 @@ test "a piece that another tab changes while I'm asked about it isn't deleted" {
   helpers.paint(second, 0, 4, 5)
   first.click("Delete")
   expect stored_pieces(first) == [(6, :asep)] and first.has_text(css(".toast"), "wasn't deleted")
+}
+
+test "a starter leaves my song among my other pieces, marked with its number of verses" {
+  set_time_limit(120s)
+  tab = open_my_song()
+  tab.click("Kite")
+  expect verse_on_show(tab) == "1 of 1" and first_two(tab) == "Imas Euis"
+  ask_to_delete(tab, 1)
+  expect tab.texts(css("dialog b")) == ["3 verses"]
+  expect tab.has_text(css("dialog"), "Verse 3, from the left: Imas, Euis, Jaja,")
+  tab.click("Cancel")
+
+  tab.click("My other pieces")
+  expect tab.texts(css(".saved-piece")) == ["Piece 1 3 verses"]
+  tab.click("Piece 1 3 verses")
+  expect verse_on_show(tab) == "1 of 3" and first_two(tab) == "Asep Imas"
+}
+
+test "a tab keeps its verse number through another's change, or else shows the last" {
+  set_time_limit(120s)
+  (first, second) = (open_my_song(), open_page())
+  choose_verse(second, 3)
+  choose_verse(first, 1)
+  expect verse_on_show(second) == "3 of 3"
+  first.click("Remove verse")
+  expect verse_on_show(first) == "1 of 2" and first_two(first) == "Imas Asep"
+  expect verse_on_show(second) == "2 of 2" and first_two(second) == "Imas Euis"
 }
 
 // The rest of this file compares two tabs with a model, in which each piece has its own number.

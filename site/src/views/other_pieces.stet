@@ -4,7 +4,7 @@ import widgets/dialog
 import widgets/menus
 import widgets/toasts
 import ../painting
-import ../rules/lineup { lane_count }
+import ../rules/lineup { Lineup, lane_count }
 import ../rules/picture { Picture, beat_count }
 import ../rules/shelf { Version }
 import ../studio
@@ -20,7 +20,12 @@ pub view OtherPieces() {
         <div class="saved-piece" role="none">
           <menus.MenuItem on.click={painting.open_saved(saved)}>
             <Thumbnail picture={saved.piece.picture}/>
-            "Piece {place + 1}"
+            <span>
+              "Piece {place + 1}"
+              if saved.piece.verses.size > 1 {
+                " " <small class="muted">"{saved.piece.verses.size} verses"</small>
+              }
+            </span>
           </menus.MenuItem>
           <menus.MenuItem aria-label="Delete piece {place + 1}" on.click={@to_delete = saved}>
             <Icon name={icons.trash}/>
@@ -50,7 +55,14 @@ view ConfirmDeletion(saved: Version, on.close) {
         <Thumbnail picture={saved.piece.picture}/>
         // Two pieces may differ only in their lineups.
         <figcaption class="muted">
-          "From the left: {saved.piece.verses[0].children.map(child => child.title).join(", ")}."
+          if saved.piece.verses is [only] {
+            "From the left: {names_in(only)}."
+          } else {
+            <b>"{saved.piece.verses.size} verses"</b>
+            for at, lineup in saved.piece.verses key at {
+              <p>"Verse {at + 1}, from the left: {names_in(lineup)}."</p>
+            }
+          }
         </figcaption>
       </figure>
       <div class="row">
@@ -60,6 +72,8 @@ view ConfirmDeletion(saved: Version, on.close) {
     </div>
   </dialog.AlertDialog>
 }
+
+fn names_in(lineup: Lineup) -> Text { lineup.children.map(child => child.title).join(", ") }
 
 view Thumbnail(picture: Picture) {
   <svg viewBox="0 0 {lane_count} {beat_count}" preserveAspectRatio="none" aria-hidden="true">
