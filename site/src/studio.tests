@@ -34,9 +34,9 @@ fn other_pictures(tab: BrowserTab) -> List<Int> {
   pictures
 }
 
-fn open_other_piece(tab: BrowserTab, number: Int) {
+fn open_other_piece(tab: BrowserTab, number: Int, verses: Int = 1) {
   tab.click("My other pieces")
-  tab.click("Piece {number}")
+  tab.click(if verses == 1 { "Piece {number}" } else { "Piece {number} {verses} verses" })
 }
 
 // My streak is saved, and so is the kite with Euis in the first lane, which is on the field.
@@ -104,7 +104,7 @@ test "pieces that were saved without ids are all opened, and changing one leaves
   swap_asep_and_euis(tab)
   expect shows_paint(second, [(0, 0, 1)])
   helpers.paint(second, 0, 1, 1)
-  expect stored_pieces(tab) == [(2, :asep), (4, :euis)]
+  expect stored_pieces(tab) == [(2, [:asep]), (4, [:euis])]
 }
 
 test "Undo returns to a piece as another tab has left it, and stops there" {
@@ -113,7 +113,7 @@ test "Undo returns to a piece as another tab has left it, and stops there" {
   helpers.paint(open_page(), 0, 4, 5)
   tab.click("Undo")
   expect shows_paint(tab, [(0, 0, 6)]) and tab.is_disabled("Undo")
-  expect stored_pieces(tab) == [(6, :asep)]
+  expect stored_pieces(tab) == [(6, [:asep])]
 }
 
 fn ask_to_delete(tab: BrowserTab, number: Int) {
@@ -167,7 +167,7 @@ test "a piece that another tab changes while I'm asked about it isn't deleted" {
   ask_to_delete(first, 1)
   helpers.paint(second, 0, 4, 5)
   first.click("Delete")
-  expect stored_pieces(first) == [(6, :asep)] and first.has_text(css(".toast"), "wasn't deleted")
+  expect stored_pieces(first) == [(6, [:asep])] and first.has_text(css(".toast"), "wasn't deleted")
 }
 
 test "a starter leaves my song among my other pieces, marked with its number of verses" {
@@ -199,9 +199,18 @@ test "a tab keeps its verse number through another's change, or else shows the l
 
 // The rest of this file compares two tabs with a model, in which each piece has its own number.
 // A piece can look only a few ways here, so it often looks like another.
-data Numbered { number: Int, beats: Int, first_child: Child }
+// Each of its verses is known by the child in the first lane.
+data Numbered { number: Int, beats: Int, verses: List<Child> }
 
-data ModelTab { field: Numbered, undone: List<Numbered> = [], done: List<Numbered> = [] }
+// `piece` is what Undo or Redo would bring. The others are the verses on show around the change.
+data ModelStep { piece: Numbered, before: Int, after: Int }
+
+data ModelTab {
+  field: Numbered,
+  verse: Int = 0,
+  undone: List<ModelStep> = [],
+  done: List<ModelStep> = [],
+}
 
 // The person is using the first of the tabs.
 data Model { saved: List<Numbered>, tabs: List<ModelTab> }
@@ -209,13 +218,16 @@ data Model { saved: List<Numbered>, tabs: List<ModelTab> }
 fn Model.keep(edit self, made: Numbered) {
   @saved = [made] + @saved.filter(it => it.number != made.number)
   for edit tab in @tabs {
-    if tab.field.number == made.number and tab.field != made { tab = ModelTab { field: made } }
+    if tab.field.number == made.number and tab.field != made {
+      tab = ModelTab { field: made, verse: min(tab.verse, made.verses.size - 1) }
+    }
   }
 }
 
-fn Model.go_to(edit self, next: Numbered) {
+fn Model.go_to(edit self, next: Numbered, verse: Int) {
   is_change = next.number == @tabs[0].field.number
   @tabs[0].field = next
+  @tabs[0].verse = verse
   if is_change {
     @keep(next)
   } else if @saved.first_where(it => it.number == next.number) is some(opened) {
@@ -223,10 +235,10 @@ fn Model.go_to(edit self, next: Numbered) {
   }
 }
 
-fn Model.step_to(edit self, next: Numbered) {
-  @tabs[0].done.push(@tabs[0].field)
+fn Model.step_to(edit self, next: Numbered, verse: Int = 0) {
+  @tabs[0].done.push(ModelStep { piece: @tabs[0].field, before: @tabs[0].verse, after: verse })
   @tabs[0].undone = []
-  @go_to(next)
+  @go_to(next, verse)
 }
 
 type Move =
@@ -240,40 +252,45 @@ type Move =
   | open_other
   | delete_other
   | change_tab
+  | choose_verse
+  | add_verse
+  | move_verse
+  | remove_verse
 
 // A piece that the move begins gets `number`.
 fn make_move(move: Move, tab: BrowserTab, edit model: Model, number: Int, edit rng: random.Rng) {
-  field = model.tabs[0].field
+  (field, shown) = (model.tabs[0].field, model.tabs[0].verse)
+  var verses = copy field.verses
   others = model.saved.filter(it => it.number != field.number)
   match move {
     :paint_or_erase => {
       tab.click(if field.beats == 2 { "Eraser" } else { "Turmeric" })
       helpers.paint(tab, 0, min(field.beats, 1), min(field.beats, 1))
-      model.step_to(Numbered { ..field, beats: field.beats % 2 + 1 })
+      model.step_to(Numbered { ..field, beats: field.beats % 2 + 1 }, shown)
     }
     :swap => {
       swap_asep_and_euis(tab)
-      first_child: Child = if field.first_child == :asep { :euis } else { :asep }
-      model.step_to(Numbered { ..field, first_child })
+      verses[shown] = if verses[shown] == :asep { :euis } else { :asep }
+      model.step_to(Numbered { ..field, verses }, shown)
     }
     :undo => {
       tab.press("ctrl+z")
       earlier = model.tabs[0].done.pop() else return
-      model.tabs[0].undone.push(field)
-      model.go_to(earlier)
+      model.tabs[0].undone.push(ModelStep { ..earlier, piece: field })
+      model.go_to(earlier.piece, earlier.before)
     }
     :redo => {
       tab.press("ctrl+shift+z")
       later = model.tabs[0].undone.pop() else return
-      model.tabs[0].done.push(field)
-      model.go_to(later)
+      model.tabs[0].done.push(ModelStep { ..later, piece: field })
+      model.go_to(later.piece, later.after)
     }
     :clear => if field.beats > 0 {
       tab.click("Clear field")
-      model.step_to(Numbered { ..field, number, beats: 0 })
+      model.step_to(Numbered { number, beats: 0, verses: [verses[shown]] })
     }
     :follow_link => {
-      linked = Numbered { number, beats: 1 + rng.below(2), first_child: :asep }
+      linked = Numbered { number, beats: 1 + rng.below(2), verses: [:asep] }
       link = "/#{streak(linked.beats, :asep).code()}"
 
       // Only the address's `#` changes, so the page isn't loaded again.
@@ -287,7 +304,7 @@ fn make_move(move: Move, tab: BrowserTab, edit model: Model, number: Int, edit r
     }
     :open_other => if not others.is_empty() {
       place = rng.below(others.size)
-      open_other_piece(tab, place + 1)
+      open_other_piece(tab, place + 1, verses: others[place].verses.size)
       model.step_to(others[place])
     }
     :delete_other => if not others.is_empty() {
@@ -297,6 +314,31 @@ fn make_move(move: Move, tab: BrowserTab, edit model: Model, number: Int, edit r
       model.saved.retain(it => it != others[place])
     }
     :change_tab => model.tabs.reverse()
+    :choose_verse => {
+      model.tabs[0].verse = rng.below(verses.size)
+      choose_verse(tab, model.tabs[0].verse + 1)
+    }
+    :add_verse => if verses.size < 6 {
+      tab.click("Add verse")
+      verses.insert(shown + 1, field.verses[shown])
+      model.step_to(Numbered { ..field, verses }, shown + 1)
+    }
+    :move_verse => {
+      places = [shown - 1, shown + 1].filter(it => 0 <= it < verses.size)
+      if places.is_empty() { return }
+      place = places[rng.below(places.size)]
+      tab.click(if place < shown { "Earlier" } else { "Later" })
+      verses.insert(place, verses.remove(shown))
+      model.step_to(Numbered { ..field, verses }, place)
+    }
+    :remove_verse => if verses.size > 1 {
+      tab.click("Remove verse")
+      _ = verses.remove(shown)
+      model.step_to(
+        Numbered { ..field, verses },
+        if shown < verses.size { shown } else { shown - 1 },
+      )
+    }
   }
 }
 
@@ -304,32 +346,48 @@ data Stored { codes: List<Text> }
 
 Stored is Json
 
-// Each saved piece's spots of paint, and its first child.
-fn stored_pieces(tab: BrowserTab) -> List<(Int, Child)> {
+// Each saved piece's spots of paint, and each verse's first child.
+fn stored_pieces(tab: BrowserTab) -> List<(Int, List<Child>)> {
   codes = json.try_decode<Stored>(tab.stored(:local, "shelf") else "")?.codes else []
   codes
     .filter_map(code => Piece.from_code(code))
-    .map(it => (it.picture.streaks().sum(run => run.beats), it.verses[0].child_in(0)))
+    .map(
+      it => (
+        it.picture.streaks().sum(run => run.beats),
+        it.verses.map(lineup => lineup.child_in(0)),
+      )
+    )
+}
+
+fn compare_with_model(moves: [Move], seed: u64) {
+  mine = Numbered { number: 0, beats: 1, verses: [:asep] }
+  first = open_bare_field()
+  helpers.paint(first, 0, 0, 0)
+  first.reload()
+  var tabs = [first, open_page()], rng = random.new(seed)
+  var model = Model { saved: [mine], tabs: List.filled(2, ModelTab { field: mine }) }
+  for number in 1..=50 {
+    move = moves[rng.below(moves.size)]
+    make_move(move, tabs[0], edit model, number, edit rng)
+    if move == :change_tab { tabs.reverse() }
+
+    expect (move, stored_pieces(first)) == (move, model.saved.map(it => (it.beats, it.verses)))
+    for at, tab in tabs {
+      (field, shown) = (model.tabs[at].field, model.tabs[at].verse)
+      expect (move, verse_on_show(tab)) == (move, "{shown + 1} of {field.verses.size}")
+      expect shows_paint(tab, [(0, 0, field.beats)].filter(it => it.2 > 0))
+      expect tab.texts(css(".player[aria-label$='lane 1'] b")) == [field.verses[shown].title]
+    }
+  }
 }
 
 test "just the pieces that I've made are saved, however alike they look" {
   set_time_limit(300s)
-  mine = Numbered { number: 0, beats: 1, first_child: :asep }
-  first = open_bare_field()
-  helpers.paint(first, 0, 0, 0)
-  first.reload()
-  var tabs = [first, open_page()], rng = random.new(each(1, 2, 3))
-  var model = Model { saved: [mine], tabs: List.filled(2, ModelTab { field: mine }) }
-  for number in 1..=50 {
-    move = Move.all[rng.below(Move.all.size)]
-    make_move(move, tabs[0], edit model, number, edit rng)
-    if move == :change_tab { tabs.reverse() }
+  compare_with_model(Move.all[..Int(Move.choose_verse)], each(1, 2, 3))
+}
 
-    expect (move, stored_pieces(first)) == (move, model.saved.map(it => (it.beats, it.first_child)))
-    for at, tab in tabs {
-      field = model.tabs[at].field
-      expect shows_paint(tab, [(0, 0, field.beats)].filter(it => it.2 > 0))
-      expect tab.texts(css(".player[aria-label$='lane 1'] b")) == [field.first_child.title]
-    }
-  }
+test "each tab has the model's verses, and shows the right one, through Undo and all the rest" {
+  set_time_limit(300s)
+  common: List<Move> = [:add_verse, :choose_verse, :move_verse, :remove_verse, :swap, :undo, :redo]
+  compare_with_model(Move.all + common + common + [:add_verse, :undo], each(1, 2, 3))
 }
