@@ -20,6 +20,7 @@ pub var settings = Settings {}
 pub live phase = @current.phase
 pub live frame = @current.frame
 pub live played = @current.performance.played
+pub live verses = @current.performance.verses
 pub live last_sweep = @current.last_sweep
 pub live position = @current.performance.position()
 pub live is_blocked = @current.is_blocked()

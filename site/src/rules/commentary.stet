@@ -1,5 +1,6 @@
 // The broadcast captions. Every figure in one comes from the beats that were played.
 import ./highlights { Highlight, highlights_of }
+import ./piece { VerseCount }
 import ./profiles { profile }
 import ./stats { Board, PlayedBeat, Standing, note_count, playing_time, ties_below }
 import ./team { Child }
@@ -10,8 +11,8 @@ pub data Caption { heading: Text, text: Text }
 // was, so that it stays true for as long as it's shown.
 const schedule: List<(Int, Board)> = [(6, :playing_time), (13, :partnership), (20, :wait)]
 
-pub fn during(played: [PlayedBeat]) -> Caption {
-  claim if highlights_of(played).first() is some(latest) {
+pub fn during(played: [PlayedBeat], verses: VerseCount) -> Caption {
+  claim if highlights_of(played, verses).first() is some(latest) {
     result.text.starts_with("{latest.child.title} ")
       and result.text.ends_with(" {in_beats(latest.waited)}!")
   } else if played.size < schedule[0].0 {
@@ -25,7 +26,7 @@ pub fn during(played: [PlayedBeat]) -> Caption {
     }
   }
 
-  if highlights_of(played).first() is some(latest) {
+  if highlights_of(played, verses).first() is some(latest) {
     return Caption {
       heading: "At last!",
       text: "{latest.child.title} comes in, after standing ready for {in_beats(latest.waited)}!",

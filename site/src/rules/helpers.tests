@@ -18,3 +18,11 @@ pub fn piece_of(notes: [(Child, Beat, Beat)]) -> Piece {
 
   Piece(picture)
 }
+
+// Asep has beats 0 to 3 and Imas 30 and 31. They trade parts for the second verse, and in the third
+// Euis takes Asep's.
+pub fn my_song() -> Piece {
+  var song = piece_of([(:asep, 0, 3), (:imas, 30, 31)])
+  for at, other in [Child.imas, :euis] { song.swap(song.edit_verses(:add, at), :asep, other) }
+  song
+}

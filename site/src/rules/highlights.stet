@@ -1,13 +1,21 @@
 // The moments that earn a replay.
 import ./performance { is_sweep, micros_held }
 import ./picture { beat_count }
+import ./piece { VerseCount }
 import ./stats { PlayedBeat }
 import ./team { Child }
 
-// A child has stood ready all piece if she's still waiting as its last quarter begins.
-pub const long_wait = 24
+// The last quarter of a verse begins after this many beats.
+pub const dashed_line = 24
 
-claim long_wait * 4 == beat_count * 3
+claim dashed_line * 4 == beat_count * 3
+
+// A child has stood ready all piece if she's still waiting at its last verse's dashed line.
+fn long_wait(verses: VerseCount) -> Int {
+  claim result == verses * beat_count - 8
+
+  (verses - 1) * beat_count + dashed_line
+}
 
 // A child's only note, which came after she had waited for `waited` beats and lasted for `beats`.
 pub data Highlight { child: Child, waited: Int, beats: Int, length: Duration }
@@ -20,19 +28,19 @@ spec fn is_only_note(played: [PlayedBeat], child: Child, from: Int, to: Int) -> 
 
 // Whether all that a highlight says is true of the record. Its length is measured just as the
 // note's shakes were, so its replay has the same knocks.
-pub spec fn Highlight.is_true(self, played: [PlayedBeat]) -> Bool {
-  @waited >= long_wait
+pub spec fn Highlight.is_true(self, played: [PlayedBeat], verses: VerseCount) -> Bool {
+  @waited >= long_wait(verses)
     and is_only_note(played, @child, @waited, @waited + @beats)
     and if is_sweep(played) {
       0 < @length.micros() == micros_held(played[..@waited + @beats], @child)
     }
 }
 
-fn highlight_of(played: [PlayedBeat], child: Child) -> Highlight? {
-  claim if result is some(found) { found.child == child and found.is_true(played) }
+fn highlight_of(played: [PlayedBeat], verses: VerseCount, child: Child) -> Highlight? {
+  claim if result is some(found) { found.child == child and found.is_true(played, verses) }
 
   // No child who has earned one is passed over.
-  claim every from in long_wait..played.size {
+  claim every from in long_wait(verses)..played.size {
     every to: Int {
       if is_only_note(played, child, from, to) { result is not none }
     }
@@ -40,7 +48,7 @@ fn highlight_of(played: [PlayedBeat], child: Child) -> Highlight? {
 
   first = try played.find_where(beat => beat.players.has(child))
   last = try played.find_last_where(beat => beat.players.has(child))
-  if first < long_wait { return none }
+  if first < long_wait(verses) { return none }
 
   var length = 0s
   for at in first..last + 1 {
@@ -53,11 +61,11 @@ fn highlight_of(played: [PlayedBeat], child: Child) -> Highlight? {
   Highlight { child, waited: first, beats: last + 1 - first, length }
 }
 
-// The child who waited longest comes first.
-pub fn highlights_of(played: [PlayedBeat]) -> List<Highlight> {
-  claim every found in result { found.is_true(played) }
+// The child who waited longest comes first. `verses` is how many the whole sweep has.
+pub fn highlights_of(played: [PlayedBeat], verses: VerseCount) -> List<Highlight> {
+  claim every found in result { found.is_true(played, verses) }
   claim every child: Child {
-    every from in long_wait..played.size {
+    every from in long_wait(verses)..played.size {
       every to: Int {
         if is_only_note(played, child, from, to) {
           any found in result { found.child == child }
@@ -77,7 +85,7 @@ pub fn highlights_of(played: [PlayedBeat]) -> List<Highlight> {
   for place, child in Child.all {
     invariant every found in highlights { Int(found.child) < place }
     invariant every other: Child {
-      if Int(other) < place and highlight_of(played, other) is not none {
+      if Int(other) < place and highlight_of(played, verses, other) is not none {
         any found in highlights { found.child == other }
       }
     }
@@ -86,7 +94,7 @@ pub fn highlights_of(played: [PlayedBeat]) -> List<Highlight> {
       every earlier in 0..later { highlights[earlier].child != highlights[later].child }
     }
 
-    if highlight_of(played, child) is some(found) { highlights.push(found) }
+    if highlight_of(played, verses, child) is some(found) { highlights.push(found) }
   }
 
   highlights.sorted_by(found => -found.waited)

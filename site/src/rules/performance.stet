@@ -1,7 +1,8 @@
-// One sweep of the playhead down the field, and the record of what it played.
+// One sweep of the playhead, and the record of what it played. A song is one long sweep, which goes
+// down the field once for each verse.
 import ./frame { Frame, Shake, next_knock, stays_next }
 import ./picture { Beat, beat_count }
-import ./piece { Piece }
+import ./piece { Piece, VerseCount, max_verses }
 import ./stats { PlayedBeat }
 import ./team { Child }
 
@@ -13,7 +14,7 @@ pub table Pace | title: Str | beat_length: Duration {
 
 // Whether one sweep could have left this record.
 pub spec fn is_sweep(played: [PlayedBeat]) -> Bool {
-  played.size <= beat_count and every beat in played { 100ms <= beat.length <= 1s }
+  played.size <= max_verses * beat_count and every beat in played { 100ms <= beat.length <= 1s }
 }
 
 // How long the child's note has lasted by the end of the record, or 0 if she's silent there.
@@ -25,7 +26,20 @@ pub spec fn micros_held(played: [PlayedBeat], child: Child) -> Int {
   micros_held(played[..played.size - 1], child) + beat.length.micros()
 }
 
+// The verse that the last of these beats is in, counting from 0.
+pub fn verse_reached(played: [PlayedBeat]) -> Int {
+  claim if played.is_empty() {
+    result == 0
+  } else {
+    result * beat_count < played.size <= (result + 1) * beat_count
+  }
+
+  max(0, played.size - 1) / beat_count
+}
+
 pub type Performance {
+  // With one verse it plays whichever is on show, and with more it's a song.
+  pub readonly verses: VerseCount,
   // The last of these is the beat that's sounding now.
   pub readonly played: List<PlayedBeat> = [],
   time_left_in_beat: Duration = 0s,
@@ -34,7 +48,7 @@ pub type Performance {
   // The children who have knocked in this beat so far.
   heard: ProofOnly<List<Child>> = proof_only([]),
 }
-  claim is_sweep(@played) and @time_owed >= 0s
+  claim is_sweep(@played) and @played.size <= @verses * beat_count and @time_owed >= 0s
   claim 0s <= @time_left_in_beat <= (@played.last()?.length else 0s)
   // No beat ends until every child who's credited with it has knocked in it.
   claim every child: Child {
@@ -61,21 +75,29 @@ spec fn Performance.micros_before_beat(self, child: Child) -> Int {
   micros_held(@played[..max(0, @played.size - 1)], child)
 }
 
-pub fn Performance.new() -> Performance { Performance {} }
+pub fn Performance.new(verses: VerseCount = 1) -> Performance { Performance { verses } }
+
+pub fn Performance.is_song(self) -> Bool { @verses > 1 }
+
+pub fn Performance.total_beats(self) -> Int { @verses * beat_count }
 
 pub fn Performance.is_over(self) -> Bool {
   // No piece ends short of its last beat, or before that beat's players have been heard.
   claim if result {
-    @played.size == beat_count and every child: Child { not @credits(child) or @heard.has(child) }
+    @played.size == @verses * beat_count
+      and every child: Child { not @credits(child) or @heard.has(child) }
   }
 
-  @played.size >= beat_count and @time_left_in_beat == 0s
+  @played.size >= @total_beats() and @time_left_in_beat == 0s
 }
 
-// How many beats the playhead has crossed.
+// The row of the field that the playhead is in.
+pub fn Performance.row(self) -> Beat { max(0, @played.size - 1) % beat_count }
+
+// How many rows the playhead has crossed, in this verse.
 pub fn Performance.position(self) -> F64 {
   beat = @played.last() else return 0.0
-  F64(@played.size) - @time_left_in_beat.float_seconds() / beat.length.float_seconds()
+  F64(@row() + 1) - @time_left_in_beat.float_seconds() / beat.length.float_seconds()
 }
 
 // Plays the next frame. A beat's players are settled as it begins, so new paint, substitutions
@@ -90,11 +112,22 @@ pub fn Performance.advance(
   require not @is_over(), time >= 0s
 
   // The record is never rewritten, and a new beat has just the children who have paint on it.
+  spec next = old @played.size
+  spec verse = if old @is_song() { next / beat_count } else { on_show }
+  claim @verses == old @verses
   claim @played == old @played
-    or (old @played.size < beat_count
-      and @played.size == old @played.size + 1
-      and @played[..old @played.size] == old @played
-      and @played[old @played.size].players == piece.verse(on_show).players_on(old @played.size))
+    or (next < @total_beats()
+      and @played.size == next + 1
+      and @played[..next] == old @played
+      and @played[next].players == piece.verse(verse).players_on(next % beat_count))
+
+  // In a song, a child plays just if the playhead's own verse and row have paint in her lane.
+  claim if @is_song() and @played.size > next {
+    every child: Child {
+      result.is_shaking(child)
+        == piece.picture.is_painted(piece.verses[verse_reached(@played)].lane_of(child), @row())
+    }
+  }
 
   // The children who shake are just those whom the record credits with this beat.
   claim every child: Child {
@@ -122,11 +155,9 @@ pub fn Performance.advance(
 
   if @played.is_empty() or @time_left_in_beat == 0s {
     @heard = proof_only([])
-    @played.push(PlayedBeat {
-      players: piece.verse(on_show).players_on(@played.size),
-      length: pace.beat_length,
-    })
-
+    at = if @is_song() { @played.size / beat_count } else { on_show }
+    players = piece.verse(at).players_on(@played.size % beat_count)
+    @played.push(PlayedBeat { players, length: pace.beat_length })
     @time_left_in_beat = pace.beat_length
   }
 

@@ -1,4 +1,4 @@
-import ./helpers { piece_of }
+import ./helpers { my_song, piece_of }
 import ./starters { Starter }
 
 type FrameMs = Int where 4 <= it <= 100
@@ -52,4 +52,39 @@ test "a substitute takes over at the next beat" {
   expect performance.advance(piece, 0, :jog, 200ms).shakes.map(it => it.child) == [:siti]
   expect performance.advance(piece, 0, :jog, 200ms).shakes.map(it => it.child) == [:ujo]
   expect performance.played.map(beat => beat.players) == [[:siti], [:ujo]]
+}
+
+test "a song plays each verse in turn with no gap, whichever is on show" (
+  verses: VerseCount,
+  swaps: List<(Child, Child)>,
+  ms: FrameMs,
+) {
+  var song = Piece(Starter.fish.picture())
+  for at in 1..verses { _ = song.edit_verses(:add, at - 1) }
+  for at, (first, second) in swaps { song.swap(at % verses, first, second) }
+
+  var performance = Performance(verses), frames = 0
+  while not performance.is_over() {
+    _ = performance.advance(song, frames % verses, :sprint, Duration.from_ms(ms))
+    frames += 1
+  }
+
+  expect frames == (verses * 32 * 240).ceil_div(ms) and performance.position() == 32.0
+  var expected = List<List<Child>>()
+  for lineup in song.verses {
+    for beat in 0..32 {
+      expected.push(lineup.children.filter(it => song.picture.is_painted(lineup.lane_of(it), beat)))
+    }
+  }
+
+  expect performance.played.map(beat => beat.players) == expected
+}
+
+test "a note is held from one verse into the next, even from another lane" {
+  var performance = Performance(3)
+  for _ in 0..32 { _ = performance.advance(my_song(), 0, :jog, 400ms) }
+  expect verse_reached(performance.played) == 0 and performance.position() == 32.0
+  expect performance.advance(my_song(), 0, :jog, 200ms).shakes
+    == [Shake { child: :imas, from: 800ms, to: 1s }]
+  expect verse_reached(performance.played) == 1 and performance.position() == 0.5
 }

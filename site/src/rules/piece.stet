@@ -6,6 +6,8 @@ import ./verse { Verse }
 
 pub const max_verses = 6
 
+pub type VerseCount = Int where 1 <= it <= max_verses
+
 pub type Piece { pub picture: Picture, pub readonly verses: List<Lineup> }
   claim 1 <= @verses.size <= max_verses
 

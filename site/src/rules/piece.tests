@@ -19,8 +19,6 @@ test "a piece's code reads back" (dabs: List<(Spot, Color)>, swaps: List<(Child,
   expect Piece.from_code(piece.code()) == piece
 }
 
-type VerseCount = Int where 1 <= it <= max_verses
-
 // Each verse is the one before it with another swap, for as long as the swaps last.
 fn song_from(verses: Int, swaps: [(Child, Child)]) -> Piece {
   var piece = Piece(Starter.fish.picture())

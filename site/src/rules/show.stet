@@ -1,9 +1,8 @@
 // What's happening on the field from one moment to the next.
 import ./frame { Frame, Shake }
 import ./highlights { Highlight, highlights_of }
-import ./performance { Pace, Performance }
-import ./picture { beat_count }
-import ./piece { Piece }
+import ./performance { Pace, Performance, verse_reached }
+import ./piece { Piece, VerseCount }
 import ./replay { Replay }
 import ./stats { PlayedBeat }
 import ./team { Child }
@@ -49,13 +48,17 @@ pub type Show {
     identical(@performance, old @performance) or @has_just_kicked_off()
   }
   // The last sweep is a whole one, and it's the very one that Repeat's latest kick-off wiped.
-  claim if @last_sweep is some(played) { played.size == beat_count }
-  claim every method except [play_or_pause, kick_off] {
+  claim if @last_sweep is some(played) { played.size == @performance.total_beats() }
+  claim every method except [play_or_pause, play_afresh, kick_off] {
     if @performance.played.size < old @performance.played.size {
       @last_sweep == old @performance.played
     } else {
       @last_sweep == old @last_sweep
     }
+  }
+  // Repeat plays a whole song again, and never turns one verse into a song.
+  claim every method except [play_or_pause, play_afresh, kick_off] {
+    @performance.verses == old @performance.verses
   }
   // Nothing counts as replayed until its replay has begun.
   claim every method {
@@ -69,7 +72,8 @@ spec fn suits(phase: Phase, performance: Performance) -> Bool {
   match phase {
     :ready => performance.played.is_empty()
     :playing | :paused => true
-    :replay(replay) => performance.is_over() and replay.highlight.is_true(performance.played)
+    :replay(replay) =>
+      performance.is_over() and replay.highlight.is_true(performance.played, performance.verses)
     :full_time => performance.is_over()
   }
 }
@@ -118,12 +122,12 @@ fn Show.enter(edit self, phase: Phase) {
   if @sound is :held_back(_) { @sound = :held_back(0s) }
 }
 
-fn Show.kick_off(edit self, last_sweep: List<PlayedBeat>?) {
-  proved require if last_sweep is some(played) { played.size == beat_count }
+fn Show.kick_off(edit self, verses: VerseCount, last_sweep: List<PlayedBeat>?) {
+  proved require if last_sweep is some(played) { played.size == Performance(verses).total_beats() }
 
   @enter(:playing)
   @last_sweep = last_sweep
-  @performance = Performance()
+  @performance = Performance(verses)
 }
 
 pub fn Show.play_or_pause(edit self) {
@@ -134,17 +138,38 @@ pub fn Show.play_or_pause(edit self) {
   claim if old @phase is :playing | :paused {
     identical(@performance, old @performance) and @last_sweep == old @last_sweep
   } else {
-    @has_just_kicked_off() and @replayed.is_empty() and @last_sweep is none
+    @has_just_kicked_off()
+      and @replayed.is_empty()
+      and @last_sweep is none
+      and not @performance.is_song()
   }
 
   match @phase {
     :playing => @enter(:paused)
     :paused => @enter(:playing)
-    else => {
-      @replayed = []
-      @kick_off(none)
-    }
+    else => @play_afresh(1)
   }
+}
+
+pub fn Show.play_afresh(edit self, verses: VerseCount) {
+  claim @has_just_kicked_off() and @performance.verses == verses
+  claim @frame.shakes.is_empty() and @replayed.is_empty() and @last_sweep is none
+
+  @replayed = []
+  @kick_off(verses, none)
+}
+
+// The verse that a song has reached. It's none if there's no song, or once that has come to full
+// time, even during a replay that's asked for then.
+pub fn Show.song_verse(self) -> Int? {
+  claim if @phase is :playing | :paused { (result is not none) == @performance.is_song() }
+  claim if @phase is :ready | :full_time { result is none }
+  claim if result is some(at) {
+    at == verse_reached(@performance.played) and at < @performance.verses
+  }
+
+  is_under_way = @phase is :playing | :paused or (@phase is :replay(_) and not @replayed.is_empty())
+  if is_under_way and @performance.is_song() { verse_reached(@performance.played) } else { none }
 }
 
 // The child gives a short shake, so that her note can be heard. That would spoil a piece, so she
@@ -204,7 +229,7 @@ pub fn Show.advance(edit self, piece: Piece, on_show: Int, settings: Settings, t
   // A piece ends in its longest wait's replay. On Repeat, that's of those still to be replayed.
   spec ends_piece = goes_on and old @phase is :playing and old @performance.is_over()
   claim if ends_piece {
-    spec earned = highlights_of(old @performance.played)
+    spec earned = highlights_of(old @performance.played, @performance.verses)
     spec due = earned.first_where(it => not (settings.repeats and (old @replayed).has(it)))
     @replayed.all(it => earned.has(it))
       and if due is some(found) {
@@ -218,7 +243,9 @@ pub fn Show.advance(edit self, piece: Piece, on_show: Int, settings: Settings, t
 
   // No sweep ends without a replay while a child is still owed one.
   claim if ends_piece and @phase is not :replay(_) {
-    every found in highlights_of(old @performance.played) { (old @replayed).has(found) }
+    every found in highlights_of(old @performance.played, @performance.verses) {
+      (old @replayed).has(found)
+    }
   }
 
   if @sound is :held_back(waited) {
@@ -261,7 +288,7 @@ fn replayed_on(take replay: Replay, time: Duration) -> (Replay, Frame) {
 fn Show.end_piece(edit self, repeats: Bool) {
   proved require @performance.is_over()
 
-  earned = highlights_of(@performance.played)
+  earned = highlights_of(@performance.played, @performance.verses)
   due = earned.first_where(it => not (repeats and @replayed.has(it)))
   @replayed.retain(it => earned.has(it))
   highlight = due else return @go_on(repeats)
@@ -272,12 +299,14 @@ fn Show.end_piece(edit self, repeats: Bool) {
 // Shows a child's highlight on request.
 pub fn Show.watch(edit self, child: Child) {
   claim identical(@performance, old @performance)
-  claim every found in highlights_of(@performance.played) {
+  claim every found in highlights_of(@performance.played, @performance.verses) {
     if old @phase is :full_time and found.child == child { @phase == :replay(Replay(found)) }
   }
 
   if @phase is not :full_time { return }
-  highlight = highlights_of(@performance.played).first_where(it => it.child == child) else return
+  highlight = highlights_of(@performance.played, @performance.verses)
+      .first_where(it => it.child == child)
+    else return
   @enter(:replay(Replay(highlight)))
 }
 
@@ -292,7 +321,7 @@ pub fn Show.end_replay(edit self, repeats: Bool) {
 fn Show.go_on(edit self, repeats: Bool) {
   proved require @performance.is_over()
 
-  if repeats { return @kick_off(@performance.played) }
+  if repeats { return @kick_off(@performance.verses, @performance.played) }
   @replayed = []
   @enter(:full_time)
 }

@@ -1,5 +1,5 @@
 import ./frame { Knock }
-import ./helpers { piece_of }
+import ./helpers { my_song, piece_of }
 import ./picture { Color, Spot }
 import ./starters { Starter }
 
@@ -45,7 +45,7 @@ test "a replay takes a long wait and a single note" {
   _ = run_until(edit show, piece, Settings {}, it => it.phase is not :playing)
 
   nia = Highlight { child: :nia, waited: 31, beats: 1, length: 400ms }
-  expect highlights_of(show.performance.played)
+  expect highlights_of(show.performance.played, 1)
     == [nia, Highlight { ..nia, child: :siti, waited: 24 }]
   expect show.phase == :replay(Replay(nia))
 }
@@ -131,6 +131,23 @@ test "on repeat, the children take turns, and then the piece stops for none of t
     finish_sweep(edit show, piece, on_repeat)
     expect show.phase is :playing
   }
+}
+
+test "a song lasts through its own replay, and not through one that's asked for at full time" {
+  var show = Show()
+  show.play_afresh(3)
+  expect show.song_verse() == 0
+  finish_sweep(edit show, my_song(), Settings { pace: :sprint })
+  expect show.phase
+    == :replay(Replay(Highlight { child: :euis, waited: 94, beats: 2, length: 480ms }))
+  expect show.song_verse() == 2
+  show.end_replay(false)
+  expect show.song_verse() is none
+  show.watch(:euis)
+  expect show.phase is :replay(_) and show.song_verse() is none
+
+  show.play_or_pause()
+  expect show.song_verse() is none and show.performance.total_beats() == 32
 }
 
 type Step =

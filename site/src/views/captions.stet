@@ -31,7 +31,7 @@ fn show_caption() -> Caption {
       text: "One angklung each, and one note each. They shake wherever you paint.",
     }
     :playing | :paused => commentary.last_time_round(broadcast.last_sweep, broadcast.played)
-      else commentary.during(broadcast.played)
+      else commentary.during(broadcast.played, broadcast.verses)
     :replay(replay) => commentary.over_replay(replay.highlight)
     :full_time => commentary.at_full_time(broadcast.played)
   }

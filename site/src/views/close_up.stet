@@ -64,7 +64,7 @@ view Impact(swing: F64, is_left: Bool) {
 }
 
 pub view ReplayChooser() {
-  live highlights = highlights_of(broadcast.played)
+  live highlights = highlights_of(broadcast.played, broadcast.verses)
 
   match @highlights {
     [] => {}

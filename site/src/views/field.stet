@@ -1,7 +1,7 @@
 // The field, which is drawn with a unit for each lane across and a unit for each beat down.
 import ../broadcast
 import ../painting
-import ../rules/highlights { long_wait }
+import ../rules/highlights { dashed_line }
 import ../rules/lineup { lane_count }
 import ../rules/picture { Picture, beat_count }
 import ../studio
@@ -10,7 +10,7 @@ import ./playhead { Playhead }
 
 pub view Field() {
   <div class="field">
-    <p class="hint" style.top="{long_wait * 100 / beat_count}%">
+    <p class="hint" style.top="{dashed_line * 100 / beat_count}%">
       "A child whose only note is past this line gets a replay"
     </p>
     <svg
@@ -44,7 +44,7 @@ view Grass() {
   for beat in 0..beat_count by 8 {
     <rect class="mown" y={beat} width={lane_count} height="4"/>
   }
-  <path class="home-straight" d="M 0 {long_wait} H {lane_count}"/>
+  <path class="home-straight" d="M 0 {dashed_line} H {lane_count}"/>
   for lane in 1..lane_count { <path class="lane-line" d="M {lane} 0 V {beat_count}"/> }
 }
 
