@@ -1,5 +1,7 @@
 // The broadcast captions. Every figure in one comes from the beats that were played.
 import ./highlights { Highlight, highlights_of }
+import ./performance { verse_reached }
+import ./picture { beat_count }
 import ./piece { VerseCount }
 import ./profiles { profile }
 import ./stats { Board, PlayedBeat, Standing, note_count, playing_time, ties_below }
@@ -7,22 +9,27 @@ import ./team { Child }
 
 pub data Caption { heading: Text, text: Text }
 
-// After each of these beats, the commentator turns to a board. Its caption says which beat that
-// was, so that it stays true for as long as it's shown.
+// After each of these beats of a verse, the commentator turns to a board. Its caption says which
+// beat of the sweep that was, so that it stays true for as long as it's shown.
 const schedule: List<(Int, Board)> = [(6, :playing_time), (13, :partnership), (20, :wait)]
 
 pub fn during(played: [PlayedBeat], verses: VerseCount) -> Caption {
+  spec before_verse = verse_reached(played) * 32
   claim if highlights_of(played, verses).first() is some(latest) {
     result.text.starts_with("{latest.child.title} ")
       and result.text.ends_with(" {in_beats(latest.waited)}!")
   } else if played.size < schedule[0].0 {
     result == kick_off(played)
+  } else if played.size < before_verse + schedule[0].0 {
+    result.heading == "Verse {verse_reached(played) + 1}"
+      and result.text == verse_opening(played[before_verse..])
   } else {
     // The news is of just the board and the beats that its heading names.
     any entry in schedule {
-      entry.0 <= played.size
-        and result.heading == "{entry.1.title} after {entry.0} beats"
-        and result.text == news(entry.1, played[..entry.0])
+      spec beats = before_verse + entry.0
+      beats <= played.size
+        and result.heading == "{entry.1.title} after {beats} beats"
+        and result.text == news(entry.1, played[..beats])
     }
   }
 
@@ -33,8 +40,16 @@ pub fn during(played: [PlayedBeat], verses: VerseCount) -> Caption {
     }
   }
 
-  (beats, board) = schedule.last_where(entry => entry.0 <= played.size) else return kick_off(played)
-  Caption { heading: "{board.title} after {beats} beats", text: news(board, played[..beats]) }
+  verse = verse_reached(played)
+  start = verse * beat_count
+  if schedule.last_where(entry => start + entry.0 <= played.size) is some((into_verse, board)) {
+    beats = start + into_verse
+    Caption { heading: "{board.title} after {beats} beats", text: news(board, played[..beats]) }
+  } else if verse == 0 {
+    kick_off(played)
+  } else {
+    Caption { heading: "Verse {verse + 1}", text: verse_opening(played[start..]) }
+  }
 }
 
 spec fn is_silence(played: [PlayedBeat]) -> Bool {
@@ -55,6 +70,21 @@ fn kick_off(played: [PlayedBeat]) -> Caption {
   }
 
   Caption { heading: "Kick-off", text }
+}
+
+// `played` has just the beats of this verse.
+fn verse_opening(played: [PlayedBeat]) -> Text {
+  claim if is_silence(played) { result.ends_with("Not a sound in this verse yet.") }
+  claim every at, beat in played {
+    if is_silence(played[..at]) and not beat.players.is_empty() {
+      result.ends_with(" from {roll_call(beat.players)}.")
+    }
+  }
+
+  match played.first_where(beat => not beat.players.is_empty()) {
+    some(beat) => "Back to the top! This verse's first sound comes from {roll_call(beat.players)}."
+    none => "Back to the top! Not a sound in this verse yet."
+  }
 }
 
 fn news(board: Board, played: [PlayedBeat]) -> Text {

@@ -50,3 +50,32 @@ test roll_call {
   [:nia, :ade, :ujo]        => "Nia, Ade and Ujo"
   [:nia, :ade, :ujo, :siti] => "Nia, Ade and 2 others"
 }
+
+test "each later verse is announced, and its boards are counted from the song's start" {
+  played = record_of(List.filled(96, [:siti]))
+  expect [32, 33, 37, 38, 44, 45, 51, 52, 64, 65, 69, 70, 96].map(
+    it => during(played[..it], 3).heading
+  )
+    == [
+      "Longest wait after 20 beats",
+      "Verse 2",
+      "Verse 2",
+      "Playing time after 38 beats",
+      "Playing time after 38 beats",
+      "Best partnership after 45 beats",
+      "Best partnership after 45 beats",
+      "Longest wait after 52 beats",
+      "Longest wait after 52 beats",
+      "Verse 3",
+      "Verse 3",
+      "Playing time after 70 beats",
+      "Longest wait after 84 beats",
+    ]
+  expect during(played[..44], 3).text.starts_with("Siti has played for 38 beats.")
+}
+
+test "a verse's first sound is its own, and not the song's" {
+  played = record_of(List.filled(32, [:siti]) + [[], [:nia], [:ade]])
+  expect during(played[..33], 2).text == "Back to the top! Not a sound in this verse yet."
+  expect during(played, 2).text == "Back to the top! This verse's first sound comes from Nia."
+}
