@@ -21,7 +21,10 @@ pub live phase = @current.phase
 pub live frame = @current.frame
 pub live played = @current.performance.played
 pub live verses = @current.performance.verses
+pub live total_beats = @current.performance.total_beats()
+pub live song_verse = @current.song_verse()
 pub live last_sweep = @current.last_sweep
+pub live row = @current.performance.row()
 pub live position = @current.performance.position()
 pub live is_blocked = @current.is_blocked()
 pub live is_silent = @current.sound is :waived
@@ -31,7 +34,26 @@ pub fn play_or_pause() {
   @current.play_or_pause()
 }
 
-pub fn rewind() { @current = Show(sound: @current.sound) }
+pub fn play_song() {
+  Speaker.wake()
+  @current.play_afresh(studio.piece.verses.size)
+  follow_song()
+}
+
+fn follow_song() {
+  if @song_verse is some(at) and at != studio.on_show { studio.show_verse(at) }
+}
+
+pub fn rewind() {
+  was_song = @current.performance.is_song()
+  @current = Show(sound: @current.sound)
+  if was_song { studio.show_verse(0) }
+}
+
+// A song that has reached full time keeps its statistics, as any sweep does.
+pub fn end_song() {
+  if @song_verse is not none { rewind() }
+}
 
 pub action warm_up(child: Child) {
   overlap if running
@@ -54,7 +76,10 @@ pub fn watch(child: Child) {
   @current.watch(child)
 }
 
-pub fn skip_replay() { @current.end_replay(@settings.repeats) }
+pub fn skip_replay() {
+  @current.end_replay(@settings.repeats)
+  follow_song()
+}
 
 pub fn watch_without_sound() { @current.waive_sound() }
 
@@ -71,6 +96,7 @@ task run_frames {
     before = replace(edit last_frame, now) else continue
     gap = (now - before).clamp(0s, longest_frame)
     @current.advance(studio.piece, studio.on_show, @settings, gap)
+    follow_song()
     Speaker.play(mix.cues(@frame, studio.lineup), @frame.length, gap)
   }
 }

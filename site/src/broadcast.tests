@@ -1,8 +1,10 @@
-import test_tabs { becomes_true, css, wait }
+import test_tabs { BrowserTab, becomes_true, css, wait }
 import ./helpers {
-  SilentSpeaker, caption, listen, names_in, open_bare_field, open_page, open_streak, open_trio,
-  paint, player, shaking, shows_paint_at,
+  SilentSpeaker, caption, choose_verse, clock, first_two, listen, names_in, open_bare_field,
+  open_my_song, open_page, open_streak, open_trio, paint, player, shaking, shows_paint_at, swap,
+  verse_on_show,
 }
+import ./rules/frame { Knock }
 import ./sound/speaker { Speaker }
 
 with test_tabs, Speaker = SilentSpeaker {}
@@ -223,4 +225,186 @@ test "changes in the middle of a piece count for whoever really played" {
   rows = tab.texts(css(".squad tbody tr"))
   expect rows.has("Siti C4 1 3 1 29 –") and rows.has("Asep C3 8 9 2 10 Tuti (5)")
   expect rows.has("Imas D3 2 2 1 27 Asep (2)")
+}
+
+// From here on the pace is a sprint, and beats are numbered from 1, as they are on the page.
+const sprint_beat = 240ms
+
+fn wait_beats(beats: Int) { wait(sprint_beat * beats) }
+
+data HeardFrame { length: Duration, knocks: List<Knock> }
+
+fn record_frames(steps: fn()) -> List<HeardFrame> {
+  earlier = Speaker.play.calls.size
+  steps()
+  Speaker.play.calls[earlier..].map(it => HeardFrame {
+    length: it.args.length,
+    knocks: it.args.cues.map(cue => cue.knock),
+  })
+}
+
+// Each note is a name, a first beat and a last beat.
+fn players_in(notes: [(Str, Int, Int)], beat: Int) -> List<Text> {
+  notes.filter(it => it.1 <= beat <= it.2).map(it => "{it.0}")
+}
+
+fn expect_heard(frames: [HeardFrame], beats: Int, notes: [(Str, Int, Int)]) {
+  var knocks = List.filled(beats, List<Knock>()), time = 0s
+  for heard in frames {
+    beat = time.micros() / sprint_beat.micros()
+    if beat < beats { knocks[beat].extend(heard.knocks) }
+    time += heard.length
+  }
+
+  expect knocks.map(it => names_in(it)) == List.filled_by(beats, at => players_in(notes, at + 1))
+}
+
+// Stops late in the first beat, so that whole beats from there fall well inside their own.
+fn sprint(tab: BrowserTab, button: Str) {
+  tab.click("Sprint")
+  tab.click(button)
+  wait(200ms)
+}
+
+fn replay_story(tab: BrowserTab) -> Text { tab.texts(css(".count h2, .story")).join(": ") }
+
+fn are_verses_locked(tab: BrowserTab) -> Bool { tab.count(css(".verses button:enabled")) == 0 }
+
+test "a song plays every verse with its own lineup, and counts as one sweep" {
+  set_time_limit(300s)
+  expect not open_page().is_visible("Play song")
+  tab = open_my_song()
+  wait(1s)
+  notes = [("Asep", 1, 4), ("Imas", 31, 36), ("Asep", 63, 64), ("Imas", 65, 68), ("Euis", 95, 96)]
+  frames = record_frames(() => {
+    sprint(tab, "Play song")
+    for beat in 1..=96 {
+      expect clock(tab) == "Beat {beat} of 96" and shaking(tab) == players_in(notes, beat)
+      expect verse_on_show(tab) == "{(beat + 31) / 32} of 3" and are_verses_locked(tab)
+      expect first_two(tab) == ["Asep Imas", "Imas Asep", "Imas Euis"][(beat - 1) / 32]
+      expect tab.count(css(".lit-spot[y='{(beat - 1) % 32}']")) == players_in(notes, beat).size
+      expect tab.count(css(".home-straight, .hint")) == if beat >= 65 { 2 } else { 0 }
+
+      said = caption(tab)
+      expect said.starts_with("Verse 2:") == (33 <= beat <= 37)
+      expect said.starts_with("At last!") == (beat >= 95)
+      expect beat != 38 or said.starts_with("Playing time after 38 beats: Imas has played for 6 ")
+      wait_beats(1)
+    }
+  })
+
+  expect_heard(frames, 96, notes)
+  expect replay_story(tab) == "Euis: One D7, after 94 beats" and are_verses_locked(tab)
+  wait(7s)
+  expect caption(tab).starts_with("Full time: 5 notes from 3 children.")
+  expect verse_on_show(tab) == "3 of 3" and tab.is_visible("Replay Euis")
+  rows = tab.texts(css(".squad tbody tr"))
+  expect rows[..3] == ["Asep C3 30 6 2 58 –", "Imas D3 1 10 2 30 –", "Jaja E3 3 0 0 96 –"]
+  expect tab.texts(css("#board-wait .standing")) == ["Jaja 96", "Wati 96", "Agus 96"]
+  expect tab.texts(css("#board-wait small")) == ["24 others also have 96"]
+  expect tab.count(css("#board-wait .standing[style*='100% 100%']")) == 3
+
+  // The song is over, so its statistics outlast any change to the verses.
+  choose_verse(tab, 2)
+  tab.click("Replay Euis")
+  tab.click("Remove verse")
+  expect verse_on_show(tab) == "2 of 2" and clock(tab) == "Beat 96 of 96"
+  tab.click("Back to the start")
+  expect verse_on_show(tab) == "1 of 2" and clock(tab) == "Beat 0 of 32"
+}
+
+test "Play sweeps the verse on show, and another takes over at the next beat" {
+  set_time_limit(120s)
+  tab = open_my_song()
+  choose_verse(tab, 1)
+  wait(1s)
+  notes = [("Asep", 1, 2), ("Imas", 3, 4), ("Euis", 31, 32)]
+  frames = record_frames(() => {
+    sprint(tab, "Play")
+    for beat in 1..=32 {
+      if beat == 2 { choose_verse(tab, 3) }
+      expect clock(tab) == "Beat {beat} of 32" and shaking(tab) == players_in(notes, beat)
+      wait_beats(1)
+    }
+  })
+
+  expect_heard(frames, 32, notes)
+  expect replay_story(tab) == "Euis: One D7, after 30 beats"
+  tab.click("Back to the start")
+  expect verse_on_show(tab) == "3 of 3"
+}
+
+test "a swap in the middle of a song changes that verse alone, from the next beat" {
+  set_time_limit(300s)
+  tab = open_my_song()
+  wait(1s)
+  before = record_frames(() => {
+    sprint(tab, "Play song")
+    wait_beats(33)
+    tab.click("Pause")
+  })
+
+  swap(tab, :imas, :siti)
+  wait(3s)
+  expect clock(tab) == "Beat 34 of 96" and are_verses_locked(tab)
+  after = record_frames(() => {
+    tab.click("Resume")
+    for beat in 35..=94 {
+      wait_beats(1)
+      expect shaking(tab).has("Siti") == (beat <= 36) and not caption(tab).starts_with("At last!")
+    }
+  })
+
+  expect_heard(before + after, 94, [
+    ("Asep", 1, 4), ("Imas", 31, 34), ("Siti", 35, 36), ("Asep", 63, 64), ("Imas", 65, 68),
+  ])
+  wait(1s)
+  tab.click("Skip replay")
+  expect tab.texts(css(".chooser")) == ["Replay Euis"]
+  expect tab.texts(css("#board-playing_time .standing"))[0] == "Imas 8"
+  for at, lane in [8, 1, 8] {
+    choose_verse(tab, at + 1)
+    expect tab.is_visible("Siti, C4, lane {lane}")
+  }
+}
+
+fn expect_song_ended(tab: BrowserTab, verse_count: Int) {
+  expect listen(1s).is_empty() and shaking(tab).is_empty() and clock(tab) == "Beat 0 of 32"
+  expect verse_on_show(tab) == "1 of {verse_count}" and not are_verses_locked(tab)
+}
+
+test "a song goes on through Undo, until that changes the number of verses" {
+  set_time_limit(180s)
+  tab = open_my_song()
+  sprint(tab, "Play song")
+  wait_beats(39)
+  tab.click("Undo")
+  expect clock(tab) == "Beat 40 of 96" and verse_on_show(tab) == "2 of 3"
+  wait_beats(4)
+  expect clock(tab) == "Beat 44 of 96"
+  tab.click("Undo")
+  expect_song_ended(tab, 2)
+  for _ in 0..2 { tab.click("Redo") }
+  expect verse_on_show(tab) == "3 of 3" and first_two(tab) == "Imas Euis"
+}
+
+test "on repeat, a song begins again at verse 1, with the result of the whole of it" {
+  set_time_limit(400s)
+  tab = open_my_song()
+  tab.click("Repeat")
+  sprint(tab, "Play song")
+  wait_beats(96)
+  expect replay_story(tab) == "Euis: One D7, after 94 beats"
+  expect becomes_true(10s, () => clock(tab) == "Beat 1 of 96")
+  wait(100ms)
+  for beat in 1..=40 {
+    expect clock(tab) == "Beat {beat} of 96" and verse_on_show(tab) == "{(beat + 31) / 32} of 3"
+    said = caption(tab)
+    expect said.starts_with("Last time round") == (beat <= 8)
+    expect beat > 8 or said.contains(": 5 notes from 3 children.")
+    wait_beats(1)
+  }
+
+  wait_beats(58)
+  expect replay_story(tab) == "" and verse_on_show(tab) == "1 of 3" and shaking(tab) == ["Asep"]
 }

@@ -15,8 +15,8 @@ pub var picked: Child? = none
 var news: (Piece, Int, Caption)? = none
 
 pub live announcement = if @news is some((piece, verse, caption))
-  and piece == studio.piece
-  and verse == studio.on_show {
+    and piece == studio.piece
+    and verse == studio.on_show {
   caption
 } else {
   none

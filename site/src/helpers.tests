@@ -133,3 +133,5 @@ pub fn open_my_song() -> BrowserTab {
 
   tab
 }
+
+pub fn clock(tab: BrowserTab) -> Text { tab.texts(css(".clock")).join("") }

@@ -2,6 +2,7 @@
 import page
 import storage
 import extra/undo { History }
+import ./broadcast
 import ./rules/lineup { Lineup }
 import ./rules/picture { Color, Picture, Spot }
 import ./rules/piece { Piece, VerseEdit }
@@ -49,7 +50,10 @@ pub live can_redo = @history.can_redo()
 
 pub fn choose_brush(color: Color?) { @brush = color }
 
-pub fn show_verse(at: Int) { @on_show = min(at, @piece.verses.size - 1) }
+// During a song, the playhead's verse stays on show, whichever is asked for.
+pub fn show_verse(at: Int) {
+  @on_show = min(broadcast.song_verse else at, @piece.verses.size - 1)
+}
 
 // All the painting up to the next `finish_step` is undone together.
 pub fn paint(from: Spot, to: Spot) {
@@ -71,10 +75,12 @@ fn record_step(verse_before: Int, verse_after: Int) {
 fn settled_version() -> Version { Version { id: @id, piece: @settled } }
 
 fn put_on_field(version: Version, showing: Int) {
+  keeps_length = version.piece.verses.size == @piece.verses.size
   @id = version.id
   @piece = version.piece
   @settled = version.piece
   show_verse(showing)
+  if not keeps_length { broadcast.end_song() }
 }
 
 fn save_change(changed: Piece, showing: Int) {
@@ -86,6 +92,7 @@ fn save_change(changed: Piece, showing: Int) {
 // Going to another piece changes neither of them, so one that's unsaved stays so.
 fn switch_to(other: Version, showing: Int) {
   put_on_field(other, showing)
+  broadcast.end_song()
   if @is_saved { @shelf.change(it => it.bring_forward(other.id)) }
   follow_other_tab()
 }

@@ -9,10 +9,15 @@ import ./close_up { CloseUp }
 import ./playhead { Playhead }
 
 pub view Field() {
+  // In a song, only the last verse can earn a replay.
+  live has_line = broadcast.song_verse is none or broadcast.song_verse == broadcast.verses - 1
+
   <div class="field">
-    <p class="hint" style.top="{dashed_line * 100 / beat_count}%">
-      "A child whose only note is past this line gets a replay"
-    </p>
+    if @has_line {
+      <p class="hint" style.top="{dashed_line * 100 / beat_count}%">
+        "A child whose only note is past this line gets a replay"
+      </p>
+    }
     <svg
       class="picture"
       viewBox="0 0 {lane_count} {beat_count}"
@@ -28,7 +33,7 @@ pub view Field() {
       on.blur={painting.hide_cursor()}
       on.keydown={painting.press_key(event)}
     >
-      <Grass/>
+      <Grass has_line={@has_line}/>
       <Paint picture={studio.piece.picture}/>
       <Cursor/>
     </svg>
@@ -40,11 +45,13 @@ pub view Field() {
   </div>
 }
 
-view Grass() {
+view Grass(has_line: Bool) {
   for beat in 0..beat_count by 8 {
     <rect class="mown" y={beat} width={lane_count} height="4"/>
   }
-  <path class="home-straight" d="M 0 {dashed_line} H {lane_count}"/>
+  if has_line {
+    <path class="home-straight" d="M 0 {dashed_line} H {lane_count}"/>
+  }
   for lane in 1..lane_count { <path class="lane-line" d="M {lane} 0 V {beat_count}"/> }
 }
 

@@ -1,6 +1,5 @@
 // The top of each leaderboard, for the piece that's being played or has just been.
 import ../broadcast
-import ../rules/picture { beat_count }
 import ../rules/stats { Board, ties_below }
 
 const places = 3
@@ -9,7 +8,7 @@ pub view Leaders() {
   <section class="panel" aria-label="Leaders">
     <header>
       <h2 class="eyebrow">"Leaders, in beats"</h2>
-      <span class="clock">"Beat {broadcast.played.size} of {beat_count}"</span>
+      <span class="clock">"Beat {broadcast.played.size} of {broadcast.total_beats}"</span>
     </header>
     for board in Board.all { <Leaderboard board={board}/> }
   </section>
@@ -32,7 +31,10 @@ view Leaderboard(board: Board) {
     <ol>
       for place in 0..places {
         if @standings.get(place) is some(standing) {
-          <li class="standing" style.background-size="{standing.beats * 100 / beat_count}% 100%">
+          <li
+            class="standing"
+            style.background-size="{standing.beats * 100 / broadcast.total_beats}% 100%"
+          >
             "{standing.names()} " <b>"{standing.beats}"</b>
           </li>
         } else {

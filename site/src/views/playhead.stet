@@ -10,7 +10,7 @@ pub view Playhead() {
     if broadcast.phase is :playing {
       for shake in broadcast.frame.shakes key shake.child {
         lane = studio.lineup.lane_of(shake.child)
-        beat = broadcast.played.size - 1
+        beat = broadcast.row
 
         // A child finishes her beat even if she's swapped away from her paint, or it's wiped.
         if not studio.piece.picture.is_painted(lane, beat) { continue }

@@ -22,6 +22,9 @@ view Transport() {
         else => "Play"
       }
     </button>
+    if studio.piece.verses.size > 1 {
+      <button class="play-song" on.click={broadcast.play_song()}>"Play song"</button>
+    }
     <Tool
       label="Back to the start"
       disabled={broadcast.phase is :ready}

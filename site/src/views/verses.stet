@@ -1,4 +1,5 @@
 // The piece's verses, to choose among and to rearrange.
+import ../broadcast
 import ../rules/harmony { clash_count }
 import ../rules/piece { VerseEdit }
 import ../studio
@@ -15,6 +16,7 @@ pub view Verses() {
           class="verse"
           aria-label="Verse {at + 1}, {words}"
           aria-pressed={at == studio.on_show}
+          disabled={broadcast.song_verse is not none}
           on.click={studio.show_verse(at)}
         >
           <b>"{at + 1}"</b> " " <small>{words}</small>
@@ -31,7 +33,9 @@ pub view Verses() {
   </div>
 }
 
-fn is_allowed(how: VerseEdit) -> Bool { studio.piece.allows(how, studio.on_show) }
+fn is_allowed(how: VerseEdit) -> Bool {
+  broadcast.song_verse is none and studio.piece.allows(how, studio.on_show)
+}
 
 fn edit_verses(how: VerseEdit) {
   studio.edit_verses(how)
