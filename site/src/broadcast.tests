@@ -5,6 +5,7 @@ import ./helpers {
   verse_on_show,
 }
 import ./rules/frame { Knock }
+import ./rules/helpers as samples
 import ./sound/speaker { Speaker }
 
 with test_tabs, Speaker = SilentSpeaker {}
@@ -407,4 +408,55 @@ test "on repeat, a song begins again at verse 1, with the result of the whole of
 
   wait_beats(58)
   expect replay_story(tab) == "" and verse_on_show(tab) == "1 of 3" and shaking(tab) == ["Asep"]
+}
+
+type Interruption = rewind | starter | link | undo_to_another | redo_removal | other_tab_removes
+
+test "Back to the start, another piece or another number of verses ends a song at verse 1" {
+  set_time_limit(300s)
+  (tab, interruption) = (open_my_song(), Interruption.all[each(0..6)])
+  link = "/#{samples.my_song().code()}"
+  if interruption == :undo_to_another { tab.visit(link) }
+  if interruption == :redo_removal {
+    for button in ["Remove verse", "Undo"] { tab.click(button) }
+  }
+
+  sprint(tab, "Play song")
+  wait_beats(33)
+  expect shaking(tab) == ["Imas"] and verse_on_show(tab) == "2 of 3"
+  match interruption {
+    :rewind => tab.click("Back to the start")
+    :starter => tab.click("Kite")
+    :link => tab.visit(link)
+    :undo_to_another => tab.click("Undo")
+    :redo_removal => tab.click("Redo")
+    :other_tab_removes => open_page().click("Remove verse")
+  }
+
+  expect_song_ended(tab, match interruption {
+    :starter => 1
+    :redo_removal | :other_tab_removes => 2
+    else => 3
+  })
+
+  // A starter takes the lineup that was on show, and the other tab removes the first verse.
+  is_from_verse_2 = interruption is :starter | :other_tab_removes
+  expect first_two(tab) == if is_from_verse_2 { "Imas Asep" } else { "Asep Imas" }
+}
+
+test "a song goes on through painting and another tab's coaching, and Play song starts afresh" {
+  set_time_limit(180s)
+  (tab, other) = (open_my_song(), open_page())
+  sprint(tab, "Play song")
+  wait_beats(32)
+  choose_verse(other, 2)
+  swap(other, :imas, :siti)
+  paint(tab, 2, 1, 1)
+  expect verse_on_show(tab) == "2 of 3" and shaking(tab) == ["Imas"]
+  wait_beats(1)
+  expect clock(tab) == "Beat 34 of 96" and shaking(tab) == ["Jaja", "Siti"]
+
+  sprint(tab, "Play song")
+  expect clock(tab) == "Beat 1 of 96" and shaking(tab) == ["Asep"]
+  expect verse_on_show(tab) == "1 of 3" and verse_on_show(other) == "2 of 3"
 }
