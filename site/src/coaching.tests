@@ -1,7 +1,7 @@
 import test_tabs { BrowserTab, css, wait }
 import ./helpers {
-  SilentSpeaker, caption, listen, names_in, open_bare_field, open_page, paint, player, point_at,
-  shaking, shows_paint,
+  SilentSpeaker, caption, listen, names_in, open_bare_field, open_my_song, open_page, paint, player,
+  point_at, shaking, shows_paint,
 }
 import ./sound/speaker { Speaker }
 
@@ -126,4 +126,23 @@ test "a substitution is announced, until it's undone" {
   expect caption(tab).starts_with("Substitution: Rina and Ujo trade lanes")
   tab.click("Undo")
   expect caption(tab).starts_with("Live from West Java")
+}
+
+test "as a song turns to a new verse, the children are in their new lanes at once" {
+  set_time_limit(120s)
+  tab = open_my_song()
+  tab.click("Sprint")
+  tab.click("Play song")
+  wait(7600ms)
+
+  // Siti is held over the first lane, where Imas is about to take Asep's place.
+  tab.hover(player(:siti))
+  tab.pointer_down()
+  point_at(tab, 0, 0)
+  expect tab.is_visible("Beat 32 of 96") and tab.texts(css(".target b")) == ["Asep"]
+  wait(200ms)
+  expect tab.is_visible("Beat 33 of 96") and shaking(tab) == ["Imas"]
+  expect tab.bounding_box(player(:imas)).x.is_near(tab.bounding_box(css(".picture")).x, 1.0)
+  tab.pointer_up()
+  expect caption(tab).starts_with("Substitution: Siti and Imas trade lanes")
 }

@@ -60,6 +60,9 @@
 
 .player.carried { z-index: 3; translate: 0 -12%; cursor: grabbing; transition: none }
 
+/* A slide takes a whole beat, so in a song it would show a verse's first beat in the wrong lanes. */
+.new-verse .player { transition: none }
+
 @media (prefers-reduced-motion: reduce) {
   .player { transition: none }
 }

@@ -4,7 +4,7 @@ import extra/sortable/dragging
 import widgets/list_keys
 import ../broadcast
 import ../coaching
-import ../rules/lineup { lane_count }
+import ../rules/lineup { Lane, lane_count }
 import ../rules/team { Child }
 import ../studio
 import ./figure { Figure }
@@ -13,7 +13,10 @@ import ./scenery { Scenery }
 pub view Touchline() {
   // The Tab key stops at just this child, and the arrow keys reach the others.
   var tab_stop = Child.asep
-  var drop_target: Child? = none
+
+  // A song may bring another child to the lane while the pointer rests on it.
+  var drop_lane: Lane? = none
+  live drop_target = @drop_lane.map(it => studio.lineup.child_in(it))
 
   // Where the child who's being dragged is, in lanes from the left.
   var carried_to = 0.0
@@ -54,8 +57,7 @@ pub view Touchline() {
     (x, y) = (@drag.pointer.x - stage.x, @drag.pointer.y - stage.y)
     lanes = x / stage.width * F64(lane_count)
     @carried_to = (lanes - 0.5).clamp(0.0, F64(lane_count - 1))
-    lane = if 0.0 <= y <= stage.height { lanes.floor().to_int(0, lane_count - 1) } else { none }
-    @drop_target = lane.map(it => studio.lineup.child_in(it))
+    @drop_lane = if 0.0 <= y <= stage.height { lanes.floor().to_int(0, lane_count - 1) } else { none }
     if @drop_target != coaching.picked { @has_left_lane = true }
   }
 
@@ -78,6 +80,7 @@ pub view Touchline() {
 
   <div
     class="touchline"
+    class.new-verse={broadcast.song_verse is not none and broadcast.row == 0}
     role="toolbar"
     aria-label="The lineup. Choose two children to swap them."
     on.keydown={move_focus(event)}
