@@ -113,7 +113,8 @@ pub fn choose_verse(tab: BrowserTab, number: Int) { tab.click(css("#verse-{numbe
 
 // The number of the verse on show, and how many there are, as in "2 of 3".
 pub fn verse_on_show(tab: BrowserTab) -> Text {
-  "{tab.texts(css(".verse[aria-pressed=true] b")).join(", ")} of {tab.count(css(".verse"))}"
+  pressed = tab.texts(css(".verse[aria-pressed=true] b")).join(", ")
+  "{pressed.replace("Verse ", "")} of {tab.count(css(".verse"))}"
 }
 
 // Who stands in the first two lanes.

@@ -27,8 +27,13 @@ pub view Help() {
           "A clash is two notes that rub together for a beat, and Bu Ratna can help you lose them."
         </p>
         <p>
+          <b>"Make a song. "</b>
+          "Add a verse to keep this lineup and coach a copy of it. There can be six, and Play song plays them in turn."
+        </p>
+        <p>
           <b>"Watch. "</b>
-          "Give a child just one note, past the dashed line, and it's replayed in slow motion at the end."
+          "Give a child just one note, past the dashed line, and it's replayed in slow motion at the end. "
+          "In a song, that's the last verse's line."
         </p>
         <shortcuts.Sheet commands={keys.commands}/>
         <button class="primary" on.click={@is_open = false}>"Back to the field"</button>

@@ -128,3 +128,11 @@ test "neither notice covers the picture, the children or the caption" {
     }
   }
 }
+
+test "at 1280 by 800, the notice leaves the verse controls in view beside a long caption" {
+  tab = open_blocked_streak()
+  tab.resize(1280, 800)
+  swap_asep_and_euis(tab)
+  box = tab.bounding_box(css(".verses"))
+  expect caption(tab).starts_with("Substitution") and box.y + box.height <= 800.0
+}

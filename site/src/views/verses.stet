@@ -19,7 +19,7 @@ pub view Verses() {
           disabled={broadcast.song_verse is not none}
           on.click={studio.show_verse(at)}
         >
-          <b>"{at + 1}"</b> " " <small>{words}</small>
+          <b>"Verse {at + 1}"</b> " " <small>{words}</small>
         </button>
       }
     </div>

@@ -1,4 +1,4 @@
-import test_tabs { BrowserTab, css, wait }
+import test_tabs { BrowserTab, css, open_tab }
 import ../helpers {
   SilentSpeaker, caption, choose_verse, first_two, open_my_song, open_page, paint, point_at, swap,
   verse_on_show,
@@ -95,4 +95,30 @@ test "the keys keep their place when a verse control disables itself" {
   for key in "tab space tab tab tab space".words() { tab.press(key) }
   expect verse_on_show(tab) == "1 of 1" and tab.is_focused(css("#verse-1"))
   expect tab.is_visible("Play")
+}
+
+// Every spot has paint, so the buttons have their longest figures.
+fn open_fullest_song() -> BrowserTab {
+  open_tab("/#6{"t".repeat(960)}{"-ABCDEFGHIJKLMNOPQRSTUVWXYZ1234".repeat(6)}")
+}
+
+test "at 1280 by 800, the field, the caption and the verse controls are in view together" {
+  tab = open_fullest_song()
+  tab.resize(1280, 800)
+  for part in [".field", ".caption", ".verses"] {
+    box = tab.bounding_box(css(part))
+    expect 0.0 <= box.y and box.y + box.height <= 800.0
+  }
+}
+
+test "on a phone, every verse control is on the screen, and answers a tap" {
+  (tab, width) = (open_fullest_song(), each(360, 390))
+  tab.resize(width, 800)
+  expect not tab.overflows_horizontally(css("html"))
+  boxes = tab.bounding_boxes(css(".verses button, .toolbar button"))
+  expect boxes.all(box => 8.0 <= box.x and box.x + box.width <= F64(width - 8))
+  for target in [css("#verse-6"), "Earlier", "Remove verse"] { tab.tap(target) }
+  expect verse_on_show(tab) == "5 of 5"
+  tab.tap("Play song")
+  expect verse_on_show(tab) == "1 of 5" and tab.is_visible("Pause")
 }
