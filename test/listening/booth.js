@@ -7,16 +7,18 @@ const longestRecording = 32;
 // A sound card takes its samples in batches, so its clock moves in steps of this many seconds.
 const audioClockStep = 0.01;
 
+export const lowToHigh = "ABCDEFGHIJKLMNOPQRSTUVWXYZ1234";
+
 // Opens the page with these notes painted, each of which is a lane, a first beat and a last beat.
-// The seconds from one frame to the next go round `frameGaps`.
-export async function openBooth(notes, frameGaps = [1 / 60]) {
+// The seconds from one frame to the next go round `frameGaps`. A verse has a letter for each child.
+export async function openBooth(notes, frameGaps = [1 / 60], verses = [lowToHigh]) {
   const spots = Array(30 * 32).fill(".");
   for (const [lane, first, last] of notes) {
     for (let beat = first; beat <= last; beat++) spots[beat * 30 + lane] = "c";
   }
 
   const frame = document.createElement("iframe");
-  frame.src = `/#${spots.join("")}-ABCDEFGHIJKLMNOPQRSTUVWXYZ1234`;
+  frame.src = `/#${verses.length > 1 ? verses.length : ""}${spots.join("")}-${verses.join("-")}`;
   document.body.replaceChildren(frame);
   while (!frame.contentDocument?.querySelector(".player")) await settle();
   await settle();

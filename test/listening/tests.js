@@ -1,5 +1,5 @@
 // Compares what comes out of the speakers with the children who are seen shaking.
-import { openBooth } from "./booth.js";
+import { lowToHigh, openBooth } from "./booth.js";
 
 // These are peaks, where 1 is the most that a speaker can take.
 const audible = 0.05;
@@ -106,6 +106,27 @@ await test("a note rattles evenly, though its knocks fall between the frames", a
   const times = (await booth.recording()).between(0, 0.95).knockTimes();
   const isEven = times.every((time, number) => Math.abs(time - times[0] - number * 59.7) < 3);
   expect(times.length === 7 && isEven, `the knocks come at ${times} ms`);
+});
+
+await test("a song is heard from each verse's lanes, and a note runs on between them", async () => {
+  const verses = [lowToHigh, [...lowToHigh].reverse().join("")];
+  const booth = await openBooth([[0, 0, 1], [29, 30, 31]], [1 / 60], verses);
+  await booth.click("Sprint");
+  await booth.click("Play song");
+  await booth.wait(15.6);
+  const recording = await expectSoundWithShakes(booth, "Asep Euis Asep");
+
+  // Euis holds one note for two beats on the right, and then two on the left.
+  const [, { from, to }] = booth.shakes;
+  expect(recording.between(from, from + 0.4).side() === "right", "she should begin on the right");
+  const knocks = booth.knocks.filter(({ drawn }) => from <= drawn && drawn <= to);
+  const [{ starts: turn }] = knocks.filter(({ drawn }) => drawn > from + 0.48);
+  expect(recording.between(turn, turn + 0.06).side() === "left", "she should cross at once");
+
+  // Her knocks are 59.7 ms apart, so 960 ms has room for seventeen.
+  const gaps = knocks.slice(1).map((knock, at) => 1000 * (knock.starts - knocks[at].starts));
+  const isEven = gaps.every((gap) => Math.abs(gap - 59.7) < 3);
+  expect(knocks.length === 17 && isEven, `her knocks are ${gaps} ms apart`);
 });
 
 await test("a warm-up is heard, and a pause and a rewind are silent", async () => {
