@@ -154,9 +154,9 @@ pub fn Performance.advance(
   }
 
   if @played.is_empty() or @time_left_in_beat == 0s {
-    @heard = proof_only([])
     at = if @is_song() { @played.size / beat_count } else { on_show }
     players = piece.verse(at).players_on(@played.size % beat_count)
+    @heard = proof_only([])
     @played.push(PlayedBeat { players, length: pace.beat_length })
     @time_left_in_beat = pace.beat_length
   }
