@@ -1,5 +1,5 @@
 import test_tabs { css, open_tab, wait }
-import ./helpers { shaking }
+import ./helpers { open_my_song, shaking }
 
 with test_tabs
 
@@ -26,5 +26,12 @@ test "nothing that a person does at random breaks the page" {
   set_time_limit(180s)
   tab = open_tab("/")
   tab.set_frame_rate(10)
+  tab.run_random_steps(60)
+}
+
+test "nor does anything that a person does at random in a song" {
+  set_time_limit(180s)
+  tab = open_my_song()
+  tab.click("Play song")
   tab.run_random_steps(60)
 }

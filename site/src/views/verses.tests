@@ -122,3 +122,13 @@ test "on a phone, every verse control is on the screen, and answers a tap" {
   tab.tap("Play song")
   expect verse_on_show(tab) == "1 of 5" and tab.is_visible("Pause")
 }
+
+test "the shortcuts still work once Undo has disabled or removed the focused control" {
+  tab = open_page()
+  tab.click("Add verse")
+  tab.focus(each("Remove verse", "Play song", css("#verse-2")))
+  tab.press("ctrl+z")
+  expect verse_on_show(tab) == "1 of 1"
+  tab.press("ctrl+shift+z")
+  expect verse_on_show(tab) == "2 of 2"
+}
