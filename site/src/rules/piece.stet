@@ -18,6 +18,8 @@ pub fn Piece.new(picture: Picture, lineup: Lineup = Lineup()) -> Piece {
 pub fn Piece.verse(self, at: Int) -> Verse {
   require 0 <= at < @verses.size
 
+  claim identical(result.picture, @picture) and result.lineup == @verses[at]
+
   Verse { picture: @picture, lineup: @verses[at] }
 }
 
