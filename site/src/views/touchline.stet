@@ -57,7 +57,12 @@ pub view Touchline() {
     (x, y) = (@drag.pointer.x - stage.x, @drag.pointer.y - stage.y)
     lanes = x / stage.width * F64(lane_count)
     @carried_to = (lanes - 0.5).clamp(0.0, F64(lane_count - 1))
-    @drop_lane = if 0.0 <= y <= stage.height { lanes.floor().to_int(0, lane_count - 1) } else { none }
+    @drop_lane = if 0.0 <= y <= stage.height {
+      lanes.floor().to_int(0, lane_count - 1)
+    } else {
+      none
+    }
+
     if @drop_target != coaching.picked { @has_left_lane = true }
   }
 
