@@ -78,58 +78,43 @@ pub fn Piece.allows(self, how: VerseEdit, at: Int) -> Bool {
 pub fn Piece.edit_verses(edit self, how: VerseEdit, at: Int) -> Int {
   require 0 <= at < @verses.size, @allows(how, at)
 
+  spec before = old @verses
   claim 0 <= result < @verses.size
-  claim how == :remove or @verses[result] == (old @verses)[at]
+  claim match how {
+    :add => result == at + 1 and @verses == before[..at + 1] + before[at..]
+    :earlier => result == at - 1 and has_traded(@verses, before, at, result)
+    :later => result == at + 1 and has_traded(@verses, before, at, result)
+    :remove => result == min(at, before.size - 2) and @verses == before[..at] + before[at + 1..]
+  }
 
   // No paint changes, no lineup is made up, and none is lost but the one that's removed.
   claim identical(@picture, old @picture)
-  claim every lineup in @verses { (old @verses).has(lineup) }
-  claim every other, lineup in old @verses {
-    @verses.has(lineup) or (how == :remove and other == at)
-  }
+  claim every lineup in @verses { before.has(lineup) }
+  claim every other, lineup in before { @verses.has(lineup) or (how == :remove and other == at) }
+  claim how == :remove or @verses[result] == before[at]
 
   match how {
-    :add => @copy_verse(at)
-    :earlier => @move_verse(at, at - 1)
-    :later => @move_verse(at, at + 1)
-    :remove => @remove_verse(at)
+    :add => {
+      @verses.insert(at + 1, @verses[at])
+      at + 1
+    }
+    :earlier | :later => {
+      to = if how == :earlier { at - 1 } else { at + 1 }
+      @verses.swap(at, to)
+      to
+    }
+    :remove => {
+      _ = @verses.remove(at)
+      min(at, @verses.size - 1)
+    }
   }
-
-  match how {
-    :add | :later => at + 1
-    :earlier => at - 1
-    :remove => min(at, @verses.size - 1)
-  }
 }
 
-// The copy comes just after the verse.
-fn Piece.copy_verse(edit self, at: Int) {
-  require 0 <= at < @verses.size < max_verses
-
-  claim identical(@picture, old @picture)
-  claim @verses == (old @verses)[..at + 1] + (old @verses)[at..]
-
-  @verses.insert(at + 1, @verses[at])
-}
-
-// Moves a verse one place, earlier or later.
-fn Piece.move_verse(edit self, from: Int, to: Int) {
-  require 0 <= from < @verses.size, 0 <= to < @verses.size, (to - from).abs() == 1
-
-  claim identical(@picture, old @picture) and @verses.size == old @verses.size
-  claim @verses[to] == (old @verses)[from] and @verses[from] == (old @verses)[to]
-  claim every at, lineup in old @verses { at == from or at == to or @verses[at] == lineup }
-
-  @verses.swap(from, to)
-}
-
-fn Piece.remove_verse(edit self, at: Int) {
-  require 0 <= at < @verses.size, @verses.size > 1
-
-  claim identical(@picture, old @picture)
-  claim @verses == (old @verses)[..at] + (old @verses)[at + 1..]
-
-  _ = @verses.remove(at)
+spec fn has_traded(verses: [Lineup], before: [Lineup], first: Int, second: Int) -> Bool {
+  verses.size == before.size
+    and verses[first] == before[second]
+    and verses[second] == before[first]
+    and every at, lineup in before { at == first or at == second or verses[at] == lineup }
 }
 
 const child_letters = "ABCDEFGHIJKLMNOPQRSTUVWXYZ1234"

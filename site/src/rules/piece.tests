@@ -23,7 +23,7 @@ test "a piece's code reads back" (dabs: List<(Spot, Color)>, swaps: List<(Child,
 fn song_from(verses: Int, swaps: [(Child, Child)]) -> Piece {
   var piece = Piece(Starter.fish.picture())
   for at in 0..verses {
-    if at > 0 { piece.copy_verse(at - 1) }
+    if at > 0 { _ = piece.edit_verses(:add, at - 1) }
     if swaps.get(at) is some((first, second)) { piece.swap(at, first, second) }
   }
 
@@ -32,10 +32,10 @@ fn song_from(verses: Int, swaps: [(Child, Child)]) -> Piece {
 
 test "verses are copied, moved and removed, each with its own lineup" {
   var piece = song_from(3, [(:asep, :imas), (:imas, :jaja), (:jaja, :wati)])
-  piece.copy_verse(1)
+  expect piece.edit_verses(:add, 1) == 2
   expect piece.verses.map(it => it.child_in(0)) == [:imas, :jaja, :jaja, :wati]
-  piece.move_verse(3, 2)
-  piece.remove_verse(0)
+  expect piece.edit_verses(:earlier, 3) == 2
+  expect piece.edit_verses(:remove, 0) == 0
   piece.set_lineup(0, Lineup())
   expect piece.verses.map(it => it.child_in(0)) == [:asep, :wati, :jaja]
 }
