@@ -3,7 +3,7 @@
 Thirty schoolchildren stand along a sports field, each with an angklung, the West Javanese bamboo instrument that's shaken to sound one note. You paint across their lanes, and they play the picture. The page synthesizes all of its sound.
 
 - **Paint** by dragging on the field, or start from the fish, the bicycle, the kite or the mountains. Press **Play**, and the playhead sweeps down 32 beats.
-- **Coach** by clicking two children, or dragging one onto another, even in the middle of a piece. The picture stays, and the tune changes. The side panel counts the notes that clash, and Bu Ratna suggests a swap that leaves fewer.
+- **Coach** by clicking two children, or dragging one onto another, even in the middle of a piece. The picture stays, and the tune changes. The side panel counts the notes that clash, and Bu Ratna suggests a swap that leaves fewer. **Higher** and **Lower** move the whole tune a step along the scale.
 - **Keep** up to six lineups as the verses of a song. The buttons under the field compare their clashes, and **Play song** plays them in turn.
 - **Watch** the captions, the leaders and the squad's table. A long-awaited only note is replayed in slow motion, until you hear each knock of bamboo.
 
@@ -45,6 +45,8 @@ Most page tests listen at the `Speaker` port. Those in test/listening go beyond 
 
 - The tuning is the do-re-mi scale of school angklung sets, from C3 to D7. Colors all sound the same.
 - Paint on consecutive beats is one long note. New paint and swaps take effect at the next beat, so a swapped child finishes hers. A beat counts as it begins.
+- **Higher** gives each lane of the verse on show to the child with the next note up, and **Lower** to the one with the next note down. Bare lanes change too, so later paint moves with the rest. A press is a change of lineup like any other: it takes effect at the next beat, calls off a half-made swap, is saved, and is a step of Undo.
+- Nobody plays above D7 or below C3, and every child needs a lane, so one part goes round to the other end: Higher turns D7 into C3, and Lower turns C3 into D7. The caption says so if that lane has paint, as it has in every starter. Neither button is ever disabled, and no note is dropped. Seven presses make an octave for each part that hasn't gone round, and thirty bring the tune back.
 - A piece has one to six verses, each a lineup. Coaching, the tune panel and Play concern the verse on show, and showing another takes effect at the next beat.
 - **Add verse** shows a copy just after the verse on show. **Earlier** and **Later** move it, and **Remove verse** shows the next, or else the last. Each is saved and is a step of Undo, even a move past a verse that's just like it. Choosing a verse is neither.
 - Undo shows the verse that was on show before the change, and Redo the one after, also where the change was to open another piece.
