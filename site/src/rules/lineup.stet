@@ -1,5 +1,5 @@
 // Who stands in which lane.
-import ./team { Child }
+import ./team { Child, Direction }
 
 pub const lane_count = 30
 
@@ -43,4 +43,24 @@ pub fn Lineup.swap(edit self, first: Child, second: Child) {
   }
 
   @children.swap(@lane_of(first), @lane_of(second))
+}
+
+// Each child keeps her pitch, so the tune moves by giving every lane to the child with the next
+// note. That includes bare lanes, which may be painted later.
+pub fn Lineup.moved(self, direction: Direction) -> Lineup {
+  claim every lane: Lane { result.child_in(lane) == @child_in(lane).next(direction) }
+
+  children = @children.map(child => child.next(direction))
+
+  // Everybody has a lane: that of the child who's next to her the other way.
+  spec back: Direction = if direction == :higher { :lower } else { :higher }
+  prove every child: Child { children[@lane_of(child.next(back))] == child }
+
+  Lineup { children }
+}
+
+// Nothing is lost at the ends of the scale, so the other button always brings the tune back.
+pub proof fn moves_back(lineup: Lineup) {
+  claim lineup.moved(:higher).moved(:lower) == lineup
+  claim lineup.moved(:lower).moved(:higher) == lineup
 }

@@ -1,7 +1,7 @@
 // A piece is a picture, and a lineup for each of its verses. Verses are counted from 0.
 import ./lineup { Lineup }
 import ./picture { Beat, Picture }
-import ./team { Child }
+import ./team { Child, Direction }
 import ./verse { Verse }
 
 pub const max_verses = 6
@@ -56,6 +56,22 @@ pub fn Piece.set_lineup(edit self, at: Int, lineup: Lineup) {
   claim @differs_only_in(at, old self) and @verses[at] == lineup
 
   @verses[at] = lineup
+}
+
+pub fn Piece.move_tune(edit self, at: Int, direction: Direction) {
+  require 0 <= at < @verses.size
+
+  claim @differs_only_in(at, old self) and @verses[at] == (old @verses[at]).moved(direction)
+
+  // Each child's whole part goes to the next child, so no note is lost, added, split or joined.
+  claim every beat: Beat {
+    every child: Child {
+      @verse(at).players_on(beat).has(child.next(direction))
+        == (old @verse(at)).players_on(beat).has(child)
+    }
+  }
+
+  @verses[at] = @verses[at].moved(direction)
 }
 
 pub table VerseEdit | title: Str {

@@ -40,6 +40,28 @@ test "verses are copied, moved and removed, each with its own lineup" {
   expect piece.verses.map(it => it.child_in(0)) == [:asep, :wati, :jaja]
 }
 
+test "a moved tune has the same rhythm, and moves back" (
+  starter: Starter,
+  direction: Direction,
+  swaps: List<(Child, Child)>,
+) {
+  var before = Piece(starter.picture())
+  for (first, second) in swaps { before.swap(0, first, second) }
+  at = before.edit_verses(:add, 0)
+  var piece = copy before
+  piece.move_tune(at, direction)
+  expect piece.picture == before.picture and piece.verses[0] == before.verses[0]
+
+  (low, high) = if direction == :higher { (before, piece) } else { (piece, before) }
+  for beat in 0..32 {
+    expect high.verse(at).players_on(beat).map(it => Int(it))
+      == low.verse(at).players_on(beat).map(it => if it == :euis { 0 } else { Int(it) + 1 })
+  }
+
+  piece.move_tune(at, if direction == :higher { :lower } else { :higher })
+  expect piece == before
+}
+
 test "a song's code reads back, and is refused wherever it's cut" (
   verses: VerseCount,
   swaps: List<(Child, Child)>,

@@ -55,6 +55,27 @@ const letters: List<Text> = ["C", "D", "E", "F", "G", "A", "B"]
 // The child's place in the scale, from 0 for do to 6 for ti.
 pub fn Child.degree(self) -> Int { Int(self) % letters.size }
 
+// A way to move along the scale.
+pub table Direction | title: Str | steps: Int {
+  higher            | "Higher"   | 1
+  lower             | "Lower"    | -1
+}
+
+// The child with the next note. Past either end of the team, that's the child at the other end.
+pub fn Child.next(self, direction: Direction) -> Child {
+  claim match direction {
+    :higher => if self == :euis { result == :asep } else { is_step_up(@pitch, result.pitch) }
+    :lower => if self == :asep { result == :euis } else { is_step_up(result.pitch, @pitch) }
+  }
+
+  Child.all[(Int(self) + direction.steps).floor_mod(Child.all.size)]
+}
+
+// A step is a semitone from mi or ti, and a whole tone from any other note of the scale.
+spec fn is_step_up(from: Int, to: Int) -> Bool {
+  to == from + if from % 12 is 4 | 11 { 1 } else { 2 }
+}
+
 pub fn Child.note_name(self) -> Text { "{letters[@degree()]}{@pitch / 12 - 1}" }
 
 pub fn Child.hertz(self) -> F64 { 440.0 * (F64(@pitch - 69) / 12.0).exp2() }
