@@ -1,17 +1,18 @@
-// Picking children, and swapping them.
+// Picking children, swapping them, and moving the whole tune.
 import ./broadcast
 import ./rules/commentary { Caption }
 import ./rules/harmony { clash_count }
 import ./rules/lineup { Lineup, lane_count }
 import ./rules/piece { Piece }
-import ./rules/team { Child }
+import ./rules/team { Child, Direction }
 import ./studio
 
 // The child who's waiting to hear whom she'll swap with.
 pub var picked: Child? = none
 
-// The news of a substitution, which takes over the captions for a moment. It ends early if the
-// piece changes again, as by Undo, or another verse is shown, since it may then be untrue.
+// The news of a substitution or a moved tune, which takes over the captions for a moment. It ends
+// early if the piece changes again, as by Undo, or another verse is shown, since it may then be
+// untrue.
 var news: (Piece, Int, Caption)? = none
 
 pub live announcement = if @news is some((piece, verse, caption))
@@ -40,10 +41,23 @@ pub fn substitute(first: Child, second: Child) {
   clashes_before = clash_count(studio.verse)
   studio.swap(first, second)
   broadcast.warm_up(second)
-  announce(
-    "{first.title} and {second.title} trade lanes, and their notes go with them. "
-      + "Clashes: from {clashes_before} to {clash_count(studio.verse)}."
-  )
+  story = "{first.title} and {second.title} trade lanes, and their notes go with them."
+  announce("Substitution", story, clashes_before)
+}
+
+pub fn move_tune(direction: Direction) {
+  @picked = none
+  clashes_before = clash_count(studio.verse)
+  story = story_of(direction, studio.verse.goes_round(direction))
+  studio.move_tune(direction)
+  announce("A step {direction.name}", story, clashes_before)
+}
+
+table story_of(direction: Direction, goes_round: Bool) -> Str {
+  :higher | false => "Every part passes to the child with the next note up."
+  :lower  | false => "Every part passes to the child with the next note down."
+  :higher | true  => "Nobody plays above D7, so Asep takes that part on C3."
+  :lower  | true  => "Nobody plays below C3, so Euis takes that part on D7."
 }
 
 pub fn line_up(lineup: Lineup) {
@@ -60,10 +74,11 @@ pub fn shuffle() {
   line_up(lineup)
 }
 
-action announce(text: Text) {
+action announce(heading: Text, story: Text, clashes_before: Int) {
   restart if running
 
-  @news = (studio.piece, studio.on_show, Caption { heading: "Substitution", text })
+  text = "{story} Clashes: from {clashes_before} to {clash_count(studio.verse)}."
+  @news = (studio.piece, studio.on_show, Caption { heading, text })
   await sleep(3s)
   @news = none
 }

@@ -1,7 +1,7 @@
 import test_tabs { BrowserTab, css, wait }
 import ./helpers {
-  SilentSpeaker, caption, listen, names_in, open_bare_field, open_my_song, open_page, paint, player,
-  point_at, shaking, shows_paint,
+  SilentSpeaker, caption, listen, my_tune_paint, names_in, open_bare_field, open_my_song,
+  open_my_tune, open_page, opening, paint, player, point_at, shaking, shows_paint, swap,
 }
 import ./sound/speaker { Speaker }
 
@@ -145,4 +145,116 @@ test "as a song turns to a new verse, the children are in their new lanes at onc
   expect tab.bounding_box(player(:imas)).x.is_near(tab.bounding_box(css(".picture")).x, 1.0)
   tab.pointer_up()
   expect caption(tab).starts_with("Substitution: Siti and Imas trade lanes")
+}
+
+const my_tune = "C4 C4 E4+A4 E4+A4 E4+A4 B4 - -"
+
+test "Higher moves the tune a step up each time, and leaves the paint where it was" {
+  set_time_limit(120s)
+  tab = open_my_tune()
+  expect opening(tab) == my_tune
+  tab.click("Higher")
+  expect caption(tab)
+    == "A step higher: Every part passes to the child with the next note up. Clashes: from 0 to 3."
+  expect opening(tab) == "D4 D4 F4+B4 F4+B4 F4+B4 C5 - -" and shows_paint(tab, my_tune_paint)
+  tab.click("Higher")
+  expect caption(tab).ends_with("Clashes: from 3 to 0.")
+  expect opening(tab) == "E4 E4 G4+C5 G4+C5 G4+C5 D5 - -"
+}
+
+test "Lower moves the tune a step down, and Higher brings it back" {
+  set_time_limit(120s)
+  tab = open_my_tune()
+  tab.click("Lower")
+  expect caption(tab)
+    == "A step lower: Every part passes to the child with the next note down. Clashes: from 0 to 0."
+  expect opening(tab) == "B3 B3 D4+G4 D4+G4 D4+G4 A4 - -" and shows_paint(tab, my_tune_paint)
+  tab.click("Higher")
+  expect opening(tab) == my_tune and tab.is_disabled("Low to high")
+}
+
+test "seven presses make an octave, and each is a step of Undo" {
+  set_time_limit(120s)
+  tab = open_my_tune()
+  for _ in 0..7 { tab.click("Higher") }
+  expect opening(tab) == "C5 C5 E5+A5 E5+A5 E5+A5 B5 - -"
+  tab.click("Undo")
+  expect opening(tab) == "B4 B4 D5+G5 D5+G5 D5+G5 A5 - -"
+  tab.click("Redo")
+  expect opening(tab) == "C5 C5 E5+A5 E5+A5 E5+A5 B5 - -"
+}
+
+test "a swapped child's part moves with the rest, and so does paint that's added later" {
+  set_time_limit(120s)
+  tab = open_my_tune()
+  swap(tab, :siti, :tuti)
+  tab.click("Higher")
+  expect opening(tab) == "A4 A4 F4+B4 F4+B4 F4+B4 C5 - -"
+  paint(tab, 14, 7, 7)
+  expect opening(tab) == "A4 A4 F4+B4 F4+B4 F4+B4 C5 - D5"
+}
+
+test "moving the tune calls off a half-made swap" {
+  set_time_limit(120s)
+  (tab, button) = (open_my_tune(), each("Higher", "Lower"))
+  tab.click(player(:asep))
+  tab.click(button)
+  expect tab.count(css(".player[aria-pressed=true]")) == 0
+  saved = tab.stored(:local, "shelf")
+  tab.click(player(:imas))
+  expect tab.texts(css(".player[aria-pressed=true] b")) == ["Imas"]
+  expect tab.stored(:local, "shelf") == saved
+}
+
+test "it calls one off in the middle of a drag too" {
+  tab = open_my_tune()
+  tab.hover(player(:asep))
+  tab.pointer_down()
+  point_at(tab, 7, 0)
+  expect tab.count(css(".carried, .target")) == 2
+  tab.press_in("Higher", "enter")
+  expect tab.count(css(".carried, .target")) == 0
+  tab.pointer_up()
+  expect tab.count(css(".player[aria-pressed=true]")) == 0
+  expect tab.is_visible("Asep, C3, lane 30") and tab.is_visible("Dede, D4, lane 8")
+}
+
+test "a part that runs off one end of the team goes round to the other, as the caption says" {
+  set_time_limit(120s)
+  tab = open_page()
+  expect opening(tab).starts_with("A6 C5+A6 ")
+  tab.click("Higher")
+  expect caption(tab).starts_with("A step higher: Nobody plays above D7, so Asep takes that part")
+  expect tab.is_visible("Asep, C3, lane 30") and opening(tab).starts_with("B6 D5+B6 ")
+  tab.click("Lower")
+  expect caption(tab).starts_with("A step lower: Nobody plays below C3, so Euis takes that part")
+  expect caption(tab).ends_with(" to 77.") and tab.is_disabled("Low to high")
+  expect tab.attribute("Fish", "aria-pressed") == "true"
+
+  // It's the note that counts, and not the lane.
+  tab.click("Clear field")
+  paint(tab, 0, 0, 0)
+  swap(tab, :asep, :euis)
+  tab.click("Lower")
+  tab.click("Higher")
+  expect caption(tab).starts_with("A step higher: Every part passes")
+    and opening(tab).starts_with("D7 -")
+  tab.click("Higher")
+  expect caption(tab).starts_with("A step higher: Nobody plays")
+    and opening(tab).starts_with("C3 -")
+}
+
+test "the news of a moved tune lasts as long as a substitution's, or until it's undone" {
+  tab = open_my_tune()
+  for steps in ["swap", "move"] {
+    if steps == "swap" { swap(tab, :asep, :imas) } else { tab.click("Higher") }
+    wait(2900ms)
+    expect caption(tab).contains("Clashes: from 0 to ")
+    wait(200ms)
+    expect caption(tab).starts_with("Live from West Java")
+  }
+
+  tab.click("Lower")
+  tab.click("Undo")
+  expect caption(tab).starts_with("Live from West Java")
 }

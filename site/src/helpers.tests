@@ -1,5 +1,6 @@
 import test_tabs { BrowserTab, css, open_tab, wait }
 import ./rules/frame { Knock }
+import ./rules/performance { Pace }
 import ./rules/team { Child }
 import ./sound/mix { Cue }
 import ./sound/speaker { Speaker }
@@ -136,3 +137,42 @@ pub fn open_my_song() -> BrowserTab {
 }
 
 pub fn clock(tab: BrowserTab) -> Text { tab.texts(css(".clock")).join("") }
+
+// It sounds C4 on beats 0 and 1, E4 with A4 on beats 2 to 4, and B4 on beat 5.
+pub fn open_my_tune() -> BrowserTab {
+  tab = open_bare_field()
+  for (lane, first, beats) in my_tune_paint { paint(tab, lane, first, first + beats - 1) }
+  tab
+}
+
+pub const my_tune_paint: List<(Int, Int, Int)> = [(7, 0, 2), (9, 2, 3), (12, 2, 3), (13, 5, 1)]
+
+// The notes that are sent to the speaker on each of the next beats, at a sprint.
+pub fn notes_heard(beats: Int, steps: fn()) -> List<Text> {
+  earlier = Speaker.play.calls.size
+  steps()
+  var players = List.filled(beats, List<Child>()), time = 0s
+  for call in Speaker.play.calls[earlier..] {
+    beat = time.micros() / Pace.sprint.beat_length.micros()
+    if beat < beats {
+      players[beat].extend(call.args.cues.map(cue => cue.knock.child))
+    }
+
+    time += call.args.length
+  }
+
+  players.map(heard => Child.all.filter(it => heard.has(it)).map(it => it.note_name()).join("+"))
+}
+
+// Plays the first eight beats, and gives them as in "C4 C4 E4+A4" with "-" for a rest.
+pub fn opening(tab: BrowserTab) -> Text {
+  wait(1s)
+  tab.click("Sprint")
+  notes = notes_heard(8, () => {
+    tab.click("Play")
+    wait(2s)
+  })
+
+  tab.click("Back to the start")
+  notes.map(it => if it.is_empty() { "-" } else { it }).join(" ")
+}

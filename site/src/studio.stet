@@ -8,7 +8,7 @@ import ./rules/picture { Color, Picture, Spot }
 import ./rules/piece { Piece, VerseEdit }
 import ./rules/shelf { Shelf, Version }
 import ./rules/starters { Starter }
-import ./rules/team { Child }
+import ./rules/team { Child, Direction }
 
 const first_color = Color.turmeric
 
@@ -152,6 +152,13 @@ pub fn swap(first: Child, second: Child) {
 pub fn set_lineup(chosen: Lineup) {
   change_verse((it, at) => {
     it.set_lineup(at, chosen)
+    at
+  })
+}
+
+pub fn move_tune(direction: Direction) {
+  change_verse((it, at) => {
+    it.move_tune(at, direction)
     at
   })
 }

@@ -56,9 +56,9 @@ const letters: List<Text> = ["C", "D", "E", "F", "G", "A", "B"]
 pub fn Child.degree(self) -> Int { Int(self) % letters.size }
 
 // A way to move along the scale.
-pub table Direction | title: Str | steps: Int {
-  higher            | "Higher"   | 1
-  lower             | "Lower"    | -1
+pub table Direction | steps: Int {
+  higher            | 1
+  lower             | -1
 }
 
 // The child with the next note. Past either end of the team, that's the child at the other end.

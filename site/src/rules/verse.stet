@@ -1,8 +1,8 @@
 // A verse as it's played: one of a piece's lineups, with the picture that they all share. Between
 // them, those decide who plays on each beat.
 import ./lineup { Lineup, lane_count }
-import ./picture { Beat, Picture }
-import ./team { Child }
+import ./picture { Beat, Picture, beat_count }
+import ./team { Child, Direction }
 
 pub data Verse { picture: Picture, lineup: Lineup }
 
@@ -28,4 +28,16 @@ pub fn Verse.players_on(self, beat: Beat) -> List<Child> {
   }
 
   players
+}
+
+// Whether moving the tune would send a note that's played round to the other end of the team.
+pub fn Verse.goes_round(self, direction: Direction) -> Bool {
+  claim result == any beat: Beat {
+    any child in @players_on(beat) {
+      (child.next(direction).pitch > child.pitch) != (direction == :higher)
+    }
+  }
+
+  lane = @lineup.lane_of(if direction == :higher { :euis } else { :asep })
+  List.filled_by(beat_count, beat => beat).any(beat => @picture.is_painted(lane, beat))
 }

@@ -37,6 +37,14 @@ pub view Dugout() {
         <Icon name={icons.trending_up}/>"Low to high"
       </button>
     </div>
+    <div class="pair">
+      <button class="small" on.click={coaching.move_tune(:higher)}>
+        <Icon name={icons.arrow_up}/>"Higher"
+      </button>
+      <button class="small" on.click={coaching.move_tune(:lower)}>
+        <Icon name={icons.arrow_down}/>"Lower"
+      </button>
+    </div>
   </section>
 }
 

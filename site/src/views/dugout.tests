@@ -1,5 +1,7 @@
 import test_tabs { css }
-import ../helpers { SilentSpeaker, caption, open_bare_field, open_page, paint, player, shows_paint }
+import ../helpers {
+  SilentSpeaker, caption, open_bare_field, open_my_tune, open_page, paint, player, shows_paint,
+}
 import ../sound/speaker { Speaker }
 
 with test_tabs, Speaker = SilentSpeaker {}
@@ -42,6 +44,17 @@ test "a shuffle keeps the picture, and Low to high restores the lineup" {
   expect tab.attribute("Fish", "aria-pressed") == "true"
   tab.click("Low to high")
   expect tab.is_visible("Asep, C3, lane 1") and tab.is_disabled("Low to high")
+}
+
+test "the tune, its clashes and Bu Ratna follow Higher at once" {
+  tab = open_my_tune()
+  expect tab.has_text(css(".advice"), "I wouldn't change a thing.")
+  tab.click("Higher")
+  expect tab.texts(css(".verdict span, .verse small")) == ["3 clashes", "3 clashes"]
+  expect tab.attribute(css(".sweet"), "d") == "M0 21h1v1h-1zM1 21h1v1h-1zM5 15h1v1h-1z"
+  expect tab.attribute(css(".sour"), "d")
+    == [2, 3, 4].map(beat => "M{beat} 19h1v1h-1zM{beat} 16h1v1h-1z").join("")
+  expect tab.has_text(css(".advice"), "It leaves 0 clashes.")
 }
 
 test "the page fits a phone, where children can be swapped by name" {

@@ -97,7 +97,7 @@ pub view Touchline() {
       <Player
         child={child}
         carried_to={if @drag.is_lifted and coaching.picked == child { @carried_to } else { none }}
-        is_target={@drag.is_lifted and @drop_target == child}
+        is_target={@drag.is_lifted and coaching.picked is not none and @drop_target == child}
         tabindex={if @tab_stop == child { 0 } else { -1 }}
         on.focus={@tab_stop = child}
         on.pointerdown={press(child, event)}
