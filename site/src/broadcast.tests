@@ -1,8 +1,8 @@
 import test_tabs { BrowserTab, becomes_true, css, wait }
 import ./helpers {
-  SilentSpeaker, caption, choose_verse, clock, first_two, listen, names_in, open_bare_field,
-  open_my_song, open_page, open_streak, open_trio, paint, player, shaking, shows_paint_at, swap,
-  verse_on_show,
+  SilentSpeaker, caption, choose_verse, clock, first_two, listen, names_in, notes_heard,
+  open_bare_field, open_my_tune, open_my_song, open_page, open_streak, open_trio, paint, player,
+  shaking, shows_paint_at, swap, verse_on_show,
 }
 import ./rules/frame { Knock }
 import ./rules/helpers as samples
@@ -366,6 +366,31 @@ test "a swap in the middle of a song changes that verse alone, from the next bea
   for at, lane in [8, 1, 8] {
     choose_verse(tab, at + 1)
     expect tab.is_visible("Siti, C4, lane {lane}")
+  }
+}
+
+test "Higher takes effect at the next beat, in a piece or in a song's second verse" {
+  set_time_limit(180s)
+  (tab, earlier) = (open_my_tune(), each(0, 32))
+  if earlier > 0 { tab.click("Add verse") }
+  wait(1s)
+  notes = notes_heard(earlier + 6, () => {
+    tab.click("Sprint")
+    tab.click(if earlier > 0 { "Play song" } else { "Play" })
+    expect becomes_true(10s, () => clock(tab) == "Beat {earlier + 3} of {earlier + 32}")
+    tab.click("Higher")
+    expect caption(tab).starts_with("A step higher") and caption(tab).ends_with("from 0 to 3.")
+    wait(50ms)
+    expect shaking(tab) == ["Rina", "Eman"]
+    wait_beats(4)
+  })
+
+  expect notes[earlier..] == ["C4", "C4", "E4+A4", "F4+B4", "F4+B4", "C5"]
+  expect tab.texts(css("#board-playing_time .standing"))
+    == if earlier > 0 { ["Siti 4", "Rina 4", "Eman 4"] } else { ["Siti 2", "Iwan 2", "Sari 2"] }
+
+  if earlier > 0 {
+    expect tab.texts(css(".verse small")) == ["0 clashes", "3 clashes"]
   }
 }
 

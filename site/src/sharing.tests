@@ -1,8 +1,8 @@
 import random
-import test_tabs { BrowserTab, css, open_blank_tab, open_tab }
+import test_tabs { BrowserTab, css, open_blank_tab, open_tab, wait }
 import ./helpers {
-  SilentSpeaker, choose_verse, first_two, open_bare_field, open_my_song, open_page, paint, player,
-  shows_paint, shows_paint_at, verse_on_show,
+  SilentSpeaker, choose_verse, first_two, notes_heard, open_bare_field, open_my_song, open_my_tune,
+  open_page, paint, player, shows_paint, shows_paint_at, verse_on_show,
 }
 import ./rules/picture { Picture, Spot }
 import ./rules/starters { Starter }
@@ -91,6 +91,36 @@ test "a reload and a link bring every verse, and a link that lacks some is refus
   tab.visit("/#t{".".repeat(959)}-4BCDEFGHIJKLMNOPQRSTUVWXYZ123A")
   expect verse_on_show(tab) == "1 of 1" and first_two(tab) == "Euis Imas"
   expect shows_paint(tab, [(0, 0, 1)])
+}
+
+fn expect_second_verse_higher(tab: BrowserTab) {
+  expect tab.texts(css(".verse small")) == ["0 clashes", "3 clashes"]
+  tab.set_frame_rate(12)
+  tab.click("Sprint")
+  notes = notes_heard(38, () => {
+    tab.click("Play song")
+    wait(9500ms)
+  })
+
+  tab.click("Back to the start")
+  expect notes[..6] == ["C4", "C4", "E4+A4", "E4+A4", "E4+A4", "B4"]
+  expect notes[6..32].all(it => it.is_empty())
+  expect notes[32..] == ["D4", "D4", "F4+B4", "F4+B4", "F4+B4", "C5"]
+}
+
+test "a verse that's a step higher stays so in another tab, after a reload, and by its link" {
+  set_time_limit(300s)
+  (tab, other) = (open_my_tune(), open_page())
+  tab.click("Add verse")
+  tab.click("Higher")
+  wait(1s)
+  expect_second_verse_higher(tab)
+  expect_second_verse_higher(other)
+  tab.reload()
+  expect_second_verse_higher(tab)
+  tab.click("Copy a link")
+  link = "/#" + ((tab.copied() else "").cut('#').1 else "")
+  expect_second_verse_higher(open_tab(link, browser: "friend"))
 }
 
 test "a starter takes just the lineup on show, even from a friend's song of the same picture" {

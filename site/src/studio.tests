@@ -199,8 +199,8 @@ test "a tab keeps its verse number through another's change, or else shows the l
 
 // The rest of this file compares two tabs with a model, in which each piece has its own number.
 // A piece can look only a few ways here, so it often looks like another.
-// Each of its verses is known by the child in the first lane.
-data Numbered { number: Int, beats: Int, verses: List<Child> }
+// Each of its verses lists the children from the left.
+data Numbered { number: Int, beats: Int, verses: List<List<Child>> }
 
 // `piece` is what Undo or Redo would bring. The others are the verses on show around the change.
 data ModelStep { piece: Numbered, before: Int, after: Int }
@@ -256,6 +256,8 @@ type Move =
   | add_verse
   | move_verse
   | remove_verse
+  | higher
+  | lower
 
 // A piece that the move begins gets `number`.
 fn make_move(move: Move, tab: BrowserTab, edit model: Model, number: Int, edit rng: random.Rng) {
@@ -270,7 +272,12 @@ fn make_move(move: Move, tab: BrowserTab, edit model: Model, number: Int, edit r
     }
     :swap => {
       swap_asep_and_euis(tab)
-      verses[shown] = if verses[shown] == :asep { :euis } else { :asep }
+      verses[shown] = verses[shown].map(it => match it {
+        :asep => Child.euis
+        :euis => Child.asep
+        else => it
+      })
+
       model.step_to(Numbered { ..field, verses }, shown)
     }
     :undo => {
@@ -290,7 +297,7 @@ fn make_move(move: Move, tab: BrowserTab, edit model: Model, number: Int, edit r
       model.step_to(Numbered { number, beats: 0, verses: [verses[shown]] })
     }
     :follow_link => {
-      linked = Numbered { number, beats: 1 + rng.below(2), verses: [:asep] }
+      linked = Numbered { number, beats: 1 + rng.below(2), verses: [Child.all] }
       link = "/#{streak(linked.beats, :asep).code()}"
 
       // Only the address's `#` changes, so the page isn't loaded again.
@@ -339,6 +346,18 @@ fn make_move(move: Move, tab: BrowserTab, edit model: Model, number: Int, edit r
         if shown < verses.size { shown } else { shown - 1 },
       )
     }
+    :higher => {
+      tab.click("Higher")
+      verses[shown] =
+        verses[shown].map(child => Child.all.first_where(it => it.pitch > child.pitch) else :asep)
+      model.step_to(Numbered { ..field, verses }, shown)
+    }
+    :lower => {
+      tab.click("Lower")
+      verses[shown] =
+        verses[shown].map(child => Child.all.last_where(it => it.pitch < child.pitch) else :euis)
+      model.step_to(Numbered { ..field, verses }, shown)
+    }
   }
 }
 
@@ -348,19 +367,20 @@ Stored is Json
 
 // Each saved piece's spots of paint, and each verse's first child.
 fn stored_pieces(tab: BrowserTab) -> List<(Int, List<Child>)> {
+  stored_in_full(tab).map(it => (it.0, it.1.map(children => children[0])))
+}
+
+fn stored_in_full(tab: BrowserTab) -> List<(Int, List<List<Child>>)> {
   codes = json.try_decode<Stored>(tab.stored(:local, "shelf") else "")?.codes else []
   codes
     .filter_map(code => Piece.from_code(code))
     .map(
-      it => (
-        it.picture.streaks().sum(run => run.beats),
-        it.verses.map(lineup => lineup.child_in(0)),
-      )
+      it => (it.picture.streaks().sum(run => run.beats), it.verses.map(lineup => lineup.children))
     )
 }
 
 fn compare_with_model(moves: [Move], seed: u64) {
-  mine = Numbered { number: 0, beats: 1, verses: [:asep] }
+  mine = Numbered { number: 0, beats: 1, verses: [Child.all] }
   first = open_bare_field()
   helpers.paint(first, 0, 0, 0)
   first.reload()
@@ -371,12 +391,12 @@ fn compare_with_model(moves: [Move], seed: u64) {
     make_move(move, tabs[0], edit model, number, edit rng)
     if move == :change_tab { tabs.reverse() }
 
-    expect (move, stored_pieces(first)) == (move, model.saved.map(it => (it.beats, it.verses)))
+    expect (move, stored_in_full(first)) == (move, model.saved.map(it => (it.beats, it.verses)))
     for at, tab in tabs {
       (field, shown) = (model.tabs[at].field, model.tabs[at].verse)
       expect (move, verse_on_show(tab)) == (move, "{shown + 1} of {field.verses.size}")
       expect shows_paint(tab, [(0, 0, field.beats)].filter(it => it.2 > 0))
-      expect tab.texts(css(".player[aria-label$='lane 1'] b")) == [field.verses[shown].title]
+      expect tab.texts(css(".player[aria-label$='lane 1'] b")) == [field.verses[shown][0].title]
     }
   }
 }
@@ -389,5 +409,12 @@ test "just the pieces that I've made are saved, however alike they look" {
 test "each tab has the model's verses, and shows the right one, through Undo and all the rest" {
   set_time_limit(300s)
   common: List<Move> = [:add_verse, :choose_verse, :move_verse, :remove_verse, :swap, :undo, :redo]
-  compare_with_model(Move.all + common + common + [:add_verse, :undo], each(1, 2, 3))
+  moves = Move.all[..Int(Move.higher)] + common + common + [:add_verse, :undo]
+  compare_with_model(moves, each(1, 2, 3))
+}
+
+test "and so it does when the tabs move their tunes higher and lower" {
+  set_time_limit(300s)
+  common: List<Move> = [:higher, :lower, :undo, :redo, :change_tab]
+  compare_with_model(Move.all + common + common + [:add_verse, :choose_verse], each(1, 2))
 }
