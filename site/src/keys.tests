@@ -52,7 +52,7 @@ test "whichever part of the page was clicked, Space plays" {
   tab = open_page()
   parts = [
     "Kite", "Sprint", css("[aria-label=Sky]"), css(".picture"), css(".assistant button"), "Shuffle",
-    "Lane", css("h1"), player(:siti),
+    "Higher", "Lane", css("h1"), player(:siti),
   ]
   for part in parts {
     // Down only scrolls or moves the brush, so the focus stays where the click put it.
@@ -120,10 +120,31 @@ test "Undo in the middle of a stroke takes back just that stroke" {
   expect shows_paint(tab, [(3, 0, 5)])
 }
 
-test "the help lists the shortcuts" {
+test "the keys reach Higher and Lower, and can press them again and again" {
+  tab = open_page()
+  tab.focus("Shuffle")
+  for key in "tab enter space".words() { tab.press(key) }
+  expect tab.is_focused("Higher") and tab.is_visible("Jaja, E3, lane 1")
+  for key in "tab space enter space".words() { tab.press(key) }
+  expect tab.is_focused("Lower") and tab.is_visible("Euis, D7, lane 1") and tab.is_visible("Play")
+}
+
+test "the help lists the shortcuts, and explains Higher and Lower" {
   tab = open_page()
   tab.click("How to play")
   expect tab.has_text(role(:dialog), "Play or pause")
+  expect tab.has_text(role(:dialog), "Higher and Lower move this verse one step")
   tab.click("Back to the field")
   expect tab.count(role(:dialog)) == 0
+}
+
+test "at 1280 by 800, the whole of the help is in view" {
+  tab = open_page()
+  tab.resize(1280, 800)
+  tab.click("How to play")
+  frame = tab.bounding_box(role(:dialog))
+  for part in [css("dialog h2"), "Back to the field"] {
+    box = tab.bounding_box(part)
+    expect frame.y <= box.y and box.y + box.height <= min(frame.y + frame.height, 800.0)
+  }
 }

@@ -65,3 +65,17 @@ test "the page fits a phone, where children can be swapped by name" {
   tab.click("Swap")
   expect tab.is_visible("Siti, C4, lane 30") and tab.is_visible("Euis, D7, lane 8")
 }
+
+test "on a phone, Higher and Lower answer a tap, and stay where they are for the next" {
+  set_time_limit(120s)
+  (tab, width) = (open_my_tune(), each(360, 390))
+  tab.resize(width, 800)
+  for (button, first) in [("Higher", "Imas, D3"), ("Lower", "Asep, C3"), ("Lower", "Euis, D7")] {
+    before = tab.bounding_box(button).y - tab.bounding_box(css("h1")).y
+    tab.tap(button)
+    box = tab.bounding_box(button)
+    expect tab.is_visible("{first}, lane 1")
+      and (box.y - tab.bounding_box(css("h1")).y).is_near(before, 1.0)
+    expect 8.0 <= box.x and box.x + box.width <= F64(width - 8)
+  }
+}

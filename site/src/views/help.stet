@@ -9,7 +9,7 @@ pub view Help() {
 
   <Tool label="How to play" on.click={@is_open = true}><Icon name={icons.info}/></Tool>
   if @is_open {
-    <dialog.Dialog aria-label="You're the coach" on.close={@is_open = false}>
+    <dialog.Dialog class="help" aria-label="You're the coach" on.close={@is_open = false}>
       <div class="stack">
         <h2>"You're the coach"</h2>
         <p>
@@ -25,6 +25,11 @@ pub view Help() {
           <b>"Coach. "</b>
           "Click two children, or drag one onto another, even while they play. Their notes go with them. "
           "A clash is two notes that rub together for a beat, and Bu Ratna can help you lose them."
+        </p>
+        <p>
+          <b>"Move the tune. "</b>
+          "Higher and Lower move this verse one step along the scale, and seven steps make an octave. "
+          "A note that runs off one end of the team comes round at the other."
         </p>
         <p>
           <b>"Make a song. "</b>

@@ -111,6 +111,16 @@ test "at 1280 by 800, the field, the caption and the verse controls are in view 
   }
 }
 
+test "so are Higher and Lower, with the leaders below them" {
+  tab = open_fullest_song()
+  tab.resize(1280, 800)
+  tab.click("Higher")
+  for part in ["Higher", "Lower", css(".field"), css(".verses"), css("#board-wait")] {
+    box = tab.bounding_box(part)
+    expect 0.0 <= box.y and box.y + box.height <= 800.0
+  }
+}
+
 test "on a phone, every verse control is on the screen, and answers a tap" {
   (tab, width) = (open_fullest_song(), each(360, 390))
   tab.resize(width, 800)
