@@ -40,7 +40,7 @@ function expectSilence(recording, from, to) {
 }
 
 // Expects sound as each shake begins and all through it, and none between them.
-async function expectSoundWithShakes(booth, names) {
+async function expectSoundWithShakes(booth, names, ring = longestRing) {
   const seen = booth.shakes.map((shake) => shake.name).join(" ");
   expect(seen === names, `the children who shook were: ${seen}`);
 
@@ -54,7 +54,7 @@ async function expectSoundWithShakes(booth, names) {
       expectHeard(recording.between(at, at + 0.15), shake);
     }
 
-    quietFrom = shake.to + longestDelay + longestRing;
+    quietFrom = shake.to + longestDelay + ring;
   }
 
   expectSilence(recording, quietFrom);
@@ -127,6 +127,27 @@ await test("a song is heard from each verse's lanes, and a note runs on between 
   const gaps = knocks.slice(1).map((knock, at) => 1000 * (knock.starts - knocks[at].starts));
   const isEven = gaps.every((gap) => Math.abs(gap - 59.7) < 3);
   expect(knocks.length === 17 && isEven, `her knocks are ${gaps} ms apart`);
+});
+
+await test("a moved tune is heard on the next children's own notes, at the same times", async () => {
+  const booth = await openBooth([[0, 1, 1], [13, 3, 4], [29, 6, 6]]);
+  for (const presses of [[], ["Higher"], ["Lower", "Lower"]]) {
+    for (const label of [...presses, "Play"]) await booth.click(label);
+    await booth.wait(3.5);
+    await booth.click("Back to the start");
+  }
+
+  // Imas's last knock comes just as her beat ends. So low a knock has all but gone in 150 ms, but
+  // takes 250 to count as silent here, whether or not the tune has moved.
+  await expectSoundWithShakes(booth, "Asep Sari Euis Imas Yadi Asep Euis Eman Ujo", 0.25);
+  const notes = booth.shakes.map((shake) => shake.note).join(" ");
+  expect(notes === "C3 B4 D7 D3 C5 C3 D7 A4 C7", `the notes were ${notes}`);
+  for (const [at, shake] of booth.shakes.entries()) {
+    const unmoved = booth.shakes[at % 3];
+    const later = booth.shakes[at - (at % 3)].from - booth.shakes[0].from;
+    const slips = ["from", "to"].map((end) => Math.abs(shake[end] - later - unmoved[end]));
+    expect(Math.max(...slips) < 0.02, `${shake.name} is out of time by ${slips} s`);
+  }
 });
 
 await test("a warm-up is heard, and a pause and a rewind are silent", async () => {
