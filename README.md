@@ -28,6 +28,7 @@ The page is drawn and sounded a frame at a time, and the *record* lists who play
 | Sound is prompt | The time that's worked out for a frame's sound to start is within about 50 ms, for the first year that the page is open. No frame plays more than half as much again as the time that has passed, and the sound of such a frame is timed to end 15 ms inside the limit on delay (below). | That the page passes on the true times, and that those 15 ms are enough for Web Audio. Each knock's start is checked against the limit, with all thirty playing, at 60 frames a second and with slow frames. |
 | Children shake wherever there's paint | A beat's players are just the children who have paint in their lanes as it begins. Each frame that the show plays shakes just those children, from where their notes had got to. Pausing stills them all. No piece ends before its last beat. | That the beats keep time and the piece ends, where a stroke lands, and the drawing of the paint. |
 | Swaps never alter the picture | A swap leaves the picture as it was, trades the two children's parts, and changes nobody else's. | The clicks, drags and keys that ask for one, and Shuffle. That the playhead lights no bare grass after one. |
+| Higher and Lower keep the rhythm, and undo each other | Each lane goes to the child whose pitch is one step of the scale away, except that D7 and C3 go round to each other. She gets that whole part, beat for beat. The picture and every other verse stay as they were. Either move and then the other gives back the very same lineup. Whether a played note goes round is worked out exactly. | That each button asks for its own direction, in the verse on show. That seven presses make an octave, and that the moved notes are what's heard. The caption, Undo, saves, links and other tabs. |
 | Coaching one verse never changes another | A swap, or a new lineup, leaves the picture and every other verse as they were. Adding, moving or removing a verse leaves the picture alone, and every lineup that remains, in the order that was asked for. A piece always has one to six verses. | That the page names the verse on show, and that choosing one changes nothing. Which controls are disabled, and which verse the page shows afterward, also after Undo, Redo and another tab's change. |
 | Each beat of a song has its own verse's lineup | A song's beats go through each verse's 32 rows in order, with none skipped or played twice, and it doesn't end before the last. Each beat's players come from that verse's lineup, whichever is on show. A note runs on from one verse into the next. Repeat keeps the number of verses. | That Play song asks for all of the verses, that they follow with no gap, and that the children are drawn in that verse's lanes and heard from there. What ends a song. |
 | The record is what was played | No beat ends until every child who's credited with it has had a knock in it, and nobody else shakes while it plays. Only playing adds to the record, and no earlier beat is rewritten. Pauses, warm-ups and replays leave it alone, and only a kick-off wipes it. | Back to the start, which replaces the whole show. That the page gives the show the piece that's on the field. |
