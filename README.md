@@ -18,27 +18,29 @@ It's written in Stet, and Stet's pages are experimental. This one has been tried
 
 ## The rules that it keeps
 
-The page is drawn and sounded a frame at a time, and the *record* lists who played on each beat so far.
+A note is a quick run of *knocks* of bamboo. A *sweep* is one playing of a verse, or of a whole song, and its *record* lists who played on each beat. The page is drawn and sounded a *frame* at a time.
+
+The proofs cover the functions that decide things, and only calls of them that return. **For every rule, the page around those functions is only tested:** that a click, drag or key asks for the right thing, that they're given the right piece, verse and time, and that their answers reach the screen, the speakers and the browser's storage. The last column has what else is only tested.
 
 | Rule | Proved | Only tested |
 |-|-|-|
-| Each child keeps one pitch forever | The pitches are constants, and no two are alike. Every lineup has each child just once. When a knock's sound is synthesized, it's for the child who knocked. | That the sound is at her pitch, that a sound which was kept is reused only for her, and that her pitch is what comes out, before and after swaps. |
-| A child sounds exactly when she's seen shaking | A frame's knocks belong only to children who are shaking in it. Each has its right moment, and none that falls due is left out. The mix keeps them all, at a gain from 0.2 to 1. | That the page draws those children, and passes those knocks, gains and times to Web Audio. That the sound is audible all through a shake and silent between shakes, and that none is saved up while the browser holds it back. |
-| Nobody shakes in silence, unless you chose that | While the show has been told that sound is held back, nobody shakes, no beat is counted, and no frame moves a piece or a replay on. Only sound, or the choice to do without it, ends that. | That the page asks the browser on every frame and passes on your choice, also over Back to the start. The notices, and the dropping of a late warm-up. |
-| Sound is prompt | The time that's worked out for a frame's sound to start is within about 50 ms, for the first year that the page is open. No frame plays more than half as much again as the time that has passed, and the sound of such a frame is timed to end 15 ms inside the limit on delay (below). | That the page passes on the true times, and that those 15 ms are enough for Web Audio. Each knock's start is checked against the limit, with all thirty playing, at 60 frames a second and with slow frames. |
-| Children shake wherever there's paint | A beat's players are just the children who have paint in their lanes as it begins. Each frame that the show plays shakes just those children, from where their notes had got to. Pausing stills them all. No piece ends before its last beat. | That the beats keep time and the piece ends, where a stroke lands, and the drawing of the paint. |
-| Swaps never alter the picture | A swap leaves the picture as it was, trades the two children's parts, and changes nobody else's. | The clicks, drags and keys that ask for one, and Shuffle. That the playhead lights no bare grass after one. |
-| Higher and Lower keep the rhythm, and undo each other | Each lane goes to the child whose pitch is one step of the scale away, except that D7 and C3 go round to each other. She gets that whole part, beat for beat. The picture and every other verse stay as they were. Either move and then the other gives back the very same lineup. Whether a played note goes round is worked out exactly. | That each button asks for its own direction, in the verse on show. That seven presses make an octave, and that the moved notes are what's heard. The caption, Undo, saves, links and other tabs. |
-| Coaching one verse never changes another | A swap, or a new lineup, leaves the picture and every other verse as they were. Adding, moving or removing a verse leaves the picture alone, and every lineup that remains, in the order that was asked for. A piece always has one to six verses. | That the page names the verse on show, and that choosing one changes nothing. Which controls are disabled, and which verse the page shows afterward, also after Undo, Redo and another tab's change. |
-| Each beat of a song has its own verse's lineup | A song's beats go through each verse's 32 rows in order, with none skipped or played twice, and it doesn't end before the last. Each beat's players come from that verse's lineup, whichever is on show. A note runs on from one verse into the next. Repeat keeps the number of verses. | That Play song asks for all of the verses, that they follow with no gap, and that the children are drawn in that verse's lanes and heard from there. What ends a song. |
-| The record is what was played | No beat ends until every child who's credited with it has had a knock in it, and nobody else shakes while it plays. Only playing adds to the record, and no earlier beat is rewritten. Pauses, warm-ups and replays leave it alone, and only a kick-off wipes it. | Back to the start, which replaces the whole show. That the page gives the show the piece that's on the field. |
-| Every statistic is true of the record | Playing time, note counts, longest waits, partnerships and best partners. A leaderboard has everyone who has a score, once, best first, and its ties are counted exactly. The commentator's names and figures are those ones, from the start of the sweep or song to the beat that the heading names, and a tie is never called a lead. "Last time round" is the full-time caption of the whole sweep that Repeat has just wiped, for just eight beats. | That the page puts each figure and caption in its place, and the rest of the captions' words. |
-| A long-awaited only note gets a replay | The highlights are just the children whose one note began in the last eight beats of the sweep or song, longest wait first. A piece ends in the first one's replay, and any can be asked for at full time. On Repeat, each sweep ends in the first that hasn't been replayed yet. Only that child shakes. Her replay goes through the true length of her note, with no gap or overlap, and doesn't end by itself before then. | That a replay slows down and does end, that its knocks are heard apart, the close-up, and that painting ends it. That the captions are told how many verses there are, and when the dashed line is drawn. |
-| A saved piece stays until you change or delete that very piece | A save keeps the new piece, and removes only the one that it's told the new one was made from. Deleting removes just the one that it's given. In both, the piece's id has to match as well as its code, which has its picture and verses. Opening a saved piece adds and removes none. | That each piece has an id of its own, and that the page names the right one, through starters, links, Undo, reloads and other tabs. That it asks before deleting, that a piece reads back with every verse, and that a link is refused wherever it's cut. |
+| Each child keeps one pitch forever | Pitches never change, and no two are alike. Every lineup has each child just once. A knock's sound is made for the child who knocked. | That the sound is at her pitch, and is reused only for her. |
+| A child sounds exactly when she's seen shaking | A frame has knocks only for the children who are shaking in it. Each comes at its right moment, and none is left out or turned down to nothing. | That the sound is audible all through a shake, and silent between shakes. That none is saved up while the browser holds sound back. |
+| Nobody shakes in silence, unless you chose that | Once sound is known to be held back, nobody shakes, no beat is counted, and a piece or a replay waits. Only sound, or your choice to do without it, ends the wait. | Noticing that sound is held back, and saying so. Keeping your choice after Back to the start, and dropping a late warm-up. |
+| Sound is prompt | A frame's sound is timed to start within about 50 ms, and to end 15 ms inside the limit on delay (below). That's for the first year that the page is open. | That the sound really comes out within the limit, with all thirty playing and with slow frames. |
+| Children shake wherever there's paint | On each beat, just the children who have paint in their lanes as it begins shake, and a long note carries on unbroken. Pausing stills them all. No piece ends before its last beat. | That the beats keep time, that the piece does end, and where a stroke lands. |
+| Swaps never alter the picture | A swap leaves the picture as it was, trades the two children's parts, and changes nobody else's. | Shuffle. That the playhead lights no bare grass after a swap. |
+| Higher and Lower keep a verse's rhythm, and undo each other | Each child's part goes, beat for beat, to the child one step of the scale away, except that D7 and C3 go round to each other. The check for a played note that goes round is exact. The picture and the other verses stay as they were. Either move and then the other gives back the same lineup. | That seven presses make an octave, for the parts that don't go round. The caption, and Undo. |
+| Coaching one verse never changes another | A swap or a new lineup leaves the picture and the other verses as they were. Adding, moving or removing a verse does just that, and changes no paint and no other lineup. A piece always has one to six verses. | That choosing a verse changes nothing. Which controls are disabled, and which verse is shown after Undo, Redo or another tab's change. |
+| Each beat of a song has its own verse's lineup | A song plays each verse's 32 beats in order, with that verse's lineup, and none is skipped or played twice. A note runs on from one verse into the next. Repeat keeps the number of verses. | That the verses follow with no gap, and that the children are seen and heard in that verse's lanes. What ends a song early. |
+| The record is what was played | Every child who's credited with a beat knocks before it ends, and nobody else shakes in it. Only playing adds to the record, and no earlier beat is rewritten. Pauses, warm-ups and replays leave it alone, and a new sweep wipes it. | Back to the start, which wipes it too. |
+| Every statistic is true of the record | Playing time, note counts, longest waits, partnerships and best partners. A leaderboard has everyone who has a score, once, best first, and counts its ties exactly. The commentator gives the true leader and figure as of the beat that the heading names, and never calls a tie a lead. "Last time round" gives the previous sweep's result, for just eight beats. | The rest of the captions' words, and that a list of names has nobody extra in it. |
+| A long-awaited only note gets a replay | A child earns one just if her only note began in the sweep's last eight beats. With Repeat off, the sweep ends in the replay of the longest wait. Any can be asked for at full time. Only that child shakes in it, and it goes through her whole note unless you cut it short. | That the children take turns on Repeat, and each is replayed only once. That a replay slows down and does end, that its knocks are heard apart, and that painting ends it. The close-up, and the dashed line. |
+| A saved piece stays until you change or delete that very piece | In the list of saved pieces, a save replaces only the piece that it was made from, and deleting removes only the one that's named. Neither touches a look-alike, or a version that has changed meanwhile. Opening a piece adds and removes none. | That a save or a link holds the whole picture and every verse, and that every saved piece reads back. That each piece has its own id, through starters, links, Undo, reloads and other tabs. Asking before deleting, and refusing a link that's cut short. |
 
-The proofs are about calls that return, and they stop at the page's handlers, its views and Web Audio. The one about whose sound is synthesized also relies on Stet's experimental model of a page. The compiler checks that only the broadcast sends knocks to the speaker, and that only the speaker uses the browser's audio (package.stet).
+The proof about whose sound is made also relies on Stet's experimental model of a page. The compiler checks that only the broadcast sends knocks to the speaker, and that only the speaker uses the browser's audio (package.stet).
 
-Some rules are checked on every call. A swap that Bu Ratna offers does leave the smaller number of clashes that she names, and a replay never runs backward. Counting the clashes, and that she finds a swap whenever there is one, are only tested.
+Two rules are checked on every call: a swap that Bu Ratna offers leaves the smaller number of clashes that she names, and a replay never runs backward. Counting the clashes, and that she finds a swap whenever there is one, are only tested.
 
 Most page tests listen at the `Speaker` port. Those in test/listening go beyond it: they record what the built page plays through Chromium's Web Audio, and compare its pitch, timing, loudness and side with the children on the screen. Their clock is made up, so they say nothing of a real device's delay. Whether the sound is warm and hollow isn't tested, and nobody has yet judged it by ear.
 
@@ -46,7 +48,7 @@ Most page tests listen at the `Speaker` port. Those in test/listening go beyond 
 
 - The tuning is the do-re-mi scale of school angklung sets, from C3 to D7. Colors all sound the same.
 - Paint on consecutive beats is one long note. New paint and swaps take effect at the next beat, so a swapped child finishes hers. A beat counts as it begins.
-- **Higher** gives each lane of the verse on show to the child with the next note up, and **Lower** to the one with the next note down. Bare lanes change too, so later paint moves with the rest. A press is a change of lineup like any other: it takes effect at the next beat, calls off a half-made swap, is saved, and is a step of Undo.
+- **Higher** gives each lane of the verse on show to the child with the next note up, and **Lower** to the one with the next note down. Bare lanes change too, so later paint moves with the rest. A press is a change of lineup like any other: it takes effect at the next beat, calls off a half-made swap, is saved, and is a step of Undo. Where two verses meet, it can split a held note in two, or join two notes into one.
 - Nobody plays above D7 or below C3, and every child needs a lane, so one part goes round to the other end: Higher turns D7 into C3, and Lower turns C3 into D7. The caption says so if that lane has paint, as it has in every starter. Neither button is ever disabled, and no note is dropped. Seven presses make an octave for each part that hasn't gone round, and thirty bring the tune back.
 - A piece has one to six verses, each a lineup. Coaching, the tune panel and Play concern the verse on show, and showing another takes effect at the next beat.
 - **Add verse** shows a copy just after the verse on show. **Earlier** and **Later** move it, and **Remove verse** shows the next, or else the last. Each is saved and is a step of Undo, even a move past a verse that's just like it. Choosing a verse is neither.
