@@ -1,4 +1,4 @@
-import test_tabs { BrowserTab, css, open_tab, wait }
+import test_tabs { BrowserTab, css, open_blank_tab, open_tab, wait }
 import ./rules/frame { Knock }
 import ./rules/performance { Pace }
 import ./rules/team { Child }
@@ -10,6 +10,23 @@ pub fn open_page() -> BrowserTab {
   tab = open_tab("/")
   tab.set_frame_rate(12)
   tab
+}
+
+pub fn open_phone(width: Int, height: Int) -> BrowserTab {
+  tab = open_blank_tab()
+  tab.add_touch_screen()
+  tab.resize(width, height)
+  tab.visit("/")
+  tab.set_frame_rate(12)
+  tab
+}
+
+// Whether the fish and its lineup are as the page first had them.
+pub fn is_untouched(tab: BrowserTab) -> Bool {
+  tab.attribute("Fish", "aria-pressed") == "true"
+    and tab.is_disabled("Low to high")
+    and tab.is_disabled("Undo")
+    and tab.stored(:local, "shelf") is none
 }
 
 pub fn player(child: Child) -> Text { css("#child-{child.name}") }
