@@ -1,5 +1,5 @@
 // What a finger does to the page, in a real browser's layout.
-import test_tabs { BrowserTab, css }
+import test_tabs { BoundingBox, BrowserTab, css }
 import ./helpers { SilentSpeaker, is_untouched, open_phone, shows_paint }
 import ./sound/speaker { Speaker }
 
@@ -50,4 +50,68 @@ test "a stroke that begins on the field paints in any direction, and doesn't scr
   }
 
   expect shows_paint(tab, [(7, 2, 8), (12, 2, 8), (20, 4, 1), (21, 4, 1), (22, 4, 1), (23, 4, 1)])
+}
+
+// Expects a corner of the screen, 44 pixels each way, from all of which a finger scrolls.
+fn expect_place_to_scroll(tab: BrowserTab, width: F64, height: F64) {
+  // Chromium gives the field a broad fingertip that lands up to 16 pixels outside it.
+  field = tab.bounding_box(css(".picture"))
+  reach = BoundingBox {
+    x: field.x - 16.0,
+    y: field.y - 16.0,
+    width: field.width + 32.0,
+    height: field.height + 32.0,
+  }
+
+  places = [width - 44.0, 0.0]
+    .flat_map(x => [height - 44.0, 0.0].map(y => BoundingBox { x, y, width: 44.0, height: 44.0 }))
+    .filter(place => not place.overlaps(reach))
+  expect (width, height, places.is_empty()) == (width, height, false)
+
+  (top, way) = (scrolled(tab), if places[0].y > 0.0 { -60.0 } else { 60.0 })
+  for (across, down) in [(1.0, 1.0), (43.0, 1.0), (1.0, 43.0), (43.0, 43.0)] {
+    expect swipe(tab, (places[0].x + across, places[0].y + down), (0.0, way)) * way < 0.0
+    scroll_to(tab, top)
+  }
+}
+
+// How far to scroll so that the field is in the middle of the screen, and leaves the least room.
+fn field_centered(tab: BrowserTab, height: F64) -> F64 {
+  field = tab.bounding_box(css(".picture"))
+  scrolled(tab) + field.y + (field.height - height) / 2.0
+}
+
+type Width = Int where 320 <= it <= 1400
+type Height = Int where 320 <= it <= 900
+
+// A test's finger can't leave the screen, so the page needs a little room to move either way.
+type Percent = Int where 1 <= it <= 99
+
+test "at any size, and scrolled anywhere, there's a place where a finger only scrolls" (
+  width: Width,
+  height: Height,
+  percent: Percent,
+) {
+  set_time_limit(300s)
+  tab = open_phone(width, height)
+  bottom = tab.bounding_box(css("html")).height - F64(height)
+  for top in [field_centered(tab, F64(height)), bottom * F64(percent) / 100.0] {
+    scroll_to(tab, top)
+    expect_place_to_scroll(tab, F64(width), F64(height))
+  }
+
+  expect is_untouched(tab)
+}
+
+test "there's one at the edges of each layout too, and the stage's controls fit" {
+  set_time_limit(300s)
+  (tab, width) = (open_phone(320, 320), each(320, 321, 360, 640, 641, 1080, 1081))
+  for height in [320, 360, 480, 600, 601] {
+    tab.resize(width, height)
+    scroll_to(tab, field_centered(tab, F64(height)))
+    expect_place_to_scroll(tab, F64(width), F64(height))
+    expect not tab.overflows_horizontally(css(".verses"))
+  }
+
+  expect is_untouched(tab)
 }
