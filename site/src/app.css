@@ -32,6 +32,12 @@ aside {
   aside { grid-area: auto }
 }
 
+/* A finger on the field paints. So where the field can fill the screen, the margin beside it is wide
+   enough to scroll from: 44 pixels, and 20 more since a touch that just misses the field goes to it. */
+@media (max-width: 1080px) and (max-height: 600px) and (orientation: landscape) {
+  .stage { margin-right: 56px }
+}
+
 @media (max-width: 640px) {
   .strip { grid-template-columns: minmax(0, 1fr) }
 }

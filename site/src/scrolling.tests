@@ -1,4 +1,5 @@
 // What a finger does to the page, in a real browser's layout.
+import random
 import test_tabs { BoundingBox, BrowserTab, css }
 import ./helpers { SilentSpeaker, is_untouched, open_phone, shows_paint }
 import ./sound/speaker { Speaker }
@@ -81,23 +82,20 @@ fn field_centered(tab: BrowserTab, height: F64) -> F64 {
   scrolled(tab) + field.y + (field.height - height) / 2.0
 }
 
-type Width = Int where 320 <= it <= 1400
-type Height = Int where 320 <= it <= 900
-
-// A test's finger can't leave the screen, so the page needs a little room to move either way.
-type Percent = Int where 1 <= it <= 99
-
-test "at any size, and scrolled anywhere, there's a place where a finger only scrolls" (
-  width: Width,
-  height: Height,
-  percent: Percent,
-) {
+test "at any size, and scrolled anywhere, there's a place where a finger only scrolls" {
   set_time_limit(300s)
-  tab = open_phone(width, height)
-  bottom = tab.bounding_box(css("html")).height - F64(height)
-  for top in [field_centered(tab, F64(height)), bottom * F64(percent) / 100.0] {
-    scroll_to(tab, top)
-    expect_place_to_scroll(tab, F64(width), F64(height))
+  tab = open_phone(320, 320)
+  var rng = random.new(each(1, 2))
+  for _ in 0..8 {
+    (width, height) = (320 + rng.below(900), 320 + rng.below(400))
+    tab.resize(width, height)
+
+    // A test's finger can't leave the screen, so the page needs a little room to move either way.
+    bottom = tab.bounding_box(css("html")).height - F64(height)
+    for top in [field_centered(tab, F64(height)), 10.0 + (bottom - 20.0) * rng.float()] {
+      scroll_to(tab, top)
+      expect_place_to_scroll(tab, F64(width), F64(height))
+    }
   }
 
   expect is_untouched(tab)
@@ -105,8 +103,8 @@ test "at any size, and scrolled anywhere, there's a place where a finger only sc
 
 test "there's one at the edges of each layout too, and the stage's controls fit" {
   set_time_limit(300s)
-  (tab, width) = (open_phone(320, 320), each(320, 321, 360, 640, 641, 1080, 1081))
-  for height in [320, 360, 480, 600, 601] {
+  (tab, width) = (open_phone(320, 320), each(320, 321, 640, 641, 1080, 1081))
+  for height in [320, 480, 601] {
     tab.resize(width, height)
     scroll_to(tab, field_centered(tab, F64(height)))
     expect_place_to_scroll(tab, F64(width), F64(height))

@@ -21,3 +21,9 @@
   .verse small { font-size: 10px; white-space: normal }
   .edits button { flex: auto; min-height: 34px }
 }
+
+/* The margin for scrolling can leave the stage narrower than any phone. */
+@container (max-width: 300px) {
+  .segmented, .edits { flex-wrap: wrap }
+  .verse { flex-basis: 30% }
+}
