@@ -1,7 +1,8 @@
 // What a finger does to the page, in a real browser's layout.
 import random
-import test_tabs { BoundingBox, BrowserTab, css }
-import ./helpers { SilentSpeaker, is_untouched, open_phone, shows_paint }
+import test_tabs { BoundingBox, BrowserTab, css, wait }
+import ./helpers { SilentSpeaker, is_untouched, open_phone, player, shows_paint }
+import ./rules/team { Child }
 import ./sound/speaker { Speaker }
 
 with test_tabs, Speaker = SilentSpeaker {}
@@ -111,5 +112,36 @@ test "there's one at the edges of each layout too, and the stage's controls fit"
     expect not tab.overflows_horizontally(css(".verses"))
   }
 
+  expect is_untouched(tab)
+}
+
+fn middle_of(tab: BrowserTab, child: Child) -> (F64, F64) {
+  box = tab.bounding_box(player(child))
+  (box.x + box.width / 2.0, box.y + box.height / 2.0)
+}
+
+fn picked(tab: BrowserTab) -> List<Text> { tab.texts(css(".player[aria-pressed=true] b")) }
+
+test "a swipe down from a child scrolls, and a sideways drag or two taps still swap" {
+  set_time_limit(120s)
+  tab = open_phone(390, 844)
+  scroll_to(tab, 120.0)
+  expect swipe(tab, middle_of(tab, :siti), (10.0, 100.0)) < 0.0
+  expect picked(tab).is_empty() and is_untouched(tab)
+
+  siti = middle_of(tab, :siti)
+  expect swipe(tab, siti, (middle_of(tab, :eman).0 - siti.0, 0.0)) == 0.0
+  expect tab.is_visible("Siti, C4, lane 13") and tab.is_visible("Eman, A4, lane 8")
+  wait(1s)
+  tab.tap(player(:asep))
+  tab.tap(player(:imas))
+  expect tab.is_visible("Asep, C3, lane 2") and tab.is_visible("Imas, D3, lane 1")
+}
+
+test "on the smallest screen, the children may be the only place to scroll from" {
+  set_time_limit(120s)
+  tab = open_phone(320, 320)
+  scroll_to(tab, 132.0)
+  expect_place_to_scroll(tab, 320.0, 320.0)
   expect is_untouched(tab)
 }
