@@ -1,7 +1,7 @@
 // What a finger does to the page, in a real browser's layout.
 import random
 import test_tabs { BoundingBox, BrowserTab, css, wait }
-import ./helpers { SilentSpeaker, is_untouched, open_phone, player, shows_paint }
+import ./helpers { SilentSpeaker, is_untouched, open_page, open_phone, player, shows_paint }
 import ./rules/team { Child }
 import ./sound/speaker { Speaker }
 
@@ -144,4 +144,45 @@ test "on the smallest screen, the children may be the only place to scroll from"
   scroll_to(tab, 132.0)
   expect_place_to_scroll(tab, 320.0, 320.0)
   expect is_untouched(tab)
+}
+
+// Each way is a step across and a step down. They go round the compass, close by every diagonal.
+const ways: List<(F64, F64)> = [(0.0, 1.0), (0.8, 1.0), (1.0, 0.8), (1.0, 0.0)].flat_map(
+  ((x, y)) => [(x, y), (y, -x), (-x, -y), (-y, x)]
+)
+
+test "the way that a finger sets off decides between scrolling and dragging, wherever it ends" {
+  set_time_limit(300s)
+  (tab, has_picked) = (open_phone(390, 844), each(false, true))
+  for (across, down) in ways {
+    if has_picked and picked(tab).is_empty() { tab.tap(player(:asep)) }
+    scroll_to(tab, 80.0)
+    (from, over_dede) = (middle_of(tab, :yadi), middle_of(tab, :dede))
+    tab.finger_down(css("html"), from.0, 80.0 + from.1)
+    tab.finger_move(css("html"), from.0 + across * 40.0, 80.0 + from.1 + down * 40.0)
+    has_scrolled = scrolled(tab) != 80.0
+    tab.finger_move(css("html"), over_dede.0, scrolled(tab) + over_dede.1)
+    tab.finger_up()
+
+    expect (across, down, has_scrolled) == (across, down, down.abs() > across.abs())
+    if has_scrolled {
+      expect picked(tab) == if has_picked { ["Asep"] } else { [] }
+      expect tab.is_disabled("Low to high") and tab.is_disabled("Undo")
+    } else {
+      expect tab.is_visible("Yadi, C5, lane 9") and picked(tab).is_empty()
+      tab.press("ctrl+z")
+      wait(1s)
+    }
+  }
+}
+
+test "a mouse drags a child whichever way it sets off" {
+  set_time_limit(120s)
+  tab = open_page()
+  tab.point_at(player(:siti), 15.0, 40.0)
+  tab.pointer_down()
+  tab.point_at(player(:siti), 15.0, 140.0)
+  tab.point_at(player(:eman), 15.0, 40.0)
+  tab.pointer_up()
+  expect tab.is_visible("Siti, C4, lane 13")
 }
