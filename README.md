@@ -62,6 +62,7 @@ Most page tests listen at the `Speaker` port. Those in test/listening go beyond 
 - Painting or erasing ends a replay, as skipping does. So does an Undo or a Redo that changes the picture.
 - While no piece is sounding, a child gives a short warm-up shake when she's picked or her lane is painted.
 - A finger on the field paints, in any direction, and never scrolls. On any screen from 320 by 320 up, there's always a place of 44 by 44 pixels to scroll from. Where the field could fill the screen, as on a phone that's held sideways, that's a margin on its right.
+- A finger that sets off from a child more up or down than sideways scrolls the page, and picks or swaps nobody. Any other drags her. Its first few pixels decide, wherever it goes next, and a tap that slips too little to scroll is still a tap. A mouse drags in any direction.
 - Space plays or pauses, unless a menu is open or the keys have moved to a button. A drag that stays in the child's own lane counts as a click.
 - Two notes clash if they're a whole tone apart, or a semitone or a tritone apart in any octave.
 - Apart from the device's own delay, sound follows a shake by at most 70 ms at 60 frames a second, even with all thirty playing. After a slow frame, which is one of over 20 ms, it's at most that frame's length more. The last knock rings for about 150 ms. Hiding the tab pauses the piece.

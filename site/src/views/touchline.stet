@@ -26,6 +26,9 @@ pub view Touchline() {
   var has_left_lane = false
   var picked_before_drag: Child? = none
 
+  // Where the press began, if it's a finger's.
+  var finger_start: dragging.Point? = none
+
   live drag = dragging.drag<Child>(
     on.lift: lift(value),
     on.follow: follow(),
@@ -35,7 +38,9 @@ pub view Touchline() {
 
   fn press(child: Child, event: PointerEvent) {
     @was_dragged = false
-    @drag.begin(child, event.handle, on_handle: true)
+    if not @drag.begin(child, event.handle, on_handle: true) { return }
+    start = dragging.Point { x: event.client_x, y: event.client_y }
+    @finger_start = if event.touch { start } else { none }
   }
 
   // The browser ends a drag with a click, which mustn't pick the child again.
@@ -45,6 +50,12 @@ pub view Touchline() {
   }
 
   fn lift(child: Child) {
+    // A finger that sets off more up or down than sideways is left to the browser, which scrolls.
+    if @finger_start is some(start)
+        and (@drag.pointer.y - start.y).abs() > (@drag.pointer.x - start.x).abs() {
+      return @drag.stop()
+    }
+
     @was_dragged = true
     @has_left_lane = false
     @picked_before_drag = coaching.picked
