@@ -193,3 +193,10 @@ pub fn opening(tab: BrowserTab) -> Text {
   tab.click("Back to the start")
   notes.map(it => if it.is_empty() { "-" } else { it }).join(" ")
 }
+
+pub fn says_not_saved(tab: BrowserTab) -> Bool { tab.is_visible("Not saved") }
+
+// The first save that's refused also brings a warning, which floats over the page.
+pub fn dismiss_warning(tab: BrowserTab) {
+  if tab.is_visible("Dismiss") { tab.click("Dismiss") }
+}
