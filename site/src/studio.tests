@@ -2,8 +2,8 @@ import json { Json }
 import random
 import test_tabs { BrowserTab, css, open_blank_tab }
 import ./helpers {
-  SilentSpeaker, choose_verse, first_two, open_bare_field, open_my_song, open_page, open_streak,
-  shows_paint, swap_asep_and_euis, verse_on_show,
+  SilentSpeaker, choose_verse, dismiss_warning, first_two, open_bare_field, open_my_song, open_page,
+  open_streak, says_not_saved, shows_paint, swap_asep_and_euis, verse_on_show,
 }
 import ./sound/speaker { Speaker }
 
@@ -417,4 +417,43 @@ test "and so it does when the tabs move their tunes higher and lower" {
   set_time_limit(300s)
   common: List<Move> = [:higher, :lower, :undo, :redo, :change_tab]
   compare_with_model(Move.all + common + common + [:add_verse, :choose_verse], each(1, 2))
+}
+
+test "whatever I do as storage fills and empties, Not saved tells me if a reload would lose work" {
+  set_time_limit(300s)
+  moves: List<Move> = [
+    :paint_or_erase, :swap, :higher, :add_verse, :undo, :redo, :clear, :follow_link, :open_other,
+    :delete_other,
+  ]
+
+  mine = Numbered { number: 0, beats: 1, verses: [Child.all] }
+  tab = open_bare_field()
+  helpers.paint(tab, 0, 0, 0)
+  tab.reload()
+  var model = Model { saved: [mine], tabs: [ModelTab { field: mine }] }
+  var rng = random.new(each(1, 2, 3)), is_full = false, was_refused = false
+  for number in 1..=50 {
+    if rng.below(3) == 0 { is_full = not is_full }
+    tab.set_storage_full(is_full)
+    (made_before, stored_before) = (model.saved.sorted_by(it => it.number), stored_in_full(tab))
+    move = moves[rng.below(moves.size)]
+    make_move(move, tab, edit model, number, edit rng)
+    dismiss_warning(tab)
+
+    (made, stored) = (model.saved.map(it => (it.beats, it.verses)), stored_in_full(tab))
+    is_change = model.saved.sorted_by(it => it.number) != made_before
+    if is_change or stored != stored_before { was_refused = is_full }
+
+    // The order of the pieces isn't work, so this leaves it out.
+    would_lose =
+      (made + stored).any(one => made.count(it => it == one) != stored.count(it => it == one))
+
+    if would_lose {
+      expect (number, move, says_not_saved(tab)) == (number, move, true)
+    }
+
+    if not was_refused {
+      expect (number, move, says_not_saved(tab)) == (number, move, false)
+    }
+  }
 }
