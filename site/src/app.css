@@ -18,7 +18,7 @@ main {
   box-shadow: 0 12px 40px #0007;
 }
 
-.strip { display: grid; grid-template-columns: minmax(0, 1fr) auto }
+.strip { display: grid; grid-template-columns: minmax(0, 1fr) auto auto }
 
 aside {
   display: grid;

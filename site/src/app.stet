@@ -7,6 +7,7 @@ import ./views/dugout { Dugout }
 import ./views/field { Field }
 import ./views/leaders { Leaders }
 import ./views/masthead { Masthead }
+import ./views/save_notice { SaveNotice }
 import ./views/sound_notice { SoundNotice }
 import ./views/squad { Squad }
 import ./views/toolbar { Toolbar }
@@ -25,6 +26,7 @@ view Page() {
       <div class="strip">
         <Captions/>
         <SoundNotice/>
+        <SaveNotice/>
       </div>
       <Verses/>
     </section>

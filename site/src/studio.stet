@@ -43,6 +43,11 @@ var history = History<(Version, Bookmarks)>.new(max_steps: 200)
 pub var settled = @piece
 var stroke_began_on = 0
 
+// The shelf holds on to whatever storage refuses, and includes it in its next save. If all that it
+// holds is a new order for the pieces, no work is at stake.
+var is_only_reordered = false
+pub live has_refused_change = @shelf.has_failed and not @is_only_reordered
+
 live is_saved = @saved_pieces.any(it => it.id == @id)
 pub live other_pieces = @saved_pieces.filter(other => other.id != @id)
 pub live can_undo = @history.can_undo() or @piece != @settled
@@ -85,6 +90,7 @@ fn put_on_field(version: Version, showing: Int) {
 
 fn save_change(changed: Piece, showing: Int) {
   (made_from, spare_id) = (settled_version().entry(), page.uuid())
+  @is_only_reordered = false
   saved_id = @shelf.change(it => it.put(changed.code(), made_from, spare_id))
   put_on_field(Version { id: saved_id, piece: changed }, showing)
 }
@@ -93,7 +99,11 @@ fn save_change(changed: Piece, showing: Int) {
 fn switch_to(other: Version, showing: Int) {
   put_on_field(other, showing)
   broadcast.end_song()
-  if @is_saved { @shelf.change(it => it.bring_forward(other.id)) }
+  if @is_saved {
+    @is_only_reordered = not @has_refused_change
+    @shelf.change(it => it.bring_forward(other.id))
+  }
+
   follow_other_tab()
 }
 
@@ -119,6 +129,7 @@ pub fn start_from(picture: Picture) {
 
 // Returns false, and keeps the piece, if another tab has changed it since it was `seen`.
 pub fn delete(seen: Version) -> Bool {
+  @is_only_reordered = false
   @shelf.change(it => it.remove(seen.entry()))
   @saved_pieces.all(it => it.id != seen.id)
 }

@@ -1,5 +1,8 @@
 import test_tabs { BrowserTab, css, open_blank_tab, open_tab, wait }
-import ../helpers { SilentSpeaker, dismiss_warning, opening, paint, says_not_saved }
+import ../helpers {
+  SilentSpeaker, dismiss_warning, open_bare_field, open_streak, opening, paint, point_at,
+  says_not_saved, shows_paint, swap_asep_and_euis,
+}
 import ../sound/speaker { Speaker }
 
 with test_tabs, Speaker = SilentSpeaker {}
@@ -44,4 +47,60 @@ test "Not saved stays until my changes are stored, and meanwhile a link keeps th
   expect not says_not_saved(tab)
   tab.reload()
   expect opening(tab) == "D4 - F4 - A4 - - -"
+}
+
+test "a piece that I only open doesn't bring it on, and doesn't take it away" {
+  set_time_limit(120s)
+  tab = open_streak()
+  link = copy_link(tab)
+  tab.set_storage_full(true)
+  tab.click("Kite")
+  tab.visit(link)
+  for _ in 0..2 { tab.press("ctrl+z") }
+  expect shows_paint(tab, [(0, 0, 4)]) and not says_not_saved(tab)
+
+  dismiss_warning(tab)
+  paint(tab, 1, 0, 0)
+  tab.press("ctrl+z")
+  tab.press("ctrl+shift+z")
+  dismiss_warning(tab)
+  tab.click("Kite")
+  expect says_not_saved(tab)
+  tab.press("ctrl+z")
+  expect says_not_saved(tab)
+}
+
+test "it stays if another tab saves meanwhile, and that tab's work isn't erased" {
+  set_time_limit(120s)
+  (first, second) = (open_bare_field(), open_bare_field())
+  first.set_storage_full(true)
+  paint(first, 0, 0, 0)
+  first.set_storage_full(false)
+  paint(second, 5, 0, 0)
+  paint(first, 1, 0, 0)
+  expect says_not_saved(first) and not says_not_saved(second)
+  expect shows_paint(open_tab("/"), [(5, 0, 1)])
+  expect shows_paint(open_tab(copy_link(first)), [(0, 0, 1), (1, 0, 1)])
+}
+
+test "it covers no paint or control, and doesn't move the field" {
+  set_time_limit(120s)
+  (width, height) = each((1280, 800), (844, 390), (390, 844), (320, 320))
+  tab = open_with_full_storage()
+  tab.resize(width, height)
+  point_at(tab, 0, 0)
+  field = tab.bounding_box(css(".picture"))
+  paint(tab, 0, 0, 0)
+  expect tab.bounding_box(css(".picture")) == field
+
+  box = tab.bounding_box(css(".save-notice p"))
+  expect 0.0 <= box.x and box.x + box.width <= F64(width)
+  expect tab.bounding_boxes(css(".picture, .caption, main button")).all(it => not it.overlaps(box))
+}
+
+test "at 1280 by 800, it leaves the verse controls in view beside a long caption" {
+  tab = open_with_full_storage()
+  swap_asep_and_euis(tab)
+  box = tab.bounding_box(css(".verses"))
+  expect says_not_saved(tab) and box.y + box.height <= 800.0
 }

@@ -1,0 +1,15 @@
+// Says that a reload would lose work, for as long as that's so.
+import icons { Icon }
+import ../studio
+
+pub view SaveNotice() {
+  <div class="save-notice" role="status">
+    if studio.has_refused_change {
+      <p>
+        <b><Icon name={icons.triangle_alert}/>"Not saved"</b>
+        " "
+        <span>"A link will keep the piece that's on the field."</span>
+      </p>
+    }
+  </div>
+}
