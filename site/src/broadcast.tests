@@ -485,3 +485,53 @@ test "a song goes on through painting and another tab's coaching, and Play song 
   expect clock(tab) == "Beat 1 of 96" and shaking(tab) == ["Asep"]
   expect verse_on_show(tab) == "1 of 3" and verse_on_show(other) == "2 of 3"
 }
+
+// Lane 8 has one late note, and lane 12 has two that are later still.
+fn open_latecomers() -> BrowserTab {
+  tab = open_bare_field()
+  for (lane, first, last) in [(7, 24, 24), (11, 26, 26), (11, 29, 31)] {
+    paint(tab, lane, first, last)
+  }
+
+  tab
+}
+
+// Plays to the end, and expects "At last!" for one child from `beat`, and the other two beats
+// later.
+fn expect_at_last(tab: BrowserTab, beat: Int, first: Str, second: Str) {
+  for at in 1..=beat + 7 {
+    expect clock(tab) == "Beat {at} of {beat + 7}"
+    if at < beat {
+      expect not caption(tab).starts_with("At last!")
+    } else {
+      (name, waited) = if at < beat + 2 { (first, beat - 1) } else { (second, beat + 1) }
+      expect caption(tab) == "At last!: {name} comes in, after standing ready for {waited} beats!"
+    }
+
+    wait_beats(1)
+  }
+}
+
+test "At last! stays with a latecomer who plays again, though the replay is another's" {
+  set_time_limit(120s)
+  tab = open_latecomers()
+  wait(1s)
+  sprint(tab, "Play")
+  expect_at_last(tab, 25, "Siti", "Tuti")
+  expect replay_story(tab) == "Siti: One C4, after 24 beats"
+  tab.click("Skip replay")
+  expect tab.texts(css(".chooser")) == ["Replay Siti"]
+}
+
+test "in a song, At last! is for children who haven't played in any verse" {
+  set_time_limit(300s)
+  tab = open_latecomers()
+  tab.click("Add verse")
+  tab.click("Higher")
+  wait(4s)
+  sprint(tab, "Play song")
+  expect_at_last(tab, 57, "Dede", "Eman")
+  expect replay_story(tab) == "Dede: One D4, after 56 beats"
+  tab.click("Skip replay")
+  expect tab.texts(css(".chooser")) == ["Replay Dede"]
+}
