@@ -1,5 +1,5 @@
 // The broadcast captions. Every figure in one comes from the beats that were played.
-import ./highlights { Highlight, highlights_of }
+import ./highlights { Highlight, comes_in_last, comes_in_late, highlights_of }
 import ./performance { verse_reached }
 import ./picture { beat_count }
 import ./piece { VerseCount }
@@ -15,9 +15,17 @@ const schedule: List<(Int, Board)> = [(6, :playing_time), (13, :partnership), (2
 
 pub fn during(played: [PlayedBeat], verses: VerseCount) -> Caption {
   spec before_verse = verse_reached(played) * 32
-  claim if highlights_of(played, verses).first() is some(latest) {
-    result.text.starts_with("{latest.child.title} ")
-      and result.text.ends_with(" {in_beats(latest.waited)}!")
+  spec has_latecomer = any child: Child {
+    any waited in 0..played.size { comes_in_late(played, verses, child, waited) }
+  }
+
+  claim if has_latecomer {
+    result.heading == "At last!" and any child: Child {
+      any waited in 0..played.size {
+        comes_in_last(played, verses, child, waited)
+          and result.text == "{child.title} comes in, after standing ready for {in_beats(waited)}!"
+      }
+    }
   } else if played.size < schedule[0].0 {
     result == kick_off(played)
   } else if played.size < before_verse + schedule[0].0 {
@@ -49,6 +57,19 @@ pub fn during(played: [PlayedBeat], verses: VerseCount) -> Caption {
     kick_off(played)
   } else {
     Caption { heading: "Verse {verse + 1}", text: verse_opening(played[start..]) }
+  }
+}
+
+// "At last!" never turns to a child who's standing still, or who has played before.
+pub proof fn turns_only_on_a_first_note(played: [PlayedBeat], verses: VerseCount) {
+  require not played.is_empty()
+
+  spec (before, caption) = (played[..played.size - 1], during(played, verses))
+  claim if caption.heading == "At last!" and caption != during(before, verses) {
+    any child in played[before.size].players {
+      caption.text.starts_with("{child.title} ")
+        and every beat in before { not beat.players.has(child) }
+    }
   }
 }
 

@@ -17,6 +17,32 @@ fn long_wait(verses: VerseCount) -> Int {
   (verses - 1) * beat_count + dashed_line
 }
 
+// Whether the child's first note of the sweep began past the dashed line, after `waited` beats.
+pub spec fn comes_in_late(
+  played: [PlayedBeat],
+  verses: VerseCount,
+  child: Child,
+  waited: Int,
+) -> Bool {
+  verses * beat_count - 8 <= waited < played.size
+    and played[waited].players.has(child)
+    and every at in 0..waited { not played[at].players.has(child) }
+}
+
+// Whether she did, and nobody has come in since, nor with her on a lower note.
+pub spec fn comes_in_last(
+  played: [PlayedBeat],
+  verses: VerseCount,
+  child: Child,
+  waited: Int,
+) -> Bool {
+  comes_in_late(played, verses, child, waited) and every other: Child {
+    every at in waited..played.size {
+      if comes_in_late(played, verses, other, at) { at == waited and child.pitch <= other.pitch }
+    }
+  }
+}
+
 // A child's only note, which came after she had waited for `waited` beats and lasted for `beats`.
 pub data Highlight { child: Child, waited: Int, beats: Int, length: Duration }
 
