@@ -35,6 +35,7 @@ The proofs cover the functions that decide things, and only calls of them that r
 | Each beat of a song has its own verse's lineup | A song plays each verse's 32 beats in order, with that verse's lineup, and none is skipped or played twice. A note runs on from one verse into the next. Repeat keeps the number of verses. | That the verses follow with no gap, and that the children are seen and heard in that verse's lanes. What ends a song early. |
 | The record is what was played | Every child who's credited with a beat knocks before it ends, and nobody else shakes in it. Only playing adds to the record, and no earlier beat is rewritten. Pauses, warm-ups and replays leave it alone, and a new sweep wipes it. | Back to the start, which wipes it too. |
 | Every statistic is true of the record | Playing time, note counts, longest waits, partnerships and best partners. A leaderboard has everyone who has a score, once, best first, and counts its ties exactly. The commentator gives the true leader and figure as of the beat that the heading names, and never calls a tie a lead. "Last time round" gives the previous sweep's result, for just eight beats. | The rest of the captions' words, and that a list of names has nobody extra in it. |
+| "At last!" announces a child as she comes in | Once a child's first note has begun past the dashed line, the commentator names the one who came in most recently, or the lower in a tie, with her true wait. Until then there's no "At last!" It only turns to a child on the beat of her first note. | That it's shown on that very beat. |
 | A long-awaited only note gets a replay | A child earns one just if her only note began in the sweep's last eight beats. With Repeat off, the sweep ends in the replay of the longest wait. Any can be asked for at full time. Only that child shakes in it, and it goes through her whole note unless you cut it short. | That the children take turns on Repeat, and each is replayed only once. That a replay slows down and does end, that its knocks are heard apart, and that painting ends it. The close-up, and the dashed line. |
 | A saved piece stays until you change or delete that very piece | In the list of saved pieces, a save replaces only the piece that it was made from, and deleting removes only the one that's named. Neither touches a look-alike, or a version that has changed meanwhile. Opening a piece adds and removes none. | That a save or a link holds the whole picture and every verse, and that every saved piece reads back. That each piece has its own id, through starters, links, Undo, reloads and other tabs. Asking before deleting, and refusing a link that's cut short. |
 
@@ -58,6 +59,7 @@ Most page tests listen at the `Speaker` port. Those in test/listening go beyond 
 - A later verse's first five beats are headed "Verse 2", and so on. The commentator turns to the boards after beats 6, 13 and 20 of every verse, and counts from the song's start.
 - The statistics start afresh with each sweep, on Repeat too. Warm-ups don't count. A wait counts even if it never ends in a note. In a tie, the lower note comes first, or is the best partner.
 - On Repeat, the first eight beats of each later sweep show the last sweep's full-time caption, headed "Last time round". Coaching captions come first. A sweep that Play begins is a first sweep.
+- "At last!" names the child whose first note began most recently, if that was past the dashed line. It stays with her even if she plays again, which costs her the replay. A coaching caption covers it for a while, as it does any other.
 - A wait of 24 beats, down to the dashed line, earns a child's only note a replay. In a song it's the last verse's line, and earlier verses hide theirs. The replay comes at the end, one to a sweep, since until then you could paint the child a second note. If several children qualify, the longest wait is shown, and the others can be chosen at full time. While Repeat is on they take turns, one to a sweep, and a note that stays the same is replayed only once.
 - Painting or erasing ends a replay, as skipping does. So does an Undo or a Redo that changes the picture.
 - While no piece is sounding, a child gives a short warm-up shake when she's picked or her lane is painted.

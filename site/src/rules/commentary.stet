@@ -1,5 +1,5 @@
 // The broadcast captions. Every figure in one comes from the beats that were played.
-import ./highlights { Highlight, comes_in_last, comes_in_late, highlights_of }
+import ./highlights { Highlight, comes_in_last, comes_in_late, last_latecomer }
 import ./performance { verse_reached }
 import ./picture { beat_count }
 import ./piece { VerseCount }
@@ -41,10 +41,10 @@ pub fn during(played: [PlayedBeat], verses: VerseCount) -> Caption {
     }
   }
 
-  if highlights_of(played, verses).first() is some(latest) {
+  if last_latecomer(played, verses) is some((child, waited)) {
     return Caption {
       heading: "At last!",
-      text: "{latest.child.title} comes in, after standing ready for {in_beats(latest.waited)}!",
+      text: "{child.title} comes in, after standing ready for {in_beats(waited)}!",
     }
   }
 
@@ -70,6 +70,23 @@ pub proof fn turns_only_on_a_first_note(played: [PlayedBeat], verses: VerseCount
       caption.text.starts_with("{child.title} ")
         and every beat in before { not beat.players.has(child) }
     }
+  }
+
+  // If she came in on an earlier beat, she was already the last to have done so.
+  if last_latecomer(played, verses) is some((child, waited)) {
+    if waited < before.size {
+      prove comes_in_late(before, verses, child, waited)
+      if last_latecomer(before, verses) is some((earlier, at)) {
+        prove comes_in_late(played, verses, earlier, at)
+        prove at == waited and earlier == child
+      }
+
+      prove caption == during(before, verses)
+    } else {
+      prove caption.text.starts_with("{child.title} ")
+    }
+  } else {
+    prove caption.heading != "At last!"
   }
 }
 

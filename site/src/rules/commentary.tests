@@ -44,6 +44,18 @@ test "of two children who come in at last, the caption names the later" {
   expect during(played, 1).text == "Nia comes in, after standing ready for 26 beats!"
 }
 
+test "of children who come in together it names the lower, and stays with her if she plays again" {
+  played = record_of(List.filled(24, List<Child>()) + [[:nia, :siti], [], [:siti], [:nia]])
+  for beats in 25..=28 {
+    expect during(played[..beats], 1).text == "Siti comes in, after standing ready for 24 beats!"
+  }
+}
+
+test "a child who began before the dashed line doesn't come in at last" {
+  played = record_of(List.filled(23, List<Child>()) + [[:nia], [:nia], [], [:nia]])
+  expect during(played, 1).heading == "Longest wait after 20 beats"
+}
+
 test roll_call {
   [:nia]                    => "Nia"
   [:nia, :ade]              => "Nia and Ade"

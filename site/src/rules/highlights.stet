@@ -1,4 +1,4 @@
-// The moments that earn a replay.
+// The moments that earn an "At last!" or a replay.
 import ./performance { is_sweep, micros_held }
 import ./picture { beat_count }
 import ./piece { VerseCount }
@@ -41,6 +41,39 @@ pub spec fn comes_in_last(
       if comes_in_late(played, verses, other, at) { at == waited and child.pitch <= other.pitch }
     }
   }
+}
+
+// The child who came in last, and how long she had waited. Unlike a replay, this doesn't depend on
+// what she has played since.
+pub fn last_latecomer(played: [PlayedBeat], verses: VerseCount) -> (Child, Int)? {
+  claim if result is some((child, waited)) {
+    comes_in_last(played, verses, child, waited)
+  } else {
+    every child: Child {
+      every waited in 0..played.size { not comes_in_late(played, verses, child, waited) }
+    }
+  }
+
+  var latest: (Child, Int)? = none
+  for place, child in Child.all {
+    invariant if latest is some((found, at)) {
+      Int(found) < place and comes_in_late(played, verses, found, at)
+    }
+
+    invariant every other: Child {
+      every at in 0..played.size {
+        if Int(other) < place and comes_in_late(played, verses, other, at) {
+          latest is some((found, last))
+            and (at < last or (at == last and found.pitch <= other.pitch))
+        }
+      }
+    }
+
+    waited = played.find_where(beat => beat.players.has(child)) else continue
+    if waited >= long_wait(verses) and waited > (latest?.1 else 0) { latest = (child, waited) }
+  }
+
+  latest
 }
 
 // A child's only note, which came after she had waited for `waited` beats and lasted for `beats`.
