@@ -112,6 +112,13 @@ test "on repeat, a highlight that was lost for a sweep is replayed when it comes
   expect show.phase is :replay(_)
 }
 
+test "on repeat, a note is replayed again at another pace" {
+  piece = piece_of([(:nia, 31, 31)])
+  var show = after_first_replay(piece)
+  finish_sweep(edit show, piece, Settings { ..on_repeat, pace: :stroll })
+  expect show.phase is :replay(_)
+}
+
 test "on repeat, a second child who earns a replay gets it, though she waited less" {
   var show = after_first_replay(piece_of([(:nia, 31, 31)]))
   finish_sweep(edit show, piece_of([(:nia, 31, 31), (:siti, 26, 26)]), on_repeat)
