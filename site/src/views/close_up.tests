@@ -1,7 +1,7 @@
-import test_tabs { BrowserTab, css, wait }
+import test_tabs { BoundingBox, BrowserTab, css, wait }
 import ../helpers {
-  SilentSpeaker, caption, listen, listen_to, names_in, open_bare_field, open_page, paint, point_at,
-  shaking, swap_asep_and_euis, shows_paint_at,
+  SilentSpeaker, caption, is_untouched, listen, listen_to, names_in, open_bare_field, open_page,
+  open_phone, paint, point_at, shaking, swap_asep_and_euis, shows_paint_at,
 }
 import ../sound/speaker { Speaker }
 
@@ -120,4 +120,40 @@ test "a replay ends just when something that I do changes the picture behind it"
   }
 
   expect changes == 7
+}
+
+// Returns where Skip replay is, once the fish's replay has covered the field.
+fn play_to_replay(tab: BrowserTab) -> BoundingBox {
+  tab.click("Sprint")
+  tab.click("Play")
+  wait(8500ms)
+  tab.bounding_box("Skip replay")
+}
+
+// Clicks or taps a point of the screen.
+fn press_at(tab: BrowserTab, is_finger: Bool, x: F64, y: F64) {
+  field = tab.bounding_box(css(".field"))
+  if is_finger {
+    tab.finger_down(css(".field"), x - field.x, y - field.y)
+    tab.finger_up()
+  } else {
+    tab.point_at(css(".field"), x - field.x, y - field.y)
+    tab.pointer_down()
+    tab.pointer_up()
+  }
+}
+
+test "a double click or tap on Skip replay paints nothing, and a later one does" {
+  set_time_limit(120s)
+  is_finger = each(false, true)
+  tab = if is_finger { open_phone(390, 844) } else { open_page() }
+  button = play_to_replay(tab)
+  (x, y) = (button.x + button.width / 2.0, button.y + button.height / 2.0)
+  press_at(tab, is_finger, x, y)
+  wait(150ms)
+  press_at(tab, is_finger, x, y)
+  expect tab.count(css(".close-up")) == 0 and is_untouched(tab)
+  wait(1s)
+  press_at(tab, is_finger, x, y)
+  expect tab.is_enabled("Undo") and tab.attribute("Fish", "aria-pressed") == "false"
 }
