@@ -62,6 +62,7 @@ Most page tests listen at the `Speaker` port. Those in test/listening go beyond 
 - "At last!" names the child whose first note began most recently, if that was past the dashed line. It stays with her even if she plays again, which costs her the replay. A coaching caption covers it for a while, as it does any other.
 - A wait of 24 beats, down to the dashed line, earns a child's only note a replay. In a song it's the last verse's line, and earlier verses hide theirs. The replay comes at the end, one to a sweep, since until then you could paint the child a second note. If several children qualify, the longest wait is shown, and the others can be chosen at full time. While Repeat is on they take turns, one to a sweep, and a note that stays the same is replayed only once. At another pace it isn't the same, and may be replayed again.
 - Painting or erasing ends a replay, as skipping does. So does an Undo or a Redo that changes the picture.
+- For half a second after **Skip replay** is pressed, a press where the button was neither paints nor erases, even if it goes on to drag. If a finger pressed the button from just outside it, that place is 16 pixels larger all round.
 - While no piece is sounding, a child gives a short warm-up shake when she's picked or her lane is painted.
 - A finger on the field paints, in any direction, and never scrolls. On any screen from 320 by 320 up, there's always a place of 44 by 44 pixels to scroll from. Where the field could fill the screen, as on a phone that's held sideways, that's a margin on its right.
 - A finger that sets off from a child more up or down than sideways scrolls the page, and picks or swaps nobody. Any other drags her. Its first few pixels decide, wherever it goes next, and a tap that slips too little to scroll is still a tap. A mouse drags in any direction.
