@@ -43,6 +43,8 @@ The proof about whose sound is made also relies on Stet's experimental model of 
 
 Two rules are checked on every call: a swap that Bu Ratna offers leaves the smaller number of clashes that she names, and a replay never runs backward. Counting the clashes, and that she finds a swap whenever there is one, are only tested.
 
+Three rules are only tested, in Chromium with emulated touch and a storage that's made to refuse: a finger can always scroll, neither scrolling nor skipping a replay changes the piece, and the page says "Not saved" until a refused change is stored.
+
 Most page tests listen at the `Speaker` port. Those in test/listening go beyond it: they record what the built page plays through Chromium's Web Audio, and compare its pitch, timing, loudness and side with the children on the screen. Their clock is made up, so they say nothing of a real device's delay. Whether the sound is warm and hollow isn't tested, and nobody has yet judged it by ear.
 
 ## Its other rules
@@ -74,7 +76,7 @@ Most page tests listen at the `Speaker` port. Those in test/listening go beyond 
 - A starter or Clear field begins a new piece whose one verse is the lineup on show, and Undo returns to the one that you left. Like a friend's piece, it's saved once you change its paint or verses, beside yours and never in its place, however alike they look. Every link opens as a friend's piece, even your own.
 - Saves and links carry every verse, and a piece opens at verse 1. Those from before there were verses open as one. A link that's cut short anywhere is refused.
 - The page opens with the piece that was saved last, and **My other pieces** has the rest. Going back to a saved piece, from that menu or by Undo or Redo, counts as saving it. A stroke is saved as it ends.
-- While storage has refused any change of yours, because it's full or blocked, the page says **Not saved** beside the caption, and that a link will keep the piece. That can't be dismissed, and stays if you go to another piece. The first refusal also brings a warning that can be dismissed, which is seen wherever the page is scrolled to. Everything goes on working, and each later save tries again with all that was refused. A deletion counts as a change, but opening a piece doesn't.
+- While storage has refused any change of yours, because it's full or blocked, the page says **Not saved** under the field, and that a link will keep the piece. That can't be dismissed, and stays if you go to another piece. The first refusal also brings a warning that can be dismissed, which is seen wherever the page is scrolled to. Everything goes on working, and each later save tries again with all that was refused. A deletion counts as a change, but opening a piece doesn't.
 - If another tab saves while this one says Not saved, this one goes on saying so, and stores nothing more until it's reloaded, so as not to erase the other's work. Copy a link before you reload.
 - Any of My other pieces can be deleted, after a confirmation that shows its picture and each verse's lineup. A tab that's showing it keeps it on the field, unsaved until it's changed. If another tab changes it while you're being asked, it isn't deleted.
 - Tabs that show the same piece follow each other's changes, and Undo stops at another tab's change. Each tab keeps its own verse number, or else shows the last.

@@ -1,5 +1,7 @@
 # Reviews
 
+The owner has since settled every question in the two reviews of 2027-01-08, and their bugs are fixed. README.md has the rules as they stand.
+
 ## 2027-01-08, at dbdf936
 
 **No bug was found.**
