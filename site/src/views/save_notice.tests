@@ -1,7 +1,7 @@
 import test_tabs { BrowserTab, css, open_blank_tab, open_tab, wait }
 import ../helpers {
-  SilentSpeaker, dismiss_warning, open_bare_field, open_streak, opening, paint, point_at,
-  says_not_saved, shows_paint, swap_asep_and_euis,
+  SilentSpeaker, dismiss_warning, open_page, open_streak, opening, paint, point_at, says_not_saved,
+  shows_paint, swap_asep_and_euis,
 }
 import ../sound/speaker { Speaker }
 
@@ -70,17 +70,46 @@ test "a piece that I only open doesn't bring it on, and doesn't take it away" {
   expect says_not_saved(tab)
 }
 
-test "it stays if another tab saves meanwhile, and that tab's work isn't erased" {
+test "it goes once there's room, even if I made that by clearing the site's data" {
   set_time_limit(120s)
-  (first, second) = (open_bare_field(), open_bare_field())
+  tab = open_streak()
+  tab.set_storage_full(true)
+  paint(tab, 1, 0, 0)
+  tab.set_storage_full(false)
+  tab.store(:local, "shelf", none)
+  expect says_not_saved(tab)
+  paint(tab, 2, 0, 0)
+  expect not says_not_saved(tab)
+  tab.reload()
+  expect shows_paint(tab, [(0, 0, 4), (1, 0, 1), (2, 0, 1)])
+}
+
+test "it goes even if another tab has saved meanwhile, and both tabs' work is kept" {
+  set_time_limit(120s)
+  (first, second) = (open_streak(), open_page())
+  if each(false, true) {
+    second.click("Clear field")
+    paint(second, 0, 0, 3)
+  }
+
   first.set_storage_full(true)
-  paint(first, 0, 0, 0)
+  paint(first, 1, 0, 0)
   first.set_storage_full(false)
   paint(second, 5, 0, 0)
-  paint(first, 1, 0, 0)
-  expect says_not_saved(first) and not says_not_saved(second)
-  expect shows_paint(open_tab("/"), [(5, 0, 1)])
-  expect shows_paint(open_tab(copy_link(first)), [(0, 0, 1), (1, 0, 1)])
+
+  // Storage may be full again at the next try.
+  first.set_storage_full(each(false, true))
+  paint(first, 1, 1, 1)
+  first.set_storage_full(false)
+  paint(first, 1, 2, 2)
+  expect not says_not_saved(first) and shows_paint(second, [(0, 0, 4), (5, 0, 1)])
+
+  first.reload()
+  expect shows_paint(first, [(0, 0, 4), (1, 0, 3)])
+  first.click("My other pieces")
+  expect first.texts(css(".saved-piece")) == ["Piece 1"]
+  first.click("Piece 1")
+  expect shows_paint(first, [(0, 0, 4), (5, 0, 1)])
 }
 
 test "it covers no paint or control, and doesn't move the field" {
