@@ -37,7 +37,7 @@ The proofs cover the functions that decide things, and only calls of them that r
 | Every statistic is true of the record | Playing time, note counts, longest waits, partnerships and best partners. A leaderboard has everyone who has a score, once, best first, and counts its ties exactly. The commentator gives the true leader and figure as of the beat that the heading names, and never calls a tie a lead. "Last time round" gives the previous sweep's result, for just eight beats. | The rest of the captions' words, and that a list of names has nobody extra in it. |
 | "At last!" announces a child as she comes in | Once a child's first note has begun past the dashed line, the commentator names the one who came in most recently, or the lower in a tie, with her true wait. Until then there's no "At last!" It only turns to a child on the beat of her first note. | That it's shown on that very beat. |
 | A long-awaited only note gets a replay | A child earns one just if her only note began in the sweep's last eight beats. With Repeat off, the sweep ends in the replay of the longest wait. Any can be asked for at full time. Only that child shakes in it, and it goes through her whole note unless you cut it short. | That the children take turns on Repeat, and each is replayed only once. That a replay slows down and does end, that its knocks are heard apart, and that painting ends it. The close-up, and the dashed line. |
-| A saved piece stays until you change or delete that very piece | In the list of saved pieces, a save replaces only the piece that it was made from, and deleting removes only the one that's named. Neither touches a look-alike, or a version that has changed meanwhile. Opening a piece adds and removes none. | That a save or a link holds the whole picture and every verse, and that every saved piece reads back. That each piece has its own id, through starters, links, Undo, reloads and other tabs. Asking before deleting, and refusing a link that's cut short. |
+| A saved piece stays until you change or delete that very piece | In the list of saved pieces, a save replaces only the piece that it was made from, and deleting removes only the one that's named. Neither touches a look-alike, or a version that has changed meanwhile. Opening a piece adds and removes none. Joining a refused change with another tab's loses no version that either has made. | That a save or a link holds the whole picture and every verse, and that every saved piece reads back. That each piece has its own id, through starters, links, Undo, reloads and other tabs. That such a join is given the right lists, and leaves no copies. Asking before deleting, and refusing a link that's cut short. |
 
 The proof about whose sound is made also relies on Stet's experimental model of a page. The compiler checks that only the broadcast sends knocks to the speaker, and that only the speaker uses the browser's audio (package.stet).
 
@@ -77,7 +77,7 @@ Most page tests listen at the `Speaker` port. Those in test/listening go beyond 
 - Saves and links carry every verse, and a piece opens at verse 1. Those from before there were verses open as one. A link that's cut short anywhere is refused.
 - The page opens with the piece that was saved last, and **My other pieces** has the rest. Going back to a saved piece, from that menu or by Undo or Redo, counts as saving it. A stroke is saved as it ends.
 - While storage has refused any change of yours, because it's full or blocked, the page says **Not saved** under the field, and that a link will keep the piece. That can't be dismissed, and stays if you go to another piece. The first refusal also brings a warning that can be dismissed, which is seen wherever the page is scrolled to. Everything goes on working, and each later save tries again with all that was refused. A deletion counts as a change, but opening a piece doesn't.
-- If another tab saves while this one says Not saved, this one goes on saying so, and stores nothing more until it's reloaded, so as not to erase the other's work. Copy a link before you reload.
+- A tab that has been refused takes in other tabs' changes at its next save. If both have changed the same piece, both versions are kept.
 - Any of My other pieces can be deleted, after a confirmation that shows its picture and each verse's lineup. A tab that's showing it keeps it on the field, unsaved until it's changed. If another tab changes it while you're being asked, it isn't deleted.
 - Tabs that show the same piece follow each other's changes, and Undo stops at another tab's change. Each tab keeps its own verse number, or else shows the last.
 

@@ -1,4 +1,5 @@
 // The piece that's on the field, and the changes that a person can make to it.
+import json
 import page
 import storage
 import extra/undo { History }
@@ -11,10 +12,14 @@ import ./rules/starters { Starter }
 import ./rules/team { Child, Direction }
 
 const first_color = Color.turmeric
+const shelf_key = "shelf"
 
 // The page once kept a single piece, in this slot.
 live only_piece = storage.slot("piece", "")
-live shelf = storage.slot("shelf", Shelf(@only_piece.found), on.outside_change: follow_other_tab())
+
+live shelf =
+  storage.slot(shelf_key, Shelf(@only_piece.found), on.outside_change: follow_other_tab())
+
 live saved_pieces = @shelf.value.pieces()
 
 pub var piece = @saved_pieces.first()?.piece else Piece(Starter.fish.picture())
@@ -43,10 +48,11 @@ var history = History<(Version, Bookmarks)>.new(max_steps: 200)
 pub var settled = @piece
 var stroke_began_on = 0
 
-// The shelf holds on to whatever storage refuses, and includes it in its next save. If all that it
-// holds is a new order for the pieces, no work is at stake.
-var is_only_reordered = false
-pub live has_refused_change = @shelf.has_failed and not @is_only_reordered
+// What storage held when it refused the latest save, if it did. The shelf keeps the change.
+var held_at_refusal: Shelf? = none
+
+pub live has_refused_change =
+  @held_at_refusal is some(held) and not held.has_same_pieces(@shelf.value)
 
 live is_saved = @saved_pieces.any(it => it.id == @id)
 pub live other_pieces = @saved_pieces.filter(other => other.id != @id)
@@ -90,9 +96,23 @@ fn put_on_field(version: Version, showing: Int) {
 
 fn save_change(changed: Piece, showing: Int) {
   (made_from, spare_id) = (settled_version().entry(), page.uuid())
-  @is_only_reordered = false
   saved_id = @shelf.change(it => it.put(changed.code(), made_from, spare_id))
   put_on_field(Version { id: saved_id, piece: changed }, showing)
+  retry_if_refused()
+}
+
+// Once a slot has been refused, it won't save over anything that's stored later, as by another tab
+// or by clearing the site's data. So this takes that in, and saves the two together.
+fn retry_if_refused() {
+  seen = @held_at_refusal.take()
+  if not @shelf.has_failed { return }
+  held =
+    json.try_decode<Shelf>(Storage.get(:local, shelf_key) else "") else Shelf(@only_piece.found)
+  suffix = page.uuid()
+  @shelf.set(@shelf.value.merged(seen else held, held, suffix))
+  if @shelf.has_failed { @held_at_refusal = held }
+  if @saved_pieces.any(it => it.id == @id + suffix) { @id += suffix }
+  follow_other_tab()
 }
 
 // Going to another piece changes neither of them, so one that's unsaved stays so.
@@ -100,8 +120,8 @@ fn switch_to(other: Version, showing: Int) {
   put_on_field(other, showing)
   broadcast.end_song()
   if @is_saved {
-    @is_only_reordered = not @has_refused_change
     @shelf.change(it => it.bring_forward(other.id))
+    retry_if_refused()
   }
 
   follow_other_tab()
@@ -129,8 +149,8 @@ pub fn start_from(picture: Picture) {
 
 // Returns false, and keeps the piece, if another tab has changed it since it was `seen`.
 pub fn delete(seen: Version) -> Bool {
-  @is_only_reordered = false
   @shelf.change(it => it.remove(seen.entry()))
+  retry_if_refused()
   @saved_pieces.all(it => it.id != seen.id)
 }
 

@@ -67,3 +67,32 @@ pub fn Shelf.remove(edit self, seen: Entry) {
 
   self = Shelf.of(@entries().filter(it => it != seen))
 }
+
+// Whether the two differ in nothing but their order.
+pub fn Shelf.has_same_pieces(self, other: Shelf) -> Bool {
+  @entries().sorted_by(it => it.id) == other.entries().sorted_by(it => it.id)
+}
+
+// Joins two shelves that were both made from `start`. If both have changed the same piece, both
+// versions are kept, and this shelf's gets `suffix` after its id.
+pub fn Shelf.merged(self, start: Shelf, other: Shelf, suffix: Str) -> Shelf {
+  // Neither loses a version, unless it's one from the start that the other has changed or deleted.
+  claim every entry in @entries() + other.entries() {
+    result.entries().has(entry)
+      or result.entries().any(it => it.id == entry.id + suffix and it.code == entry.code)
+      or (start.entries().has(entry) and not (@entries().has(entry) and other.entries().has(entry)))
+  }
+
+  (mine, before, theirs) = (@entries(), start.entries(), other.entries())
+  if theirs == before { return self }
+  added = theirs.filter(it => not before.has(it) and not mine.has(it))
+  kept = mine.filter(it => theirs.has(it) or not before.has(it)).map(entry => {
+    if added.any(it => it.id == entry.id) {
+      Entry { ..entry, id: entry.id + suffix }
+    } else {
+      entry
+    }
+  })
+
+  Shelf.of(kept + added)
+}
