@@ -1,6 +1,7 @@
 import widgets/toasts
 import widgets/tooltips
 import ./keys
+import ./sharing { Copier, WebCopier }
 import ./sound/speaker { Speaker, WebSpeaker }
 import ./views/captions { Captions }
 import ./views/dugout { Dugout }
@@ -15,6 +16,7 @@ import ./views/touchline { Touchline }
 import ./views/verses { Verses }
 
 with Speaker = WebSpeaker {}
+with Copier = WebCopier {}
 
 view Page() {
   <main on.keydown={keys.press(event)} on.pointerup={keys.notice_click()}>

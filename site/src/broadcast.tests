@@ -535,3 +535,18 @@ test "in a song, At last! is for children who haven't played in any verse" {
   tab.click("Skip replay")
   expect tab.texts(css(".chooser")) == ["Replay Dede"]
 }
+
+test "the news of a moved tune covers At last! for three seconds" {
+  set_time_limit(120s)
+  tab = open_bare_field()
+  paint(tab, 7, 24, 24)
+  sprint(tab, "Play")
+  wait_beats(25)
+  tab.click("Pause")
+  expect clock(tab) == "Beat 26 of 32"
+  tab.click("Higher")
+  wait(2900ms)
+  expect caption(tab).starts_with("A step higher: ")
+  wait(200ms)
+  expect caption(tab) == "At last!: Siti comes in, after standing ready for 24 beats!"
+}

@@ -5,6 +5,19 @@ import widgets/toasts
 import ./rules/piece { Piece }
 import ./studio
 
+// The clipboard. This is a port so that a test can refuse, as some browsers do.
+pub port Copier {
+  write(text: Str) within forever -> copied | refused
+}
+
+pub data WebCopier {}
+
+pub WebCopier is Copier {
+  fn write(self, text: Str) -> Copier.write {
+    if await Clipboard.write(text) { :copied } else { :refused }
+  }
+}
+
 // What Copy a link last put in the address bar, which is no friend's piece.
 var own_code = ""
 
@@ -13,7 +26,7 @@ pub action copy_link() {
 
   code = studio.piece.code()
   lineups = if studio.piece.verses.size == 1 { "lineup" } else { "its verses" }
-  if await Clipboard.write("{window.origin}{window.location.pathname}#{code}") {
+  if await Copier.write("{window.origin}{window.location.pathname}#{code}") is :copied {
     toasts.show("Copied a link to this picture and {lineups}.", kind: :success)
   } else {
     @own_code = code

@@ -253,3 +253,27 @@ test "what a person has made is kept until she changes that very piece" {
     for (lane, beats) in made { expect is_kept(tab, code_of(lane, beats)) }
   }
 }
+
+data RefusingCopier {}
+
+RefusingCopier is Copier {
+  fn write(self, _text: Str) -> Copier.write { :refused }
+}
+
+test "a link that can't be copied is in the address bar, until I change the piece"
+    with Copier = RefusingCopier {} {
+  tab = open_page()
+  tab.click("Higher")
+  tab.click("Copy a link")
+  expect tab.has_text(css(".toast"), "it's in the address bar")
+  expect not tab.is_visible("My other pieces")
+
+  friend = open_tab(tab.address(), browser: "friend")
+  expect friend.attribute("Fish", "aria-pressed") == "true"
+  expect friend.is_visible("Imas, D3, lane 1")
+
+  tab.click("Higher")
+  expect tab.address() == "/" and not tab.is_visible("My other pieces")
+  tab.reload()
+  expect tab.is_visible("Jaja, E3, lane 1")
+}

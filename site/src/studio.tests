@@ -197,6 +197,19 @@ test "a tab keeps its verse number through another's change, or else shows the l
   expect verse_on_show(second) == "2 of 2" and first_two(second) == "Imas Euis"
 }
 
+test "Undo goes back 200 steps, and no further" {
+  set_time_limit(300s)
+  tab = open_page()
+  for _ in 0..205 { tab.click("Higher") }
+  expect tab.is_visible("Mira, G6, lane 1")
+  for _ in 0..200 {
+    expect tab.is_enabled("Undo")
+    tab.click("Undo")
+  }
+
+  expect tab.is_disabled("Undo") and tab.is_visible("Dewi, A3, lane 1")
+}
+
 // The rest of this file compares two tabs with a model, in which each piece has its own number.
 // A piece can look only a few ways here, so it often looks like another.
 // Each of its verses lists the children from the left.

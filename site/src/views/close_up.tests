@@ -1,7 +1,7 @@
 import test_tabs { BoundingBox, BrowserTab, css, wait }
 import ../helpers {
   SilentSpeaker, caption, is_untouched, listen, listen_to, names_in, open_bare_field, open_page,
-  open_phone, paint, point_at, shaking, swap_asep_and_euis, shows_paint_at,
+  open_phone, paint, player, point_at, shows_paint, shaking, swap_asep_and_euis, shows_paint_at,
 }
 import ../rules/helpers as samples { piece_of }
 import ../rules/picture { Beat }
@@ -208,4 +208,39 @@ test "the button's place is left alone after a key presses it too" {
   tab.press_in("Skip replay", "enter")
   press_at(tab, false, button.x + 5.0, button.y + 5.0)
   expect tab.count(css(".close-up")) == 0 and is_untouched(tab)
+}
+
+fn heading(tab: BrowserTab) -> Text { tab.texts(css(".caption > strong")).join("") }
+
+test "during a replay, Escape first calls off a swap, and then ends the replay" {
+  set_time_limit(120s)
+  tab = open_page()
+  _ = play_to_replay(tab)
+  tab.click(player(:siti))
+  expect heading(tab) == "Siti plays C4"
+  tab.press("escape")
+  expect tab.count(css(".player[aria-pressed=true]")) == 0
+  expect tab.texts(css(".count h2")) == ["Imas"] and heading(tab) == "Let's see that again"
+  tab.press("escape")
+  expect tab.count(css(".close-up")) == 0 and heading(tab) == "Full time"
+}
+
+test "a starter, Clear field or one of my other pieces ends a replay, and a link doesn't" {
+  set_time_limit(120s)
+  tab = open_page()
+  for button in ["Higher", "Lower"] { tab.click(button) }
+  _ = play_to_replay(tab)
+  leaders = tab.texts(css(".standing"))
+  expect leaders.size == 9
+  for buttons in ["Kite", "Clear field", "My other pieces,Piece 1"] {
+    expect tab.texts(css(".count h2")) == ["Imas"]
+    for button in buttons.split(',') { tab.click(button) }
+    expect tab.count(css(".close-up")) == 0 and heading(tab) == "Full time"
+    expect tab.texts(css(".standing")) == leaders
+    tab.click("Replay Imas")
+  }
+
+  tab.visit("/#{piece_of([(:siti, 2, 5)]).code()}")
+  expect shows_paint(tab, [(7, 2, 4)]) and heading(tab) == "Let's see that again"
+  expect names_in(listen(2s)) == ["Imas"] and tab.texts(css(".count h2")) == ["Imas"]
 }

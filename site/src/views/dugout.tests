@@ -1,6 +1,7 @@
 import test_tabs { css }
 import ../helpers {
-  SilentSpeaker, caption, open_bare_field, open_my_tune, open_page, paint, player, shows_paint,
+  SilentSpeaker, caption, open_bare_field, open_my_tune, open_page, paint, player, point_at,
+  shows_paint,
 }
 import ../sound/speaker { Speaker }
 
@@ -20,6 +21,28 @@ test "the tune and its clashes follow a swap, while the picture stays" {
   expect caption(tab).ends_with("Clashes: from 1 to 0.")
   expect tab.attribute(css(".sweet"), "d") == "M0 22h1v1h-1zM1 22h1v1h-1zM1 18h1v1h-1z"
   expect shows_paint(tab, [(7, 0, 2), (8, 1, 1)])
+}
+
+test "the verdict on a tune turns after 12 clashes, and again after 30" {
+  tab = open_bare_field()
+  for (clashes, verdict) in [
+    (12, "A song!"), (13, "Coming together"), (30, "Coming together"), (31, "A happy muddle"),
+  ] {
+    for lane in [7, 8] { paint(tab, lane, 0, clashes - 1) }
+    expect tab.texts(css(".verdict")) == ["{verdict} {clashes} clashes"]
+  }
+}
+
+test "Bu Ratna has no swap for a bare field, or for all thirty on one beat" {
+  tab = open_bare_field()
+  expect tab.has_text(css(".advice"), "Paint first, and then we'll talk tactics.")
+  point_at(tab, 0, 0)
+  tab.pointer_down()
+  point_at(tab, 29, 0)
+  tab.pointer_up()
+  expect tab.count(css(".paint")) == 30 and tab.texts(css(".verdict span")) == ["73 clashes"]
+  expect tab.has_text(css(".advice"), "No one swap will cut the clashes now.")
+  expect tab.is_disabled("No swap to suggest")
 }
 
 test "the assistant's swap does what she says" {

@@ -1,5 +1,5 @@
 import test_tabs { css, wait }
-import ../helpers { SilentSpeaker, open_trio }
+import ../helpers { SilentSpeaker, open_page, open_trio }
 import ../sound/speaker { Speaker }
 
 with test_tabs, Speaker = SilentSpeaker {}
@@ -19,5 +19,17 @@ test "on a narrow screen, all of the squad's figures are in view without scrolli
 
     cells = tab.bounding_boxes(css(".squad tbody tr:nth-child(8) > *"))
     expect cells.size == 7 and cells.all(cell => cell.x + cell.width <= F64(width))
+  }
+}
+
+test "the squad sorts by lane, and by note from low to high or back" {
+  tab = open_page()
+  tab.click("Higher")
+  for (column, ends) in [
+    ("Lane", "Imas Jaja Asep"), ("Note", "Asep Imas Euis"), ("Note", "Euis Ujo Asep"),
+  ] {
+    tab.click(column)
+    names = tab.texts(css(".squad tbody tr > :first-child"))
+    expect names.size == 30 and "{names[0]} {names[1]} {names[29]}" == ends
   }
 }
