@@ -3,6 +3,7 @@ import browser
 import router
 import widgets/toasts
 import ./rules/piece { Piece }
+import ./saving
 import ./studio
 
 // The clipboard. This is a port so that a test can refuse, as some browsers do.
@@ -47,7 +48,7 @@ task open_link {
   if router.fragment() != @own_code or shared != studio.piece { studio.open_new(shared) }
 
   // Once the piece has changed, a reload has to bring back the change and not the link.
-  opened = copy studio.id
-  await until studio.piece != shared or studio.id != opened
+  opened = copy saving.open_id
+  await until studio.piece != shared or saving.open_id != opened
   router.replace("#")
 }

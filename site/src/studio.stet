@@ -1,31 +1,18 @@
 // The piece that's on the field, and the changes that a person can make to it.
-import json
 import page
-import storage
 import extra/undo { History }
 import ./broadcast
 import ./rules/lineup { Lineup }
 import ./rules/picture { Color, Picture, Spot }
 import ./rules/piece { Piece, VerseEdit }
-import ./rules/shelf { Shelf, Version }
+import ./rules/shelf { Version }
 import ./rules/starters { Starter }
 import ./rules/team { Child, Direction }
+import ./saving
 
 const first_color = Color.turmeric
-const shelf_key = "shelf"
 
-// The page once kept a single piece, in this slot.
-live only_piece = storage.slot("piece", "")
-
-live shelf =
-  storage.slot(shelf_key, Shelf(@only_piece.found), on.outside_change: follow_other_tab())
-
-live saved_pieces = @shelf.value.pieces()
-
-pub var piece = @saved_pieces.first()?.piece else Piece(Starter.fish.picture())
-
-// Until a browser has saved something, the fish in each of its tabs is the same piece.
-pub var id = @saved_pieces.first()?.id else if @shelf.found is none { "fish" } else { page.uuid() }
+pub var piece = saving.open_piece else Piece(Starter.fish.picture())
 
 // Which of the piece's verses is on show.
 pub var on_show = 0
@@ -48,14 +35,6 @@ var history = History<(Version, Bookmarks)>.new(max_steps: 200)
 pub var settled = @piece
 var stroke_began_on = 0
 
-// What storage held when it refused the latest save, if it did. The shelf keeps the change.
-var held_at_refusal: Shelf? = none
-
-pub live has_refused_change =
-  @held_at_refusal is some(held) and not held.has_same_pieces(@shelf.value)
-
-live is_saved = @saved_pieces.any(it => it.id == @id)
-pub live other_pieces = @saved_pieces.filter(other => other.id != @id)
 pub live can_undo = @history.can_undo() or @piece != @settled
 pub live can_redo = @history.can_redo()
 
@@ -75,7 +54,7 @@ pub fn paint(from: Spot, to: Spot) {
 pub fn finish_step() {
   if @piece == @settled { return }
   record_step(@stroke_began_on, @on_show)
-  save_change(@piece, @on_show)
+  change_to(@piece, @on_show)
 }
 
 fn record_step(verse_before: Int, verse_after: Int) {
@@ -83,59 +62,39 @@ fn record_step(verse_before: Int, verse_after: Int) {
   @bookmarks = Bookmarks { arrived_on: verse_after }
 }
 
-fn settled_version() -> Version { Version { id: @id, piece: @settled } }
+fn settled_version() -> Version { Version { id: saving.open_id, piece: @settled } }
 
-fn put_on_field(version: Version, showing: Int) {
-  keeps_length = version.piece.verses.size == @piece.verses.size
-  @id = version.id
-  @piece = version.piece
-  @settled = version.piece
+fn put_on_field(next: Piece, showing: Int) {
+  keeps_length = next.verses.size == @piece.verses.size
+  @piece = next
+  @settled = next
   show_verse(showing)
   if not keeps_length { broadcast.end_song() }
 }
 
-fn save_change(changed: Piece, showing: Int) {
-  (made_from, spare_id) = (settled_version().entry(), page.uuid())
-  saved_id = @shelf.change(it => it.put(changed.code(), made_from, spare_id))
-  put_on_field(Version { id: saved_id, piece: changed }, showing)
-  retry_if_refused()
-}
-
-// Once a slot has been refused, it won't save over anything that's stored later, as by another tab
-// or by clearing the site's data. So this takes that in, and saves the two together.
-fn retry_if_refused() {
-  seen = @held_at_refusal.take()
-  if not @shelf.has_failed { return }
-  held =
-    json.try_decode<Shelf>(Storage.get(:local, shelf_key) else "") else Shelf(@only_piece.found)
-  suffix = page.uuid()
-  @shelf.set(@shelf.value.merged(seen else held, held, suffix))
-  if @shelf.has_failed { @held_at_refusal = held }
-  if @saved_pieces.any(it => it.id == @id + suffix) { @id += suffix }
-  follow_other_tab()
-}
-
-// Going to another piece changes neither of them, so one that's unsaved stays so.
-fn switch_to(other: Version, showing: Int) {
-  put_on_field(other, showing)
-  broadcast.end_song()
-  if @is_saved {
-    @shelf.change(it => it.bring_forward(other.id))
-    retry_if_refused()
+// Every finished step ends here. It has either changed the open piece or opened another.
+fn go_to(next: Version, showing: Int) {
+  if next.id == saving.open_id {
+    saving.save(@settled, next.piece)
+    put_on_field(next.piece, showing)
+  } else {
+    put_on_field(next.piece, showing)
+    broadcast.end_song()
+    saving.open(next.id)
   }
 
   follow_other_tab()
 }
 
-fn settle(version: Version, showing: Int) {
-  if version.id == @id { save_change(version.piece, showing) } else { switch_to(version, showing) }
+fn change_to(changed: Piece, showing: Int) {
+  go_to(Version { id: saving.open_id, piece: changed }, showing)
 }
 
 // Opening another piece is a step that can be undone.
 pub fn open(other: Version) {
   finish_step()
   record_step(@on_show, 0)
-  switch_to(other, 0)
+  go_to(other, 0)
 }
 
 pub fn open_new(other: Piece) { open(Version { id: page.uuid(), piece: other }) }
@@ -144,21 +103,21 @@ pub fn open_new(other: Piece) { open(Version { id: page.uuid(), piece: other }) 
 pub fn start_from(picture: Picture) {
   finish_step()
   fresh = Piece(picture, @lineup)
-  if @is_saved or fresh != @piece { open_new(fresh) }
+  if saving.open_piece is not none or fresh != @piece { open_new(fresh) }
 }
 
 // Returns false, and keeps the piece, if another tab has changed it since it was `seen`.
 pub fn delete(seen: Version) -> Bool {
-  @shelf.change(it => it.remove(seen.entry()))
-  retry_if_refused()
-  @saved_pieces.all(it => it.id != seen.id)
+  is_deleted = saving.delete(seen)
+  follow_other_tab()
+  is_deleted
 }
 
 // If another tab has changed this very piece, this one goes on from there. Its own steps can't be
 // undone after that, since they would take the other tab's work with them.
-fn follow_other_tab() {
-  latest = @saved_pieces.first_where(it => it.id == @id) else return
-  if latest.piece == @settled { return }
+pub fn follow_other_tab() {
+  latest = saving.open_piece else return
+  if latest == @settled { return }
   @history.clear()
   put_on_field(latest, @on_show)
 }
@@ -170,7 +129,7 @@ fn change_verse(change: fn(edit Piece, Int) -> Int) {
   var changed = copy @piece
   next = change(edit changed, @on_show)
   record_step(@on_show, next)
-  save_change(changed, next)
+  change_to(changed, next)
 }
 
 pub fn swap(first: Child, second: Child) {
@@ -208,7 +167,7 @@ pub fn undo() {
   var step = (settled_version(), copy @bookmarks)
   if not @history.undo(edit step) { return }
   @bookmarks = step.1
-  settle(step.0, @bookmarks.left_on)
+  go_to(step.0, @bookmarks.left_on)
 }
 
 pub fn redo() {
@@ -216,5 +175,5 @@ pub fn redo() {
   var step = (settled_version(), copy @bookmarks)
   if not @history.redo(edit step) { return }
   @bookmarks = step.1
-  settle(step.0, @bookmarks.arrived_on)
+  go_to(step.0, @bookmarks.arrived_on)
 }

@@ -7,16 +7,17 @@ import ../painting
 import ../rules/lineup { Lineup, lane_count }
 import ../rules/picture { Picture, beat_count }
 import ../rules/shelf { Version }
+import ../saving
 import ../studio
 import ./field { Paint }
 
 pub view OtherPieces() {
   var to_delete: Version? = none
 
-  if not studio.other_pieces.is_empty() {
+  if not saving.other_pieces.is_empty() {
     <menus.Menu class="other-pieces">
       view label() { "My other pieces" }
-      for place, saved in studio.other_pieces {
+      for place, saved in saving.other_pieces {
         <div class="saved-piece" role="none">
           <menus.MenuItem on.click={painting.open_saved(saved)}>
             <Thumbnail picture={saved.piece.picture}/>

@@ -1,10 +1,10 @@
 // Says that a reload would lose work, for as long as that's so.
 import icons { Icon }
-import ../studio
+import ../saving
 
 pub view SaveNotice() {
   <div class="save-notice" role="status">
-    if studio.has_refused_change {
+    if saving.has_refused_change {
       <p>
         <b><Icon name={icons.triangle_alert}/>"Not saved"</b>
         " "

@@ -133,3 +133,28 @@ test "at 1280 by 800, it leaves the verse controls in view beside a long caption
   box = tab.bounding_box(css(".verses"))
   expect says_not_saved(tab) and box.y + box.height <= 800.0
 }
+
+test "deleting a piece also saves a refused change, and takes in another tab's" {
+  set_time_limit(120s)
+  first = open_streak()
+  first.click("Kite")
+  swap_asep_and_euis(first)
+  first.click("Clear field")
+  paint(first, 0, 0, 0)
+  (second, is_changed_in_both) = (open_page(), each(false, true))
+  first.set_storage_full(true)
+  paint(first, 1, 0, 0)
+  dismiss_warning(first)
+  if not is_changed_in_both { first.press("ctrl+z") }
+  first.set_storage_full(false)
+  paint(second, 5, 0, 0)
+
+  for button in ["My other pieces", "Delete piece 1", "Delete"] { first.click(button) }
+  expect not says_not_saved(first) and shows_paint(second, [(0, 0, 1), (5, 0, 1)])
+  expect shows_paint(first, [(0, 0, 1), (if is_changed_in_both { 1 } else { 5 }, 0, 1)])
+  expect first.is_enabled("Undo") == is_changed_in_both
+
+  // The streak is left, and so is the other tab's version if the two now differ.
+  first.click("My other pieces")
+  expect first.count(css(".saved-piece")) == if is_changed_in_both { 2 } else { 1 }
+}
