@@ -1,6 +1,7 @@
 // Turns the pointer and the arrow keys into strokes of paint.
 import page { Rect }
 import ./broadcast
+import ./brush
 import ./rules/lineup { lane_count }
 import ./rules/picture { Picture, Spot, beat_count }
 import ./rules/shelf { Version }
@@ -73,9 +74,9 @@ pub fn clear() {
   broadcast.skip_replay()
 }
 
-pub fn undo() { retrace(() => studio.undo()) }
+pub fn undo() { retrace(() => studio.retrace(:undo)) }
 
-pub fn redo() { retrace(() => studio.redo()) }
+pub fn redo() { retrace(() => studio.retrace(:redo)) }
 
 fn retrace(step: fn()) {
   before = copy studio.piece.picture
@@ -117,7 +118,7 @@ table step_for(key: Str) -> (Int, Int)? {
 fn paint_to(spot: Spot) {
   studio.paint(@cursor else spot, spot)
   broadcast.skip_replay()
-  if studio.brush is not none { broadcast.warm_up(studio.lineup.child_in(spot.lane)) }
+  if brush.color is not none { broadcast.warm_up(studio.lineup.child_in(spot.lane)) }
 }
 
 fn is_stray(event: PointerEvent) -> Bool { @pointer_id is some(id) and id != event.id }

@@ -1,16 +1,15 @@
 // The piece that's on the field, and the changes that a person can make to it.
 import page
-import extra/undo { History }
 import ./broadcast
+import ./brush
 import ./rules/lineup { Lineup }
-import ./rules/picture { Color, Picture, Spot }
+import ./rules/picture { Picture, Spot }
 import ./rules/piece { Piece, VerseEdit }
 import ./rules/shelf { Version }
 import ./rules/starters { Starter }
+import ./rules/steps { Retrace, Steps }
 import ./rules/team { Child, Direction }
 import ./saving
-
-const first_color = Color.turmeric
 
 pub var piece = saving.open_piece else Piece(Starter.fish.picture())
 
@@ -19,26 +18,14 @@ pub var on_show = 0
 pub live verse = @piece.verse(@on_show)
 pub live lineup = @piece.verses[@on_show]
 
-// This is none for the eraser.
-pub var brush: Color? = first_color
-
-// The verses that were on show after the step that led to a version, and before the step that led
-// away from it. Redo shows the first and Undo the second, whichever has been chosen since.
-data Bookmarks { arrived_on: Int = 0, left_on: Int = 0 }
-
-var bookmarks = Bookmarks {}
-
-// Undo can go back to a piece that was open earlier.
-var history = History<(Version, Bookmarks)>.new(max_steps: 200)
-
 // The piece as it was after the last finished step. It differs only during a stroke.
 pub var settled = @piece
 var stroke_began_on = 0
 
-pub live can_undo = @history.can_undo() or @piece != @settled
-pub live can_redo = @history.can_redo()
+var steps = Steps()
 
-pub fn choose_brush(color: Color?) { @brush = color }
+pub live can_undo = @steps.can_undo() or @piece != @settled
+pub live can_redo = @steps.can_redo()
 
 // During a song, the playhead's verse stays on show, whichever is asked for.
 pub fn show_verse(at: Int) {
@@ -48,18 +35,13 @@ pub fn show_verse(at: Int) {
 // All the painting up to the next `finish_step` is undone together.
 pub fn paint(from: Spot, to: Spot) {
   if @piece == @settled { @stroke_began_on = @on_show }
-  @piece.picture.stroke(from, to, @brush)
+  @piece.picture.stroke(from, to, brush.color)
 }
 
 pub fn finish_step() {
   if @piece == @settled { return }
-  record_step(@stroke_began_on, @on_show)
+  @steps.record(settled_version(), @stroke_began_on, @on_show)
   change_to(@piece, @on_show)
-}
-
-fn record_step(verse_before: Int, verse_after: Int) {
-  @history.record((settled_version(), Bookmarks { ..@bookmarks, left_on: verse_before }))
-  @bookmarks = Bookmarks { arrived_on: verse_after }
 }
 
 fn settled_version() -> Version { Version { id: saving.open_id, piece: @settled } }
@@ -93,7 +75,7 @@ fn change_to(changed: Piece, showing: Int) {
 // Opening another piece is a step that can be undone.
 pub fn open(other: Version) {
   finish_step()
-  record_step(@on_show, 0)
+  @steps.record(settled_version(), @on_show, 0)
   go_to(other, 0)
 }
 
@@ -118,7 +100,7 @@ pub fn delete(seen: Version) -> Bool {
 pub fn follow_other_tab() {
   latest = saving.open_piece else return
   if latest == @settled { return }
-  @history.clear()
+  @steps.clear()
   put_on_field(latest, @on_show)
 }
 
@@ -128,7 +110,7 @@ fn change_verse(change: fn(edit Piece, Int) -> Int) {
   finish_step()
   var changed = copy @piece
   next = change(edit changed, @on_show)
-  record_step(@on_show, next)
+  @steps.record(settled_version(), @on_show, next)
   change_to(changed, next)
 }
 
@@ -159,21 +141,11 @@ pub fn clear_field() {
   start_from(Picture())
 
   // An eraser would seem broken on a bare field.
-  @brush = @brush else first_color
+  brush.put_eraser_away()
 }
 
-pub fn undo() {
+pub fn retrace(way: Retrace) {
   finish_step()
-  var step = (settled_version(), copy @bookmarks)
-  if not @history.undo(edit step) { return }
-  @bookmarks = step.1
-  go_to(step.0, @bookmarks.left_on)
-}
-
-pub fn redo() {
-  finish_step()
-  var step = (settled_version(), copy @bookmarks)
-  if not @history.redo(edit step) { return }
-  @bookmarks = step.1
-  go_to(step.0, @bookmarks.arrived_on)
+  (version, showing) = @steps.retrace(way, settled_version()) else return
+  go_to(version, showing)
 }

@@ -12,7 +12,7 @@ with test_tabs, Speaker = SilentSpeaker {}
 // A piece whose only paint runs down from the top of the first lane.
 fn streak(beats: Int, first_child: Child) -> Piece {
   var made = Piece(Picture())
-  for beat in 0..beats { made.picture.dab(Spot { lane: 0, beat }, first_color) }
+  for beat in 0..beats { made.picture.dab(Spot { lane: 0, beat }, :turmeric) }
   made.swap(0, :asep, first_child)
   made
 }

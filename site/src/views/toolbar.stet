@@ -1,5 +1,6 @@
 import icons { Icon }
 import ../broadcast
+import ../brush
 import ../painting
 import ../rules/performance { Pace }
 import ../rules/picture { Color }
@@ -52,15 +53,11 @@ view Transport() {
 view Paints() {
   <div class="tools" role="group" aria-label="Paint">
     for color in Color.all {
-      <Tool
-        label={color.title}
-        aria-pressed={studio.brush == color}
-        on.click={studio.choose_brush(color)}
-      >
+      <Tool label={color.title} aria-pressed={brush.color == color} on.click={brush.choose(color)}>
         <span class="swatch" style.background-color={color.css}></span>
       </Tool>
     }
-    <Tool label="Eraser" aria-pressed={studio.brush is none} on.click={studio.choose_brush(none)}>
+    <Tool label="Eraser" aria-pressed={brush.color is none} on.click={brush.choose(none)}>
       <Icon name={icons.eraser}/>
     </Tool>
   </div>
