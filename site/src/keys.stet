@@ -4,7 +4,7 @@ import widgets/list_keys
 import widgets/shortcuts { Command }
 import ./broadcast
 import ./coaching
-import ./painting
+import ./studio
 
 pub type Shortcut = play_or_pause | cancel | undo | redo
 
@@ -40,7 +40,7 @@ pub fn press(event: KeyEvent) {
   match shortcut {
     :play_or_pause => if not event.repeat { broadcast.play_or_pause() }
     :cancel => if coaching.picked is none { broadcast.skip_replay() } else { coaching.cancel() }
-    :undo => painting.undo()
-    :redo => painting.redo()
+    :undo => studio.retrace(:undo)
+    :redo => studio.retrace(:redo)
   }
 }

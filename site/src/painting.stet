@@ -3,8 +3,7 @@ import page { Rect }
 import ./broadcast
 import ./brush
 import ./rules/lineup { lane_count }
-import ./rules/picture { Picture, Spot, beat_count }
-import ./rules/shelf { Version }
+import ./rules/picture { Spot, beat_count }
 import ./sound/speaker { Speaker }
 import ./studio
 
@@ -58,32 +57,6 @@ pub fn release(event: PointerEvent) {
   Speaker.wake()
 }
 
-// A replay would hide the new picture, so everything here that changes the picture ends it.
-pub fn load(picture: Picture) {
-  studio.start_from(picture)
-  broadcast.skip_replay()
-}
-
-pub fn open_saved(saved: Version) {
-  studio.open(saved)
-  broadcast.skip_replay()
-}
-
-pub fn clear() {
-  studio.clear_field()
-  broadcast.skip_replay()
-}
-
-pub fn undo() { retrace(() => studio.retrace(:undo)) }
-
-pub fn redo() { retrace(() => studio.retrace(:redo)) }
-
-fn retrace(step: fn()) {
-  before = copy studio.piece.picture
-  step()
-  if studio.piece.picture != before { broadcast.skip_replay() }
-}
-
 // A stroke goes on from the cursor, so that stays until the stroke ends.
 pub fn hide_cursor() {
   if @pointer_id is none { @cursor = none }
@@ -117,7 +90,6 @@ table step_for(key: Str) -> (Int, Int)? {
 
 fn paint_to(spot: Spot) {
   studio.paint(@cursor else spot, spot)
-  broadcast.skip_replay()
   if brush.color is not none { broadcast.warm_up(studio.lineup.child_in(spot.lane)) }
 }
 

@@ -45,7 +45,7 @@ task open_link {
     kind: :warning,
   )
 
-  if router.fragment() != @own_code or shared != studio.piece { studio.open_new(shared) }
+  if router.fragment() != @own_code or shared != studio.piece { studio.open_linked(shared) }
 
   // Once the piece has changed, a reload has to bring back the change and not the link.
   opened = copy saving.open_id

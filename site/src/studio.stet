@@ -1,4 +1,5 @@
-// The piece that's on the field, and the changes that a person can make to it.
+// The piece that's on the field, and the changes that a person can make to it. A replay would hide
+// a new picture, so painting ends it, as does choosing another piece or bringing back other paint.
 import page
 import ./broadcast
 import ./brush
@@ -36,6 +37,7 @@ pub fn show_verse(at: Int) {
 pub fn paint(from: Spot, to: Spot) {
   if @piece == @settled { @stroke_began_on = @on_show }
   @piece.picture.stroke(from, to, brush.color)
+  broadcast.skip_replay()
 }
 
 pub fn finish_step() {
@@ -72,20 +74,44 @@ fn change_to(changed: Piece, showing: Int) {
   go_to(Version { id: saving.open_id, piece: changed }, showing)
 }
 
+pub fn retrace(way: Retrace) {
+  before = copy @piece.picture
+  finish_step()
+  if @steps.retrace(way, settled_version()) is some((version, showing)) { go_to(version, showing) }
+  if @piece.picture != before { broadcast.skip_replay() }
+}
+
 // Opening another piece is a step that can be undone.
-pub fn open(other: Version) {
+fn open(other: Version) {
   finish_step()
   @steps.record(settled_version(), @on_show, 0)
   go_to(other, 0)
 }
 
-pub fn open_new(other: Piece) { open(Version { id: page.uuid(), piece: other }) }
+// Unlike the other ways to open a piece, a link lets a replay go on.
+pub fn open_linked(shared: Piece) { open(Version { id: page.uuid(), piece: shared }) }
+
+pub fn open_saved(saved: Version) {
+  open(saved)
+  broadcast.skip_replay()
+}
 
 // The lineup on show stays, so that a coach can hear what it makes of another picture.
 pub fn start_from(picture: Picture) {
   finish_step()
   fresh = Piece(picture, @lineup)
-  if saving.open_piece is not none or fresh != @piece { open_new(fresh) }
+  if saving.open_piece is not none or fresh != @piece {
+    open(Version { id: page.uuid(), piece: fresh })
+  }
+
+  broadcast.skip_replay()
+}
+
+pub fn clear_field() {
+  start_from(Picture())
+
+  // An eraser would seem broken on a bare field.
+  brush.put_eraser_away()
 }
 
 // Returns false, and keeps the piece, if another tab has changed it since it was `seen`.
@@ -136,16 +162,3 @@ pub fn move_tune(direction: Direction) {
 }
 
 pub fn edit_verses(how: VerseEdit) { change_verse((it, at) => it.edit_verses(how, at)) }
-
-pub fn clear_field() {
-  start_from(Picture())
-
-  // An eraser would seem broken on a bare field.
-  brush.put_eraser_away()
-}
-
-pub fn retrace(way: Retrace) {
-  finish_step()
-  (version, showing) = @steps.retrace(way, settled_version()) else return
-  go_to(version, showing)
-}

@@ -1,5 +1,4 @@
 import icons { Icon }
-import ../painting
 import ../rules/starters { Starter }
 import ../sharing
 import ../studio
@@ -27,7 +26,7 @@ pub view Masthead() {
 view StarterButton(starter: Starter) {
   live picture = starter.picture()
 
-  <button aria-pressed={studio.piece.picture == @picture} on.click={painting.load(@picture)}>
+  <button aria-pressed={studio.piece.picture == @picture} on.click={studio.start_from(@picture)}>
     {starter.title}
   </button>
 }

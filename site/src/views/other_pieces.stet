@@ -3,7 +3,6 @@ import icons { Icon }
 import widgets/dialog
 import widgets/menus
 import widgets/toasts
-import ../painting
 import ../rules/lineup { Lineup, lane_count }
 import ../rules/picture { Picture, beat_count }
 import ../rules/shelf { Version }
@@ -19,7 +18,7 @@ pub view OtherPieces() {
       view label() { "My other pieces" }
       for place, saved in saving.other_pieces {
         <div class="saved-piece" role="none">
-          <menus.MenuItem on.click={painting.open_saved(saved)}>
+          <menus.MenuItem on.click={studio.open_saved(saved)}>
             <Thumbnail picture={saved.piece.picture}/>
             <span>
               "Piece {place + 1}"

@@ -1,7 +1,6 @@
 import icons { Icon }
 import ../broadcast
 import ../brush
-import ../painting
 import ../rules/performance { Pace }
 import ../rules/picture { Color }
 import ../studio
@@ -62,13 +61,13 @@ view Paints() {
     </Tool>
   </div>
   <div class="tools">
-    <Tool label="Undo" disabled={not studio.can_undo} on.click={painting.undo()}>
+    <Tool label="Undo" disabled={not studio.can_undo} on.click={studio.retrace(:undo)}>
       <Icon name={icons.undo_2}/>
     </Tool>
-    <Tool label="Redo" disabled={not studio.can_redo} on.click={painting.redo()}>
+    <Tool label="Redo" disabled={not studio.can_redo} on.click={studio.retrace(:redo)}>
       <Icon name={icons.redo_2}/>
     </Tool>
-    <button disabled={studio.piece.picture.is_blank()} on.click={painting.clear()}>
+    <button disabled={studio.piece.picture.is_blank()} on.click={studio.clear_field()}>
       "Clear field"
     </button>
   </div>
