@@ -1,5 +1,4 @@
 // Turns the pointer and the arrow keys into strokes of paint.
-import page { Rect }
 import ./broadcast
 import ./brush
 import ./rules/lineup { lane_count }
@@ -13,23 +12,8 @@ pub var cursor: Spot? = none
 // The pointer that's painting. Any other finger is ignored until it lifts.
 var pointer_id: Int? = none
 
-const double_click_ms = 500.0
-
-// Where on the screen a button over the field was last clicked away, and when.
-var uncovered: (Rect, F64)? = none
-
-// The second half of a double click on that button lands on the field, and mustn't paint.
-pub fn ignore_second_click(area: Rect, time_stamp: F64) { @uncovered = (area, time_stamp) }
-
-fn is_second_click(event: PointerEvent) -> Bool {
-  (area, time_stamp) = @uncovered else return false
-  event.time_stamp - time_stamp < double_click_ms
-    and area.x <= event.client_x <= area.x + area.width
-    and area.y <= event.client_y <= area.y + area.height
-}
-
 pub fn press(event: PointerEvent) {
-  if event.button != 0 or is_stray(event) or is_second_click(event) { return }
+  if event.button != 0 or is_stray(event) { return }
   @pointer_id = event.id
   @cursor = none
   follow(event)
@@ -37,7 +21,7 @@ pub fn press(event: PointerEvent) {
 
 pub fn follow(event: PointerEvent) {
   if is_stray(event) { return }
-  is_inside = is_within_element(event)
+  is_inside = is_on_field(event)
   spot = nearest_spot(event)
 
   // A stroke that leaves the field goes as far as the edge, but isn't smeared along it.
@@ -95,7 +79,7 @@ fn paint_to(spot: Spot) {
 
 fn is_stray(event: PointerEvent) -> Bool { @pointer_id is some(id) and id != event.id }
 
-pub fn is_within_element(event: PointerEvent) -> Bool {
+fn is_on_field(event: PointerEvent) -> Bool {
   0.0 <= event.x <= event.width and 0.0 <= event.y <= event.height
 }
 

@@ -20,7 +20,6 @@ text {
 }
 
 header { position: absolute; inset: 1.2cqw 1.2cqw auto; display: flex; align-items: center; gap: 10px }
-header button { margin-left: auto }
 .speed { font-size: max(11px, 1.5cqw); font-weight: 700; text-shadow: 0 1px 4px #000 }
 
 strong {

@@ -1,15 +1,14 @@
 // The replay, which covers the field with a close-up of one child and her angklung.
 import icons { Icon }
-import page { Rect }
 import widgets/menus
 import ../broadcast
-import ../painting
 import ../rules/frame { knock_count }
 import ../rules/highlights { highlights_of }
 import ../rules/replay { Replay }
 import ../rules/team { Child }
 import ./angklung { Angklung }
 import ./figure { Figure }
+import ./skip_button { SkipButton }
 
 pub view CloseUp(replay: Replay) {
   live child = replay.highlight.child
@@ -34,34 +33,6 @@ pub view CloseUp(replay: Replay) {
       </p>
     </div>
   </section>
-}
-
-// A browser gives a button a touch that misses it by up to this many pixels.
-const finger_reach = 16.0
-
-view SkipButton() {
-  // After such a miss, the second tap of a pair is likely to be outside the button too.
-  var margin = 0.0
-
-  fn skip(event: PointerEvent) {
-    area = Rect {
-      x: event.client_x - event.x - @margin,
-      y: event.client_y - event.y - @margin,
-      width: event.width + 2.0 * @margin,
-      height: event.height + 2.0 * @margin,
-    }
-
-    painting.ignore_second_click(area, event.time_stamp)
-    broadcast.skip_replay()
-  }
-
-  <button
-    class="small"
-    on.pointerdown={@margin = if painting.is_within_element(event) { 0.0 } else { finger_reach }}
-    on.click={skip(event)}
-  >
-    "Skip replay"
-  </button>
 }
 
 view Camera(child: Child, heard: Int) {

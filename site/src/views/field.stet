@@ -7,6 +7,7 @@ import ../rules/picture { Picture, beat_count }
 import ../studio
 import ./close_up { CloseUp }
 import ./playhead { Playhead }
+import ./skip_button
 
 pub view Field() {
   // In a song, only the last verse can earn a replay.
@@ -25,7 +26,7 @@ pub view Field() {
       role="application"
       aria-label="The field. The arrow keys move the brush, and Enter paints."
       tabindex="0"
-      on.pointerdown={painting.press(event)}
+      on.pointerdown={if not skip_button.is_second_click(event) { painting.press(event) }}
       on.pointermove={painting.follow(event)}
       on.pointerup={painting.release(event)}
       on.pointercancel={painting.release(event)}

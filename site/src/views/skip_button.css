@@ -1,0 +1,1 @@
+button { margin-left: auto }
