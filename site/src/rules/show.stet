@@ -7,7 +7,10 @@ import ./replay { Replay }
 import ./stats { PlayedBeat }
 import ./team { Child }
 
-pub type Phase = ready | playing | paused | replay(Replay) | full_time
+// A replay either ends a sweep, or is asked for once that has come to full time.
+pub type Occasion = end_of_sweep | on_request
+
+pub type Phase = ready | playing | paused | replay(Replay, Occasion) | full_time
 
 pub data Settings { pace: Pace = :jog, repeats: Bool = false }
 
@@ -27,7 +30,7 @@ pub type Show {
   pub readonly sound: Sound,
   // The record of the sweep before this one, if it was Repeat that began this one.
   pub readonly last_sweep: List<PlayedBeat>? = none,
-  // Those of the last sweep's highlights that have had their replay. Play and full time empty it.
+  // Those of the last sweep's highlights that have had their replay. Play empties it.
   replayed: List<Highlight> = [],
 }
   claim suits(@phase, @performance)
@@ -39,7 +42,7 @@ pub type Show {
   claim every shake in @frame.shakes {
     match @phase {
       :playing => @performance.credits(shake.child)
-      :replay(replay) => shake.child == replay.highlight.child
+      :replay(replay, _) => shake.child == replay.highlight.child
       else => true
     }
   }
@@ -63,7 +66,7 @@ pub type Show {
   // Nothing counts as replayed until its replay has begun.
   claim every method {
     every found in @replayed {
-      (old @replayed).has(found) or (@phase is :replay(replay) and replay.highlight == found)
+      (old @replayed).has(found) or (@phase is :replay(replay, _) and replay.highlight == found)
     }
   }
 
@@ -72,7 +75,7 @@ spec fn suits(phase: Phase, performance: Performance) -> Bool {
   match phase {
     :ready => performance.played.is_empty()
     :playing | :paused => true
-    :replay(replay) =>
+    :replay(replay, _) =>
       performance.is_over() and replay.highlight.is_true(performance.played, performance.verses)
     :full_time => performance.is_over()
   }
@@ -111,7 +114,7 @@ pub fn Show.is_blocked(self) -> Bool {
 // Whether there's any need for another frame.
 pub fn Show.is_moving(self) -> Bool { @is_on_air() or not @frame.shakes.is_empty() }
 
-fn Show.is_on_air(self) -> Bool { @phase is :playing | :replay(_) }
+fn Show.is_on_air(self) -> Bool { @phase is :playing | :replay(_, _) }
 
 // Every change of phase stills the children, so that no shake carries over into the next.
 fn Show.enter(edit self, phase: Phase) {
@@ -162,13 +165,16 @@ pub fn Show.play_afresh(edit self, verses: VerseCount) {
 // The verse that a song has reached. It's none if there's no song, or once that has come to full
 // time, even during a replay that's asked for then.
 pub fn Show.song_verse(self) -> Int? {
-  claim if @phase is :playing | :paused { (result is not none) == @performance.is_song() }
-  claim if @phase is :ready | :full_time { result is none }
+  claim if @phase is :playing | :paused | :replay(_, :end_of_sweep) {
+    (result is not none) == @performance.is_song()
+  }
+
+  claim if @phase is :ready | :full_time | :replay(_, :on_request) { result is none }
   claim if result is some(at) {
     at == verse_reached(@performance.played) and at < @performance.verses
   }
 
-  is_under_way = @phase is :playing | :paused or (@phase is :replay(_) and not @replayed.is_empty())
+  is_under_way = @phase is :playing | :paused | :replay(_, :end_of_sweep)
   if is_under_way and @performance.is_song() { verse_reached(@performance.played) } else { none }
 }
 
@@ -217,10 +223,11 @@ pub fn Show.advance(edit self, piece: Piece, on_show: Int, settings: Settings, t
         (@performance, @frame),
         played_on(old @performance, piece, on_show, settings.pace, time),
       )
-    :replay(replay) if not replay.is_over() => @phase is :replay(next)
+    :replay(replay, occasion) if not replay.is_over() => @phase is :replay(next, same)
+      and same == occasion
       and (next, @frame) == replayed_on(replay, time)
       and identical(@performance, old @performance)
-    :playing | :replay(_) => @frame.shakes.is_empty()
+    :playing | :replay(_, _) => @frame.shakes.is_empty()
     else => @phase == old @phase and every shake in @frame.shakes {
       any earlier in old @frame.shakes { earlier.child == shake.child and earlier.to == shake.from }
     }
@@ -233,7 +240,7 @@ pub fn Show.advance(edit self, piece: Piece, on_show: Int, settings: Settings, t
     spec due = earned.first_where(it => not (settings.repeats and (old @replayed).has(it)))
     @replayed.all(it => earned.has(it))
       and if due is some(found) {
-        @phase == :replay(Replay(found))
+        @phase == :replay(Replay(found), :end_of_sweep)
       } else if settings.repeats {
         @has_just_kicked_off()
       } else {
@@ -242,7 +249,7 @@ pub fn Show.advance(edit self, piece: Piece, on_show: Int, settings: Settings, t
   }
 
   // No sweep ends without a replay while a child is still owed one.
-  claim if ends_piece and @phase is not :replay(_) {
+  claim if ends_piece and @phase is not :replay(_, _) {
     every found in highlights_of(old @performance.played, @performance.verses) {
       (old @replayed).has(found)
     }
@@ -256,11 +263,11 @@ pub fn Show.advance(edit self, piece: Piece, on_show: Int, settings: Settings, t
   match @phase {
     :playing if @performance.is_over() => @end_piece(settings.repeats)
     :playing => @frame = @performance.advance(piece, on_show, settings.pace, time)
-    :replay(replay) if replay.is_over() => @end_replay(settings.repeats)
-    :replay(replay) => {
+    :replay(replay, _) if replay.is_over() => @end_replay(settings.repeats)
+    :replay(replay, occasion) => {
       var next = replay
       @frame = next.advance(time)
-      @phase = :replay(next)
+      @phase = :replay(next, occasion)
     }
     else => @frame = next_warm_up_frame(@frame, time)
   }
@@ -292,7 +299,7 @@ fn Show.end_piece(edit self, repeats: Bool) {
   due = earned.first_where(it => not (repeats and @replayed.has(it)))
   @replayed.retain(it => earned.has(it))
   highlight = due else return @go_on(repeats)
-  @enter(:replay(Replay(highlight)))
+  @enter(:replay(Replay(highlight), :end_of_sweep))
   @replayed.push(highlight)
 }
 
@@ -300,29 +307,31 @@ fn Show.end_piece(edit self, repeats: Bool) {
 pub fn Show.watch(edit self, child: Child) {
   claim identical(@performance, old @performance)
   claim every found in highlights_of(@performance.played, @performance.verses) {
-    if old @phase is :full_time and found.child == child { @phase == :replay(Replay(found)) }
+    if old @phase is :full_time and found.child == child {
+      @phase == :replay(Replay(found), :on_request)
+    }
   }
 
   if @phase is not :full_time { return }
   highlight = highlights_of(@performance.played, @performance.verses)
       .first_where(it => it.child == child)
     else return
-  @enter(:replay(Replay(highlight)))
+  @enter(:replay(Replay(highlight), :on_request))
 }
 
 // A replay that was asked for at full time goes back there, even if the piece is set to repeat.
 pub fn Show.end_replay(edit self, repeats: Bool) {
-  claim @phase is not :replay(_)
+  claim @phase is not :replay(_, _)
   claim repeats or identical(@performance, old @performance)
+  claim if old @phase is :replay(_, :on_request) { @phase is :full_time }
 
-  if @phase is :replay(_) { @go_on(repeats and not @replayed.is_empty()) }
+  if @phase is :replay(_, occasion) { @go_on(repeats and occasion == :end_of_sweep) }
 }
 
 fn Show.go_on(edit self, repeats: Bool) {
   proved require @performance.is_over()
 
   if repeats { return @kick_off(@performance.verses, @performance.played) }
-  @replayed = []
   @enter(:full_time)
 }
 

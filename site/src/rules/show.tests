@@ -26,7 +26,7 @@ test "a replay has the knocks that were played, drifting apart" (child: Child, p
   piece = piece_of([(child, 28, 30)])
   var show = Show()
   show.play_or_pause()
-  played = run_until(edit show, piece, Settings { pace }, it => it.phase is :replay(_))
+  played = run_until(edit show, piece, Settings { pace }, it => it.phase is :replay(_, _))
   record = show.performance
   replayed = run_until(edit show, piece, Settings {}, it => it.phase is :full_time)
 
@@ -47,14 +47,14 @@ test "a replay takes a long wait and a single note" {
   nia = Highlight { child: :nia, waited: 31, beats: 1, length: 400ms }
   expect highlights_of(show.performance.played, 1)
     == [nia, Highlight { ..nia, child: :siti, waited: 24 }]
-  expect show.phase == :replay(Replay(nia))
+  expect show.phase == :replay(Replay(nia), :end_of_sweep)
 }
 
 test "every starter ends in a replay, which isn't shown again on repeat" (starter: Starter) {
   (piece, settings) = (Piece(starter.picture()), Settings { pace: :sprint, repeats: true })
   var show = Show()
   show.play_or_pause()
-  _ = run_until(edit show, piece, settings, it => it.phase is :replay(_))
+  _ = run_until(edit show, piece, settings, it => it.phase is :replay(_, _))
   _ = run_until(edit show, piece, settings, it => it.phase is :playing)
   _ = run_until(edit show, piece, settings, it => it.performance.is_over())
   show.advance(piece, 0, settings, frame_length)
@@ -67,7 +67,7 @@ test "pressing Play during a replay doesn't forfeit the next one" {
   for _ in 0..2 {
     show.play_or_pause()
     _ = run_until(edit show, piece, Settings {}, it => it.phase is not :playing)
-    expect show.phase is :replay(_)
+    expect show.phase is :replay(_, _)
   }
 }
 
@@ -77,7 +77,7 @@ const on_repeat = Settings { pace: :sprint, repeats: true }
 fn after_first_replay(piece: Piece) -> Show {
   var show = Show()
   show.play_or_pause()
-  _ = run_until(edit show, piece, on_repeat, it => it.phase is :replay(_))
+  _ = run_until(edit show, piece, on_repeat, it => it.phase is :replay(_, _))
   _ = run_until(edit show, piece, on_repeat, it => it.phase is :playing)
   show
 }
@@ -100,7 +100,7 @@ test "once Repeat is turned off, the last sweep ends in its replay" {
   piece = piece_of([(:nia, 31, 31)])
   var show = after_first_replay(piece)
   finish_sweep(edit show, piece, Settings { ..on_repeat, repeats: false })
-  expect show.phase is :replay(_)
+  expect show.phase is :replay(_, _)
 }
 
 test "on repeat, a highlight that was lost for a sweep is replayed when it comes back" {
@@ -109,20 +109,20 @@ test "on repeat, a highlight that was lost for a sweep is replayed when it comes
   finish_sweep(edit show, piece_of([(:nia, 3, 3), (:nia, 31, 31)]), on_repeat)
   expect show.phase is :playing
   finish_sweep(edit show, piece, on_repeat)
-  expect show.phase is :replay(_)
+  expect show.phase is :replay(_, _)
 }
 
 test "on repeat, a note is replayed again at another pace" {
   piece = piece_of([(:nia, 31, 31)])
   var show = after_first_replay(piece)
   finish_sweep(edit show, piece, Settings { ..on_repeat, pace: :stroll })
-  expect show.phase is :replay(_)
+  expect show.phase is :replay(_, _)
 }
 
 test "on repeat, a second child who earns a replay gets it, though she waited less" {
   var show = after_first_replay(piece_of([(:nia, 31, 31)]))
   finish_sweep(edit show, piece_of([(:nia, 31, 31), (:siti, 26, 26)]), on_repeat)
-  expect show.phase is :replay(replay) and replay.highlight.child == :siti
+  expect show.phase is :replay(replay, _) and replay.highlight.child == :siti
 }
 
 test "on repeat, the children take turns, and then the piece stops for none of them" {
@@ -130,7 +130,7 @@ test "on repeat, the children take turns, and then the piece stops for none of t
   var show = after_first_replay(piece)
   for child in [Child.ujo, :siti] {
     finish_sweep(edit show, piece, on_repeat)
-    expect show.phase is :replay(replay) and replay.highlight.child == child
+    expect show.phase is :replay(replay, _) and replay.highlight.child == child
     show.end_replay(true)
   }
 
@@ -145,13 +145,15 @@ test "a song lasts through its own replay, and not through one that's asked for 
   show.play_afresh(3)
   expect show.song_verse() == 0
   finish_sweep(edit show, my_song(), Settings { pace: :sprint })
-  expect show.phase
-    == :replay(Replay(Highlight { child: :euis, waited: 94, beats: 2, length: 480ms }))
+  expect show.phase == :replay(
+    Replay(Highlight { child: :euis, waited: 94, beats: 2, length: 480ms }),
+    :end_of_sweep,
+  )
   expect show.song_verse() == 2
   show.end_replay(false)
   expect show.song_verse() is none
   show.watch(:euis)
-  expect show.phase is :replay(_) and show.song_verse() is none
+  expect show.phase is :replay(_, _) and show.song_verse() is none
 
   show.play_or_pause()
   expect show.song_verse() is none and show.performance.total_beats() == 32

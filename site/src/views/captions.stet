@@ -32,7 +32,7 @@ fn show_caption() -> Caption {
     }
     :playing | :paused => commentary.last_time_round(broadcast.last_sweep, broadcast.played)
       else commentary.during(broadcast.played, broadcast.verses)
-    :replay(replay) => commentary.over_replay(replay.highlight)
+    :replay(replay, _) => commentary.over_replay(replay.highlight)
     :full_time => commentary.at_full_time(broadcast.played)
   }
 }

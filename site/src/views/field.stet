@@ -42,7 +42,7 @@ pub view Field() {
       <p class="invitation">"Thirty children are looking at you." <br/> "Paint them something."</p>
     }
     <Playhead/>
-    if broadcast.phase is :replay(replay) { <CloseUp replay={replay}/> }
+    if broadcast.phase is :replay(replay, _) { <CloseUp replay={replay}/> }
   </div>
 }
 
