@@ -1,5 +1,5 @@
 // The broadcast captions. Every figure in one comes from the beats that were played.
-import ./highlights { Highlight, comes_in_last, comes_in_late, last_latecomer }
+import ./highlights { Highlight, Latecomer, comes_in_last, comes_in_late, last_latecomer }
 import ./performance { verse_reached }
 import ./picture { beat_count }
 import ./piece { VerseCount }
@@ -41,7 +41,7 @@ pub fn during(played: [PlayedBeat], verses: VerseCount) -> Caption {
     }
   }
 
-  if last_latecomer(played, verses) is some((child, waited)) {
+  if last_latecomer(played, verses) is some(Latecomer { child, waited }) {
     return Caption {
       heading: "At last!",
       text: "{child.title} comes in, after standing ready for {in_beats(waited)}!",
@@ -73,10 +73,10 @@ pub proof fn turns_only_on_a_first_note(played: [PlayedBeat], verses: VerseCount
   }
 
   // If she came in on an earlier beat, she was already the last to have done so.
-  if last_latecomer(played, verses) is some((child, waited)) {
+  if last_latecomer(played, verses) is some(Latecomer { child, waited }) {
     if waited < before.size {
       prove comes_in_late(before, verses, child, waited)
-      if last_latecomer(before, verses) is some((earlier, at)) {
+      if last_latecomer(before, verses) is some(Latecomer { child: earlier, waited: at }) {
         prove comes_in_late(played, verses, earlier, at)
         prove at == waited and earlier == child
       }

@@ -43,34 +43,42 @@ pub spec fn comes_in_last(
   }
 }
 
-// The child who came in last, and how long she had waited. Unlike a replay, this doesn't depend on
-// what she has played since.
-pub fn last_latecomer(played: [PlayedBeat], verses: VerseCount) -> (Child, Int)? {
-  claim if result is some((child, waited)) {
-    comes_in_last(played, verses, child, waited)
+// A child whose first note began past the dashed line, after she had waited for `waited` beats.
+pub data Latecomer { child: Child, waited: Int }
+
+fn as_latecomer(played: [PlayedBeat], verses: VerseCount, child: Child) -> Latecomer? {
+  waited = try played.find_where(beat => beat.players.has(child))
+  if waited >= long_wait(verses) { Latecomer { child, waited } } else { none }
+}
+
+// The child who came in last. Unlike a replay, this doesn't depend on what she has played since.
+pub fn last_latecomer(played: [PlayedBeat], verses: VerseCount) -> Latecomer? {
+  claim if result is some(last) {
+    comes_in_last(played, verses, last.child, last.waited)
   } else {
     every child: Child {
       every waited in 0..played.size { not comes_in_late(played, verses, child, waited) }
     }
   }
 
-  var latest: (Child, Int)? = none
+  var latest: Latecomer? = none
   for place, child in Child.all {
-    invariant if latest is some((found, at)) {
-      Int(found) < place and comes_in_late(played, verses, found, at)
+    invariant if latest is some(last) {
+      Int(last.child) < place and comes_in_late(played, verses, last.child, last.waited)
     }
 
     invariant every other: Child {
       every at in 0..played.size {
         if Int(other) < place and comes_in_late(played, verses, other, at) {
-          latest is some((found, last))
-            and (at < last or (at == last and found.pitch <= other.pitch))
+          latest is some(last)
+            and (at < last.waited or (at == last.waited and last.child.pitch <= other.pitch))
         }
       }
     }
 
-    waited = played.find_where(beat => beat.players.has(child)) else continue
-    if waited >= long_wait(verses) and waited > (latest?.1 else 0) { latest = (child, waited) }
+    next = as_latecomer(played, verses, child) else continue
+    if latest is some(last) and last.waited >= next.waited { continue }
+    latest = next
   }
 
   latest
@@ -105,9 +113,8 @@ fn highlight_of(played: [PlayedBeat], verses: VerseCount, child: Child) -> Highl
     }
   }
 
-  first = try played.find_where(beat => beat.players.has(child))
+  first = try as_latecomer(played, verses, child)?.waited
   last = try played.find_last_where(beat => beat.players.has(child))
-  if first < long_wait(verses) { return none }
 
   var length = 0s
   for at in first..last + 1 {
