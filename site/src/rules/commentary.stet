@@ -27,10 +27,10 @@ pub fn during(played: [PlayedBeat], verses: VerseCount) -> Caption {
       }
     }
   } else if played.size < schedule[0].0 {
-    result == kick_off(played)
+    result.heading == "Kick-off" and result.text == first_sound(:kick_off, played)
   } else if played.size < before_verse + schedule[0].0 {
     result.heading == "Verse {verse_reached(played) + 1}"
-      and result.text == verse_opening(played[before_verse..])
+      and result.text == first_sound(:later_verse, played[before_verse..])
   } else {
     // The news is of just the board and the beats that its heading names.
     any entry in schedule {
@@ -54,9 +54,9 @@ pub fn during(played: [PlayedBeat], verses: VerseCount) -> Caption {
     beats = start + into_verse
     Caption { heading: "{board.title} after {beats} beats", text: news(board, played[..beats]) }
   } else if verse == 0 {
-    kick_off(played)
+    Caption { heading: "Kick-off", text: first_sound(:kick_off, played) }
   } else {
-    Caption { heading: "Verse {verse + 1}", text: verse_opening(played[start..]) }
+    Caption { heading: "Verse {verse + 1}", text: first_sound(:later_verse, played[start..]) }
   }
 }
 
@@ -94,35 +94,35 @@ spec fn is_silence(played: [PlayedBeat]) -> Bool {
   every beat in played { beat.players.is_empty() }
 }
 
-fn kick_off(played: [PlayedBeat]) -> Caption {
-  claim if is_silence(played) { result.text.starts_with("Not a sound yet.") }
-  claim every at, beat in played {
-    if is_silence(played[..at]) and not beat.players.is_empty() {
-      result.text.ends_with(" from {roll_call(beat.players)}.")
+type Opening = kick_off | later_verse
+
+// `played` has just the beats of this verse.
+fn first_sound(opening: Opening, played: [PlayedBeat]) -> Text {
+  claim if is_silence(played) {
+    match opening {
+      :kick_off => result.starts_with("Not a sound yet.")
+      :later_verse => result.ends_with("Not a sound in this verse yet.")
     }
   }
 
-  text = match played.first_where(beat => not beat.players.is_empty()) {
-    some(beat) => "And we're under way! The first sound comes from {roll_call(beat.players)}."
-    none => "Not a sound yet. Thirty children, all extremely ready."
-  }
-
-  Caption { heading: "Kick-off", text }
-}
-
-// `played` has just the beats of this verse.
-fn verse_opening(played: [PlayedBeat]) -> Text {
-  claim if is_silence(played) { result.ends_with("Not a sound in this verse yet.") }
   claim every at, beat in played {
     if is_silence(played[..at]) and not beat.players.is_empty() {
       result.ends_with(" from {roll_call(beat.players)}.")
     }
   }
 
-  match played.first_where(beat => not beat.players.is_empty()) {
-    some(beat) => "Back to the top! This verse's first sound comes from {roll_call(beat.players)}."
-    none => "Back to the top! Not a sound in this verse yet."
-  }
+  first = played.first_where(beat => not beat.players.is_empty()) else return no_sound(opening)
+  "{lead_in(opening)} first sound comes from {roll_call(first.players)}."
+}
+
+table lead_in(opening: Opening) -> Str {
+  :kick_off    => "And we're under way! The"
+  :later_verse => "Back to the top! This verse's"
+}
+
+table no_sound(opening: Opening) -> Str {
+  :kick_off    => "Not a sound yet. Thirty children, all extremely ready."
+  :later_verse => "Back to the top! Not a sound in this verse yet."
 }
 
 fn news(board: Board, played: [PlayedBeat]) -> Text {
