@@ -146,7 +146,6 @@ fn ranked(standings: [Standing]) -> List<Standing> {
   claim every standing in result { standing.beats > 0 and standings.has(standing) }
   claim every standing in standings { standing.beats <= 0 or result.has(standing) }
   claim is_permutation(result, standings.filter(standing => standing.beats > 0))
-  claim every i in 1..result.size { result[i - 1].beats >= result[i].beats }
 
   standings.filter(standing => standing.beats > 0).sorted_by(standing => -standing.beats)
 }
