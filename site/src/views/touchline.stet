@@ -1,10 +1,9 @@
 // The children, lined up along the top of the field with one at the head of each lane.
-import page
-import extra/sortable/dragging
 import widgets/list_keys
 import ../broadcast
 import ../coaching
-import ../rules/lineup { Lane, lane_count }
+import ../gesture
+import ../rules/lineup { lane_count }
 import ../rules/team { Child }
 import ../studio
 import ./figure { Figure }
@@ -13,78 +12,6 @@ import ./scenery { Scenery }
 pub view Touchline() {
   // The Tab key stops at just this child, and the arrow keys reach the others.
   var tab_stop = Child.asep
-
-  // A song may bring another child to the lane while the pointer rests on it.
-  var drop_lane: Lane? = none
-  live drop_target = @drop_lane.map(it => studio.lineup.child_in(it))
-
-  // Where the child who's being dragged is, in lanes from the left.
-  var carried_to = 0.0
-  var was_dragged = false
-
-  // A drag that never leaves the child's lane is only an unsteady click.
-  var has_left_lane = false
-  var picked_before_drag: Child? = none
-
-  // Where the press began, if it's a finger's.
-  var finger_start: dragging.Point? = none
-
-  live drag = dragging.drag<Child>(
-    on.lift: lift(value),
-    on.follow: follow(),
-    on.drop: put_down(),
-    on.cancel: coaching.cancel(),
-  )
-
-  fn press(child: Child, event: PointerEvent) {
-    @was_dragged = false
-    if not @drag.begin(child, event.handle, on_handle: true) { return }
-    start = dragging.Point { x: event.client_x, y: event.client_y }
-    @finger_start = if event.touch { start } else { none }
-  }
-
-  // The browser ends a drag with a click, which mustn't pick the child again.
-  fn click(child: Child, event: PointerEvent) {
-    is_from_keyboard = event.click_count == 0
-    if is_from_keyboard or not @was_dragged { coaching.click(child) }
-  }
-
-  fn lift(child: Child) {
-    // A finger that sets off more up or down than sideways is left to the browser, which scrolls.
-    if @finger_start is some(start)
-        and (@drag.pointer.y - start.y).abs() > (@drag.pointer.x - start.x).abs() {
-      return @drag.stop()
-    }
-
-    @was_dragged = true
-    @has_left_lane = false
-    @picked_before_drag = coaching.picked
-    coaching.pick(child)
-    follow()
-  }
-
-  fn follow() {
-    stage = page.rect(".stage") else return
-    (x, y) = (@drag.pointer.x - stage.x, @drag.pointer.y - stage.y)
-    lanes = x / stage.width * F64(lane_count)
-    @carried_to = (lanes - 0.5).clamp(0.0, F64(lane_count - 1))
-    @drop_lane = if 0.0 <= y <= stage.height {
-      lanes.floor().to_int(0, lane_count - 1)
-    } else {
-      none
-    }
-
-    if @drop_target != coaching.picked { @has_left_lane = true }
-  }
-
-  fn put_down() {
-    carried = coaching.picked else return
-    if @has_left_lane {
-      coaching.substitute(carried, @drop_target else carried)
-    } else if @picked_before_drag is some(first) {
-      coaching.substitute(first, carried)
-    }
-  }
 
   fn move_focus(event: KeyEvent) {
     move = list_keys.move_for(event.key, :row) else return
@@ -100,19 +27,19 @@ pub view Touchline() {
     role="toolbar"
     aria-label="The lineup. Choose two children to swap them."
     on.keydown={move_focus(event)}
-    on.touchmove={if @drag.is_lifted { event.prevent_default() }}
+    on.touchmove={if gesture.is_dragging { event.prevent_default() }}
   >
     <Scenery/>
     // The markup stays in order of pitch, so that a child slides to a new lane and keeps the focus.
     for child in Child.all {
       <Player
         child={child}
-        carried_to={if @drag.is_lifted and coaching.picked == child { @carried_to } else { none }}
-        is_target={@drag.is_lifted and coaching.picked is not none and @drop_target == child}
+        carried_to={if coaching.picked == child { gesture.carried_to } else { none }}
+        is_target={gesture.target == child}
         tabindex={if @tab_stop == child { 0 } else { -1 }}
         on.focus={@tab_stop = child}
-        on.pointerdown={press(child, event)}
-        on.click={click(child, event)}
+        on.pointerdown={gesture.press(child, event)}
+        on.click={gesture.click(child, event)}
       />
     }
   </div>
