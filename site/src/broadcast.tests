@@ -1,10 +1,10 @@
 import test_tabs { BrowserTab, becomes_true, css, wait }
 import ./helpers {
-  SilentSpeaker, caption, choose_verse, clock, first_two, listen, names_in, notes_heard,
-  open_bare_field, open_my_tune, open_my_song, open_page, open_streak, open_trio, paint, player,
-  shaking, shows_paint_at, swap, verse_on_show,
+  HeardFrame, SilentSpeaker, caption, choose_verse, clock, first_two, knocks_by_beat, listen,
+  names_in, notes_heard, open_bare_field, open_my_song, open_my_tune, open_page, open_streak,
+  open_trio, paint, player, record_frames, shaking, shows_paint_at, sprint, swap, verse_on_show,
+  wait_beats,
 }
-import ./rules/frame { Knock }
 import ./rules/helpers as samples
 import ./sound/speaker { Speaker }
 
@@ -74,10 +74,8 @@ test "hiding the tab pauses the piece" {
 test "at a sprint and on repeat, the piece takes under eight seconds, and starts again" {
   set_time_limit(120s)
   tab = open_page()
-  tab.click("Sprint")
   tab.click("Repeat")
-  tab.click("Play")
-  wait(8s)
+  sprint(tab, "Play", time: 8s)
   expect caption(tab).starts_with("Let's see that again")
   expect becomes_true(10s, () => shaking(tab) == ["Opik"])
 }
@@ -93,12 +91,12 @@ test "on repeat, each later sweep begins with the result of the one before" {
     wait(400ms)
   }
 
-  for beat in 1..=8 {
-    expect tab.texts(css(".clock")) == ["Beat {beat} of 32"]
+  for beat in 0..8 {
+    expect clock(tab) == "Beat {beat + 1} of 32"
     expect caption(tab)
       == "Last time round: 1 note from 1 child. "
         + "A hand, too, for Imas, Jaja and 27 others, who stood ready throughout."
-    if beat == 2 {
+    if beat == 1 {
       expect tab.texts(css(".squad tbody tr")).has("Asep C3 1 2 1 0 –")
       paint(tab, 1, 5, 5)
     }
@@ -170,9 +168,7 @@ test "the leaders and the squad show what was played, whatever is changed afterw
   set_time_limit(120s)
   tab = open_trio()
   expect tab.count(css(".standing")) == 0
-  tab.click("Sprint")
-  tab.click("Play")
-  wait(9s)
+  sprint(tab, "Play", time: 9s)
   tab.click("Bicycle")
   tab.click(player(:siti))
   tab.click(player(:asep))
@@ -228,43 +224,14 @@ test "changes in the middle of a piece count for whoever really played" {
   expect rows.has("Imas D3 2 2 1 27 Asep (2)")
 }
 
-// From here on the pace is a sprint, and beats are numbered from 1, as they are on the page.
-const sprint_beat = 240ms
-
-fn wait_beats(beats: Int) { wait(sprint_beat * beats) }
-
-data HeardFrame { length: Duration, knocks: List<Knock> }
-
-fn record_frames(steps: fn()) -> List<HeardFrame> {
-  earlier = Speaker.play.calls.size
-  steps()
-  Speaker.play.calls[earlier..].map(it => HeardFrame {
-    length: it.args.length,
-    knocks: it.args.cues.map(cue => cue.knock),
-  })
-}
-
 // Each note is a name, a first beat and a last beat.
 fn players_in(notes: [(Str, Int, Int)], beat: Int) -> List<Text> {
   notes.filter(it => it.1 <= beat <= it.2).map(it => "{it.0}")
 }
 
 fn expect_heard(frames: [HeardFrame], beats: Int, notes: [(Str, Int, Int)]) {
-  var knocks = List.filled(beats, List<Knock>()), time = 0s
-  for heard in frames {
-    beat = time.micros() / sprint_beat.micros()
-    if beat < beats { knocks[beat].extend(heard.knocks) }
-    time += heard.length
-  }
-
-  expect knocks.map(it => names_in(it)) == List.filled_by(beats, at => players_in(notes, at + 1))
-}
-
-// Stops late in the first beat, so that whole beats from there fall well inside their own.
-fn sprint(tab: BrowserTab, button: Str) {
-  tab.click("Sprint")
-  tab.click(button)
-  wait(200ms)
+  expect knocks_by_beat(frames, beats).map(it => names_in(it))
+    == List.filled_by(beats, beat => players_in(notes, beat))
 }
 
 fn replay_story(tab: BrowserTab) -> Text { tab.texts(css(".count h2, .story")).join(": ") }
@@ -276,20 +243,20 @@ test "a song plays every verse with its own lineup, and counts as one sweep" {
   expect not open_page().is_visible("Play song")
   tab = open_my_song()
   wait(1s)
-  notes = [("Asep", 1, 4), ("Imas", 31, 36), ("Asep", 63, 64), ("Imas", 65, 68), ("Euis", 95, 96)]
+  notes = [("Asep", 0, 3), ("Imas", 30, 35), ("Asep", 62, 63), ("Imas", 64, 67), ("Euis", 94, 95)]
   frames = record_frames(() => {
     sprint(tab, "Play song")
-    for beat in 1..=96 {
-      expect clock(tab) == "Beat {beat} of 96" and shaking(tab) == players_in(notes, beat)
-      expect verse_on_show(tab) == "{(beat + 31) / 32} of 3" and are_verses_locked(tab)
-      expect first_two(tab) == ["Asep Imas", "Imas Asep", "Imas Euis"][(beat - 1) / 32]
-      expect tab.count(css(".lit-spot[y='{(beat - 1) % 32}']")) == players_in(notes, beat).size
-      expect tab.count(css(".home-straight, .hint")) == if beat >= 65 { 2 } else { 0 }
+    for beat in 0..96 {
+      expect clock(tab) == "Beat {beat + 1} of 96" and shaking(tab) == players_in(notes, beat)
+      expect verse_on_show(tab) == "{beat / 32 + 1} of 3" and are_verses_locked(tab)
+      expect first_two(tab) == ["Asep Imas", "Imas Asep", "Imas Euis"][beat / 32]
+      expect tab.count(css(".lit-spot[y='{beat % 32}']")) == players_in(notes, beat).size
+      expect tab.count(css(".home-straight, .hint")) == if beat >= 64 { 2 } else { 0 }
 
       said = caption(tab)
-      expect said.starts_with("Verse 2:") == (33 <= beat <= 37)
-      expect said.starts_with("At last!") == (beat >= 95)
-      expect beat != 38 or said.starts_with("Playing time after 38 beats: Imas has played for 6 ")
+      expect said.starts_with("Verse 2:") == (32 <= beat <= 36)
+      expect said.starts_with("At last!") == (beat >= 94)
+      expect beat != 37 or said.starts_with("Playing time after 38 beats: Imas has played for 6 ")
       wait_beats(1)
     }
   })
@@ -319,12 +286,12 @@ test "Play sweeps the verse on show, and another takes over at the next beat" {
   tab = open_my_song()
   choose_verse(tab, 1)
   wait(1s)
-  notes = [("Asep", 1, 2), ("Imas", 3, 4), ("Euis", 31, 32)]
+  notes = [("Asep", 0, 1), ("Imas", 2, 3), ("Euis", 30, 31)]
   frames = record_frames(() => {
     sprint(tab, "Play")
-    for beat in 1..=32 {
-      if beat == 2 { choose_verse(tab, 3) }
-      expect clock(tab) == "Beat {beat} of 32" and shaking(tab) == players_in(notes, beat)
+    for beat in 0..32 {
+      if beat == 1 { choose_verse(tab, 3) }
+      expect clock(tab) == "Beat {beat + 1} of 32" and shaking(tab) == players_in(notes, beat)
       wait_beats(1)
     }
   })
@@ -350,14 +317,14 @@ test "a swap in the middle of a song changes that verse alone, from the next bea
   expect clock(tab) == "Beat 34 of 96" and are_verses_locked(tab)
   after = record_frames(() => {
     tab.click("Resume")
-    for beat in 35..=94 {
+    for beat in 34..94 {
       wait_beats(1)
-      expect shaking(tab).has("Siti") == (beat <= 36) and not caption(tab).starts_with("At last!")
+      expect shaking(tab).has("Siti") == (beat <= 35) and not caption(tab).starts_with("At last!")
     }
   })
 
   expect_heard(before + after, 94, [
-    ("Asep", 1, 4), ("Imas", 31, 34), ("Siti", 35, 36), ("Asep", 63, 64), ("Imas", 65, 68),
+    ("Asep", 0, 3), ("Imas", 30, 33), ("Siti", 34, 35), ("Asep", 62, 63), ("Imas", 64, 67),
   ])
   wait(1s)
   tab.click("Skip replay")
@@ -375,8 +342,7 @@ test "Higher takes effect at the next beat, in a piece or in a song's second ver
   if earlier > 0 { tab.click("Add verse") }
   wait(1s)
   notes = notes_heard(earlier + 6, () => {
-    tab.click("Sprint")
-    tab.click(if earlier > 0 { "Play song" } else { "Play" })
+    sprint(tab, if earlier > 0 { "Play song" } else { "Play" })
     expect becomes_true(10s, () => clock(tab) == "Beat {earlier + 3} of {earlier + 32}")
     tab.click("Higher")
     expect caption(tab).starts_with("A step higher") and caption(tab).ends_with("from 0 to 3.")
@@ -423,11 +389,11 @@ test "on repeat, a song begins again at verse 1, with the result of the whole of
   expect replay_story(tab) == "Euis: One D7, after 94 beats"
   expect becomes_true(10s, () => clock(tab) == "Beat 1 of 96")
   wait(100ms)
-  for beat in 1..=40 {
-    expect clock(tab) == "Beat {beat} of 96" and verse_on_show(tab) == "{(beat + 31) / 32} of 3"
+  for beat in 0..40 {
+    expect clock(tab) == "Beat {beat + 1} of 96" and verse_on_show(tab) == "{beat / 32 + 1} of 3"
     said = caption(tab)
-    expect said.starts_with("Last time round") == (beat <= 8)
-    expect beat > 8 or said.contains(": 5 notes from 3 children.")
+    expect said.starts_with("Last time round") == (beat < 8)
+    expect beat >= 8 or said.contains(": 5 notes from 3 children.")
     wait_beats(1)
   }
 
@@ -486,7 +452,7 @@ test "a song goes on through painting and another tab's coaching, and Play song 
   expect verse_on_show(tab) == "1 of 3" and verse_on_show(other) == "2 of 3"
 }
 
-// Lane 8 has one late note, and lane 12 has two that are later still.
+// Siti has one late note, and Tuti has two that are later still.
 fn open_latecomers() -> BrowserTab {
   tab = open_bare_field()
   for (lane, first, last) in [(7, 24, 24), (11, 26, 26), (11, 29, 31)] {
@@ -499,12 +465,12 @@ fn open_latecomers() -> BrowserTab {
 // Plays to the end, and expects "At last!" for one child from `beat`, and the other two beats
 // later.
 fn expect_at_last(tab: BrowserTab, beat: Int, first: Str, second: Str) {
-  for at in 1..=beat + 7 {
-    expect clock(tab) == "Beat {at} of {beat + 7}"
+  for at in 0..beat + 8 {
+    expect clock(tab) == "Beat {at + 1} of {beat + 8}"
     if at < beat {
       expect not caption(tab).starts_with("At last!")
     } else {
-      (name, waited) = if at < beat + 2 { (first, beat - 1) } else { (second, beat + 1) }
+      (name, waited) = if at < beat + 2 { (first, beat) } else { (second, beat + 2) }
       expect caption(tab) == "At last!: {name} comes in, after standing ready for {waited} beats!"
     }
 
@@ -517,7 +483,7 @@ test "At last! stays with a latecomer who plays again, though the replay is anot
   tab = open_latecomers()
   wait(1s)
   sprint(tab, "Play")
-  expect_at_last(tab, 25, "Siti", "Tuti")
+  expect_at_last(tab, 24, "Siti", "Tuti")
   expect replay_story(tab) == "Siti: One C4, after 24 beats"
   tab.click("Skip replay")
   expect tab.texts(css(".chooser")) == ["Replay Siti"]
@@ -530,7 +496,7 @@ test "in a song, At last! is for children who haven't played in any verse" {
   tab.click("Higher")
   wait(4s)
   sprint(tab, "Play song")
-  expect_at_last(tab, 57, "Dede", "Eman")
+  expect_at_last(tab, 56, "Dede", "Eman")
   expect replay_story(tab) == "Dede: One D4, after 56 beats"
   tab.click("Skip replay")
   expect tab.texts(css(".chooser")) == ["Replay Dede"]

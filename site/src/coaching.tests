@@ -1,7 +1,7 @@
 import test_tabs { BrowserTab, css, wait }
 import ./helpers {
   SilentSpeaker, caption, listen, my_tune_paint, names_in, open_bare_field, open_my_song,
-  open_my_tune, open_page, opening, paint, player, point_at, shaking, shows_paint, swap,
+  open_my_tune, open_page, opening, paint, player, point_at, shaking, shows_paint, sprint, swap,
 }
 import ./sound/speaker { Speaker }
 
@@ -131,9 +131,7 @@ test "a substitution is announced, until it's undone" {
 test "as a song turns to a new verse, the children are in their new lanes at once" {
   set_time_limit(120s)
   tab = open_my_song()
-  tab.click("Sprint")
-  tab.click("Play song")
-  wait(7600ms)
+  sprint(tab, "Play song", time: 7600ms)
 
   // Siti is held over the first lane, where Imas is about to take Asep's place.
   tab.hover(player(:siti))

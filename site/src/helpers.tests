@@ -1,6 +1,7 @@
+// What the page tests share. In every test helper, lanes and beats count from 0, as they do in the
+// code. The page's own words count from 1, so beat 0 is shown as "Beat 1".
 import test_tabs { BrowserTab, css, open_blank_tab, open_tab, wait }
 import ./rules/frame { Knock }
-import ./rules/performance { Pace }
 import ./rules/team { Child }
 import ./sound/mix { Cue }
 import ./sound/speaker { Speaker }
@@ -44,25 +45,65 @@ pub SilentSpeaker is Speaker {
   fn play(self, _cues: [Cue], _length: Duration, _gap: Duration) {}
 }
 
+pub data HeardFrame { length: Duration, knocks: List<Knock> }
+
+// The frames that are sent to the speaker during these steps.
+pub fn record_frames(steps: fn()) -> List<HeardFrame> {
+  earlier = Speaker.play.calls.size
+  steps()
+  Speaker.play.calls[earlier..].map(it => HeardFrame {
+    length: it.args.length,
+    knocks: it.args.cues.map(cue => cue.knock),
+  })
+}
+
+pub fn listen_to(steps: fn()) -> List<Knock> { record_frames(steps).flat_map(it => it.knocks) }
+
 // Lets time pass, and returns the knocks that were sent to the speaker meanwhile.
 pub fn listen(time: Duration) -> List<Knock> { listen_to(() => wait(time)) }
 
-pub fn listen_to(steps: fn()) -> List<Knock> {
-  earlier = Speaker.play.calls.size
-  steps()
-  Speaker.play.calls[earlier..].flat_map(call => call.args.cues.map(cue => cue.knock))
+fn children_in(knocks: [Knock]) -> List<Child> {
+  Child.all.filter(child => knocks.any(knock => knock.child == child))
 }
 
 // The names of the children who knocked, in the same order as `shaking` gives them.
-pub fn names_in(knocks: [Knock]) -> List<Text> {
-  Child.all.filter(child => knocks.any(knock => knock.child == child)).map(child => "{child.title}")
+pub fn names_in(knocks: [Knock]) -> List<Text> { children_in(knocks).map(it => "{it.title}") }
+
+const sprint_beat = 240ms
+
+// Plays at a sprint for a while. Unless it's told how long, it stops late in the first beat, so
+// that whole beats from there fall well inside their own.
+pub fn sprint(tab: BrowserTab, button: Str, time: Duration = 200ms) {
+  tab.click("Sprint")
+  tab.click(button)
+  wait(time)
+}
+
+pub fn wait_beats(beats: Int) { wait(sprint_beat * beats) }
+
+// The knocks in each of a sprint's first beats.
+pub fn knocks_by_beat(frames: [HeardFrame], beats: Int) -> List<List<Knock>> {
+  var knocks = List.filled(beats, List<Knock>()), time = 0s
+  for heard in frames {
+    beat = time.micros() / sprint_beat.micros()
+    if beat < beats { knocks[beat].extend(heard.knocks) }
+    time += heard.length
+  }
+
+  knocks
+}
+
+// The notes that are heard in each of a sprint's first beats, as in "E4+A4".
+pub fn notes_heard(beats: Int, steps: fn()) -> List<Text> {
+  knocks_by_beat(record_frames(steps), beats)
+    .map(knocks => children_in(knocks).map(it => it.note_name()).join("+"))
 }
 
 pub fn point_at(tab: BrowserTab, lane: Int, beat: Int) {
   tab.point_at(css(".picture"), F64(lane) + 0.5, F64(beat) + 0.5)
 }
 
-// Paints a lane from one beat to another, all of which count from 0.
+// Paints a lane from one beat to another.
 pub fn paint(tab: BrowserTab, lane: Int, first_beat: Int, last_beat: Int) {
   point_at(tab, lane, first_beat)
   tab.pointer_down()
@@ -164,32 +205,10 @@ pub fn open_my_tune() -> BrowserTab {
 
 pub const my_tune_paint: List<(Int, Int, Int)> = [(7, 0, 2), (9, 2, 3), (12, 2, 3), (13, 5, 1)]
 
-// The notes that are sent to the speaker on each of the next beats, at a sprint.
-pub fn notes_heard(beats: Int, steps: fn()) -> List<Text> {
-  earlier = Speaker.play.calls.size
-  steps()
-  var players = List.filled(beats, List<Child>()), time = 0s
-  for call in Speaker.play.calls[earlier..] {
-    beat = time.micros() / Pace.sprint.beat_length.micros()
-    if beat < beats {
-      players[beat].extend(call.args.cues.map(cue => cue.knock.child))
-    }
-
-    time += call.args.length
-  }
-
-  players.map(heard => Child.all.filter(it => heard.has(it)).map(it => it.note_name()).join("+"))
-}
-
 // Plays the first eight beats, and gives them as in "C4 C4 E4+A4" with "-" for a rest.
 pub fn opening(tab: BrowserTab) -> Text {
   wait(1s)
-  tab.click("Sprint")
-  notes = notes_heard(8, () => {
-    tab.click("Play")
-    wait(2s)
-  })
-
+  notes = notes_heard(8, () => sprint(tab, "Play", time: 2s))
   tab.click("Back to the start")
   notes.map(it => if it.is_empty() { "-" } else { it }).join(" ")
 }

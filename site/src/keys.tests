@@ -1,5 +1,7 @@
-import test_tabs { css, role, wait }
-import ./helpers { SilentSpeaker, open_bare_field, open_page, paint, player, point_at, shows_paint }
+import test_tabs { css, role }
+import ./helpers {
+  SilentSpeaker, open_bare_field, open_page, paint, player, point_at, shows_paint, sprint,
+}
 import ./rules/piece { Piece }
 import ./rules/starters { Starter }
 import ./sound/speaker { Speaker }
@@ -37,9 +39,7 @@ test "Space chooses a replay from a menu that was opened by a click" {
   tab = open_bare_field()
   paint(tab, 0, 24, 24)
   paint(tab, 7, 31, 31)
-  tab.click("Sprint")
-  tab.click("Play")
-  wait(8s)
+  sprint(tab, "Play", time: 8s)
   tab.click("Skip replay")
   tab.click("2 replays")
   tab.press("end")

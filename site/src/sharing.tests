@@ -2,7 +2,7 @@ import random
 import test_tabs { BrowserTab, css, open_blank_tab, open_tab, wait }
 import ./helpers {
   SilentSpeaker, choose_verse, first_two, notes_heard, open_bare_field, open_my_song, open_my_tune,
-  open_page, paint, player, shows_paint, shows_paint_at, verse_on_show,
+  open_page, paint, player, shows_paint, shows_paint_at, sprint, verse_on_show,
 }
 import ./rules/picture { Picture, Spot }
 import ./rules/starters { Starter }
@@ -96,12 +96,7 @@ test "a reload and a link bring every verse, and a link that lacks some is refus
 fn expect_second_verse_higher(tab: BrowserTab) {
   expect tab.texts(css(".verse small")) == ["0 clashes", "3 clashes"]
   tab.set_frame_rate(12)
-  tab.click("Sprint")
-  notes = notes_heard(38, () => {
-    tab.click("Play song")
-    wait(9500ms)
-  })
-
+  notes = notes_heard(38, () => sprint(tab, "Play song", time: 9500ms))
   tab.click("Back to the start")
   expect notes[..6] == ["C4", "C4", "E4+A4", "E4+A4", "E4+A4", "B4"]
   expect notes[6..32].all(it => it.is_empty())

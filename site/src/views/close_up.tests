@@ -1,7 +1,7 @@
 import test_tabs { BrowserTab, css, wait }
 import ../helpers {
   SilentSpeaker, caption, listen, listen_to, names_in, open_bare_field, open_page, paint, player,
-  point_at, shaking, shows_paint, shows_paint_at, swap_asep_and_euis,
+  point_at, shaking, shows_paint, shows_paint_at, sprint, swap_asep_and_euis,
 }
 import ../rules/helpers as samples { piece_of }
 import ../sound/speaker { Speaker }
@@ -12,9 +12,7 @@ test "Euis's one note is replayed knock by knock, and isn't counted twice" {
   set_time_limit(120s)
   tab = open_bare_field()
   paint(tab, 29, 28, 30)
-  tab.click("Sprint")
-  tab.click("Play")
-  wait(7s)
+  sprint(tab, "Play", time: 7s)
   expect caption(tab) == "At last!: Euis comes in, after standing ready for 28 beats!"
   wait(1s)
   expect tab.texts(css(".count > :is(h2, p)")) == ["Euis", "One D7, after 28 beats", "Wait for it…"]
@@ -40,9 +38,7 @@ test "a replay waits in a hidden tab, and its knocks don't come in a burst after
   set_time_limit(120s)
   tab = open_bare_field()
   paint(tab, 29, 28, 30)
-  tab.click("Sprint")
-  tab.click("Play")
-  wait(8s)
+  sprint(tab, "Play", time: 8s)
   early = listen(2500ms)
   tab.hide()
   expect listen(1m).is_empty()
@@ -55,9 +51,7 @@ test "the longest wait is replayed first, and the others are there to choose" {
   tab = open_bare_field()
   paint(tab, 0, 24, 24)
   paint(tab, 7, 31, 31)
-  tab.click("Sprint")
-  tab.click("Play")
-  wait(8s)
+  sprint(tab, "Play", time: 8s)
   expect tab.texts(css(".count h2")) == ["Siti"]
   tab.click("Skip replay")
   tab.click("2 replays")
@@ -91,8 +85,7 @@ test "a replay ends just when something that I do changes the picture behind it"
   set_time_limit(120s)
   tab = open_bare_field()
   paint(tab, 7, 31, 31)
-  tab.click("Sprint")
-  tab.click("Play")
+  sprint(tab, "Play", time: 0s)
   point_at(tab, 0, 0)
   tab.pointer_down()
   wait(8s)
@@ -128,9 +121,7 @@ fn heading(tab: BrowserTab) -> Text { tab.texts(css(".caption > strong")).join("
 test "during a replay, Escape first calls off a swap, and then ends the replay" {
   set_time_limit(120s)
   tab = open_page()
-  tab.click("Sprint")
-  tab.click("Play")
-  wait(8500ms)
+  sprint(tab, "Play", time: 8500ms)
   tab.click(player(:siti))
   expect heading(tab) == "Siti plays C4"
   tab.press("escape")
@@ -144,9 +135,7 @@ test "a starter, Clear field or one of my other pieces ends a replay, and a link
   set_time_limit(120s)
   tab = open_page()
   for button in ["Higher", "Lower"] { tab.click(button) }
-  tab.click("Sprint")
-  tab.click("Play")
-  wait(8500ms)
+  sprint(tab, "Play", time: 8500ms)
   leaders = tab.texts(css(".standing"))
   expect leaders.size == 9
   for buttons in ["Kite", "Clear field", "My other pieces,Piece 1"] {

@@ -1,5 +1,5 @@
 import test_tabs { BoundingBox, BrowserTab, css, wait }
-import ../helpers { SilentSpeaker, is_untouched, open_page, open_phone }
+import ../helpers { SilentSpeaker, is_untouched, open_page, open_phone, sprint }
 import ../rules/helpers as samples { piece_of }
 import ../rules/picture { Beat }
 import ../rules/team { Child }
@@ -9,9 +9,7 @@ with test_tabs, Speaker = SilentSpeaker {}
 
 // Returns where Skip replay is, once the fish's replay has covered the field.
 fn play_to_replay(tab: BrowserTab) -> BoundingBox {
-  tab.click("Sprint")
-  tab.click("Play")
-  wait(8500ms)
+  sprint(tab, "Play", time: 8500ms)
   tab.bounding_box("Skip replay")
 }
 

@@ -1,7 +1,7 @@
-import test_tabs { BrowserTab, becomes_true, css, wait }
+import test_tabs { BrowserTab, css, wait }
 import ../helpers {
   SilentSpeaker, caption, listen, names_in, open_bare_field, open_streak, paint, shaking,
-  shows_paint, swap_asep_and_euis,
+  shows_paint, sprint, swap_asep_and_euis,
 }
 import ../sound/speaker { Speaker }
 
@@ -104,9 +104,7 @@ test "a replay that loses its sound waits, and loses no knock" {
   Speaker.is_allowed = true
   tab = open_bare_field()
   paint(tab, 29, 28, 30)
-  tab.click("Sprint")
-  tab.click("Play")
-  wait(8s)
+  sprint(tab, "Play", time: 8s)
   early = listen(2500ms)
   Speaker.is_allowed = false
   expect listen(2s).is_empty() and shaking(tab).is_empty() and tab.is_visible("Watch without sound")

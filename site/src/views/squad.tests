@@ -1,5 +1,5 @@
-import test_tabs { css, wait }
-import ../helpers { SilentSpeaker, open_page, open_trio }
+import test_tabs { css }
+import ../helpers { SilentSpeaker, open_page, open_trio, sprint }
 import ../sound/speaker { Speaker }
 
 with test_tabs, Speaker = SilentSpeaker {}
@@ -7,9 +7,7 @@ with test_tabs, Speaker = SilentSpeaker {}
 test "on a narrow screen, all of the squad's figures are in view without scrolling sideways" {
   set_time_limit(120s)
   tab = open_trio()
-  tab.click("Sprint")
-  tab.click("Play")
-  wait(9s)
+  sprint(tab, "Play", time: 9s)
   for width in [360, 390, 700, 921] {
     tab.resize(width, 800)
     expect tab.texts(css(".squad tbody tr")).has("Siti C4 8 12 2 10 Tuti (5)")

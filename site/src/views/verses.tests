@@ -1,7 +1,6 @@
 import test_tabs { BrowserTab, css, open_tab }
 import ../helpers {
-  SilentSpeaker, caption, choose_verse, first_two, open_my_song, open_page, paint, point_at, swap,
-  verse_on_show,
+  SilentSpeaker, caption, choose_verse, open_my_song, open_page, point_at, swap, verse_on_show,
 }
 import ../sound/speaker { Speaker }
 
