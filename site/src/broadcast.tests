@@ -1,9 +1,9 @@
 import test_tabs { BrowserTab, becomes_true, css, wait }
 import ./helpers {
-  HeardFrame, SilentSpeaker, caption, choose_verse, clock, first_two, knocks_by_beat, listen,
-  names_in, notes_heard, open_bare_field, open_my_song, open_my_tune, open_page, open_streak,
-  open_trio, paint, player, record_frames, shaking, shows_paint_at, sprint, swap, verse_on_show,
-  wait_beats,
+  HeardFrame, SilentSpeaker, caption, choose_verse, clock, first_two, knocks_by_beat, link_to,
+  listen, names_in, notes_heard, open_bare_field, open_my_song, open_my_tune, open_page,
+  open_streak, open_trio, paint, player, record_frames, shaking, shows_paint_at, sprint, swap,
+  verse_on_show, wait_beats,
 }
 import ./rules/helpers as samples
 import ./sound/speaker { Speaker }
@@ -170,8 +170,7 @@ test "the leaders and the squad show what was played, whatever is changed afterw
   expect tab.count(css(".standing")) == 0
   sprint(tab, "Play", time: 9s)
   tab.click("Bicycle")
-  tab.click(player(:siti))
-  tab.click(player(:asep))
+  swap(tab, :siti, :asep)
   wait(1s)
 
   expect tab.texts(css(".clock")) == ["Beat 32 of 32"]
@@ -210,8 +209,7 @@ test "changes in the middle of a piece count for whoever really played" {
   tab.click("Play")
   wait(1s)
   tab.click("Pause")
-  tab.click(player(:siti))
-  tab.click(player(:asep))
+  swap(tab, :siti, :asep)
 
   // The playhead has already crossed three of these five beats.
   paint(tab, 1, 0, 4)
@@ -406,7 +404,7 @@ type Interruption = rewind | starter | link | undo_to_another | redo_removal | o
 test "Back to the start, another piece or another number of verses ends a song at verse 1" {
   set_time_limit(300s)
   (tab, interruption) = (open_my_song(), Interruption.all[each(0..6)])
-  link = "/#{samples.my_song().code()}"
+  link = link_to(samples.my_song())
   if interruption == :undo_to_another { tab.visit(link) }
   if interruption == :redo_removal {
     for button in ["Remove verse", "Undo"] { tab.click(button) }

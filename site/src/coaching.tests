@@ -29,8 +29,7 @@ test "a swap in the middle of a beat puts no spot on the picture" {
   tab.click("Play")
   wait(200ms)
   expect tab.count(css(".lit-spot[x='0']")) == 1
-  tab.click(player(:asep))
-  tab.click(player(:euis))
+  swap(tab, :asep, :euis)
   expect shaking(tab) == ["Asep"] and tab.count(css(".lit-spot[x='29']")) == 0
 }
 

@@ -2,6 +2,8 @@
 // code. The page's own words count from 1, so beat 0 is shown as "Beat 1".
 import test_tabs { BrowserTab, css, open_blank_tab, open_tab, wait }
 import ./rules/frame { Knock }
+import ./rules/helpers as samples
+import ./rules/piece { Piece }
 import ./rules/team { Child }
 import ./sound/mix { Cue }
 import ./sound/speaker { Speaker }
@@ -157,11 +159,6 @@ pub fn open_streak() -> BrowserTab {
   tab
 }
 
-pub fn swap_asep_and_euis(tab: BrowserTab) {
-  tab.click(player(:asep))
-  tab.click(player(:euis))
-}
-
 pub fn swap(tab: BrowserTab, first: Child, second: Child) {
   tab.click(player(first))
   tab.click(player(second))
@@ -211,6 +208,39 @@ pub fn opening(tab: BrowserTab) -> Text {
   notes = notes_heard(8, () => sprint(tab, "Play", time: 2s))
   tab.click("Back to the start")
   notes.map(it => if it.is_empty() { "-" } else { it }).join(" ")
+}
+
+// A piece whose only paint runs down from the top of one lane.
+pub fn streak(lane: Int, beats: Int, first_child: Child = :asep) -> Piece {
+  var made = samples.piece_of([(Child.all[lane], 0, beats - 1)])
+  made.swap(0, :asep, first_child)
+  made
+}
+
+pub fn link_to(piece: Piece) -> Text { "/#{piece.code()}" }
+
+// Presses Copy a link, and returns what was copied as an address that a tab can visit.
+pub fn copied_link(tab: BrowserTab) -> Text {
+  tab.click("Copy a link")
+  "/#" + ((tab.copied() else "").cut('#').1 else "")
+}
+
+// How many streaks each picture in My other pieces has.
+pub fn other_pictures(tab: BrowserTab) -> List<Int> {
+  if not tab.is_visible("My other pieces") { return [] }
+  tab.click("My other pieces")
+  pictures = List.filled_by(
+    tab.count(css(".saved-piece")),
+    at => tab.count(css(".saved-piece:nth-of-type({at + 1}) .paint")),
+  )
+
+  tab.press("escape")
+  pictures
+}
+
+pub fn open_other_piece(tab: BrowserTab, number: Int, verses: Int = 1) {
+  tab.click("My other pieces")
+  tab.click(if verses == 1 { "Piece {number}" } else { "Piece {number} {verses} verses" })
 }
 
 pub fn says_not_saved(tab: BrowserTab) -> Bool { tab.is_visible("Not saved") }

@@ -1,6 +1,7 @@
 import test_tabs { css, role }
 import ./helpers {
-  SilentSpeaker, open_bare_field, open_page, paint, player, point_at, shows_paint, sprint,
+  SilentSpeaker, link_to, open_bare_field, open_page, paint, player, point_at, shows_paint, sprint,
+  swap,
 }
 import ./rules/piece { Piece }
 import ./rules/starters { Starter }
@@ -26,8 +27,7 @@ test "Space plays the new tune after a swap" {
   if each("click", "drag") == "drag" {
     tab.drag(player(:asep), player(:euis))
   } else {
-    tab.click(player(:asep))
-    tab.click(player(:euis))
+    swap(tab, :asep, :euis)
   }
 
   tab.press("space")
@@ -69,7 +69,7 @@ test "whichever key has moved the focus since a click, Space presses what it rea
   set_time_limit(120s)
   tab = open_page()
   tab.click("Shuffle")
-  tab.visit("/#{Piece(Starter.bicycle.picture()).code()}")
+  tab.visit(link_to(Piece(Starter.bicycle.picture())))
   tab.click("Shuffle")
   for (part, keys) in [
     ("My other pieces", "up down home end"),

@@ -1,10 +1,10 @@
 import random
 import test_tabs { BrowserTab, css, open_blank_tab, open_tab, wait }
 import ./helpers {
-  SilentSpeaker, choose_verse, first_two, notes_heard, open_bare_field, open_my_song, open_my_tune,
-  open_page, paint, player, shows_paint, shows_paint_at, sprint, verse_on_show,
+  SilentSpeaker, choose_verse, copied_link, first_two, link_to, notes_heard, open_bare_field,
+  open_my_song, open_my_tune, open_other_piece, open_page, other_pictures, paint, shows_paint,
+  shows_paint_at, sprint, streak, swap, verse_on_show,
 }
-import ./rules/picture { Picture, Spot }
 import ./rules/starters { Starter }
 import ./sound/speaker { Speaker }
 
@@ -13,8 +13,7 @@ with test_tabs, Speaker = SilentSpeaker {}
 test "the picture and the lineup outlast a reload" {
   tab = open_bare_field()
   paint(tab, 3, 2, 9)
-  tab.click(player(:asep))
-  tab.click(player(:euis))
+  swap(tab, :asep, :euis)
   tab.reload()
   expect shows_paint(tab, [(3, 2, 8)]) and tab.is_visible("Euis, D7, lane 1")
 }
@@ -38,10 +37,8 @@ test "two tabs build on each other's changes" {
 test "a link shows a friend the piece, which is saved only once she changes it" {
   tab = open_page()
   tab.click("Kite")
-  tab.click(player(:asep))
-  tab.click(player(:euis))
-  tab.click("Copy a link")
-  link = "/#" + ((tab.copied() else "").cut('#').1 else "")
+  swap(tab, :asep, :euis)
+  link = copied_link(tab)
 
   friend = open_tab("/", browser: "friend")
   friend.click("Bicycle")
@@ -77,8 +74,7 @@ test "a reload and a link bring every verse, and a link that lacks some is refus
   tab = open_my_song()
   tab.reload()
   expect_my_song(tab)
-  tab.click("Copy a link")
-  link = "/#" + ((tab.copied() else "").cut('#').1 else "")
+  link = copied_link(tab)
   expect_my_song(open_tab(link, browser: "friend"))
 
   // A verse takes 31 letters. The rules' own tests try every other cut.
@@ -113,47 +109,33 @@ test "a verse that's a step higher stays so in another tab, after a reload, and 
   expect_second_verse_higher(other)
   tab.reload()
   expect_second_verse_higher(tab)
-  tab.click("Copy a link")
-  link = "/#" + ((tab.copied() else "").cut('#').1 else "")
+  link = copied_link(tab)
   expect_second_verse_higher(open_tab(link, browser: "friend"))
 }
 
 test "a starter takes just the lineup on show, even from a friend's song of the same picture" {
   var song = Piece(Starter.kite.picture())
   song.swap(song.edit_verses(:add, 0), :asep, :euis)
-  tab = open_tab("/#{song.code()}")
+  tab = open_tab(link_to(song))
   choose_verse(tab, 2)
   tab.click("Kite")
   expect verse_on_show(tab) == "1 of 1" and first_two(tab) == "Euis Imas"
 }
 
-// The code of a piece whose only paint runs down from the top of one lane.
-fn code_of(lane: Int, beats: Int) -> Text {
-  var picture = Picture()
-  picture.stroke(Spot { lane, beat: 0 }, Spot { lane, beat: beats - 1 }, :turmeric)
-  Piece(picture).code()
-}
-
 fn open_own_piece() -> BrowserTab {
   tab = open_bare_field()
   paint(tab, 0, 0, 0)
-  expect is_kept(tab, code_of(0, 1))
+  expect is_kept(tab, streak(0, 1))
   tab
 }
 
-fn is_kept(tab: BrowserTab, code: Str) -> Bool {
-  tab.stored_keys(:local).any(key => (tab.stored(:local, key) else "").contains(code))
-}
-
-fn open_other_piece(tab: BrowserTab) {
-  tab.click("My other pieces")
-  expect tab.texts(css(".saved-piece")) == ["Piece 1"]
-  tab.click("Piece 1")
+fn is_kept(tab: BrowserTab, piece: Piece) -> Bool {
+  tab.stored_keys(:local).any(key => (tab.stored(:local, key) else "").contains(piece.code()))
 }
 
 test "a piece that an earlier version saved is opened, and changing it leaves no copies" {
   tab = open_blank_tab()
-  tab.store(:local, "piece", "\"{code_of(0, 1)}\"")
+  tab.store(:local, "piece", "\"{streak(0, 1).code()}\"")
   tab.visit("/")
   paint(tab, 0, 1, 1)
   paint(tab, 0, 2, 2)
@@ -163,7 +145,7 @@ test "a piece that an earlier version saved is opened, and changing it leaves no
 }
 
 test "tabs that show different pieces leave each other alone" {
-  (own, friends) = (open_own_piece(), open_tab("/#{code_of(5, 1)}"))
+  (own, friends) = (open_own_piece(), open_tab(link_to(streak(5, 1))))
   paint(own, 0, 1, 1)
   paint(friends, 5, 1, 2)
   expect shows_paint(own, [(0, 0, 2)]) and shows_paint(friends, [(5, 0, 3)])
@@ -171,38 +153,40 @@ test "tabs that show different pieces leave each other alone" {
 
 test "trying a swap on a friend's piece doesn't cost anybody her own" {
   tab = open_own_piece()
-  tab.visit("/#{code_of(5, 1)}")
-  tab.click(player(:asep))
-  tab.click(player(:euis))
-  expect is_kept(tab, code_of(0, 1))
+  tab.visit(link_to(streak(5, 1)))
+  swap(tab, :asep, :euis)
+  expect is_kept(tab, streak(0, 1))
 
   tab.reload()
-  open_other_piece(tab)
+  expect other_pictures(tab) == [1]
+  open_other_piece(tab, 1)
   tab.reload()
   expect shows_paint(tab, [(0, 0, 1)]) and tab.is_visible("Asep, C3, lane 1")
-  open_other_piece(tab)
+  expect other_pictures(tab) == [1]
+  open_other_piece(tab, 1)
   expect shows_paint(tab, [(5, 0, 1)]) and tab.is_visible("Euis, D7, lane 1")
 }
 
 test "nor does going between the two pieces with Undo and Redo" {
   tab = open_own_piece()
-  tab.visit("/#{code_of(5, 1)}")
+  tab.visit(link_to(streak(5, 1)))
   tab.click("Undo")
   tab.click("Redo")
-  expect shows_paint(tab, [(5, 0, 1)]) and is_kept(tab, code_of(0, 1))
+  expect shows_paint(tab, [(5, 0, 1)]) and is_kept(tab, streak(0, 1))
 }
 
 test "a tab that slept through another's painting doesn't save over it" {
   tab = open_own_piece()
   for key in tab.stored_keys(:local) {
-    painted = tab.stored(:local, key)?.replace(code_of(0, 1), code_of(0, 20))
+    painted = tab.stored(:local, key)?.replace(streak(0, 1).code(), streak(0, 20).code())
     tab.store(:local, key, painted, is_heard: false)
   }
 
   paint(tab, 0, 1, 1)
-  expect is_kept(tab, code_of(0, 2)) and is_kept(tab, code_of(0, 20))
+  expect is_kept(tab, streak(0, 2)) and is_kept(tab, streak(0, 20))
   expect shows_paint(tab, [(0, 0, 2)]) and tab.is_disabled("Undo")
-  open_other_piece(tab)
+  expect other_pictures(tab) == [1]
+  open_other_piece(tab, 1)
   expect shows_paint(tab, [(0, 0, 20)])
 }
 
@@ -210,7 +194,7 @@ test "Undo doesn't erase what was painted in another tab" {
   (first, second) = (open_own_piece(), open_page())
   paint(second, 0, 1, 19)
   first.press("ctrl+z")
-  expect is_kept(first, code_of(0, 20))
+  expect is_kept(first, streak(0, 20))
 }
 
 type Move = add_paint | undo | redo | follow_link | reload | change_tab
@@ -235,7 +219,7 @@ test "what a person has made is kept until she changes that very piece" {
       :add_paint => paint(tab, before.0, before.1, before.1)
       :undo => tab.press("ctrl+z")
       :redo => tab.press("ctrl+shift+z")
-      :follow_link => tab.visit("/#{code_of(1 + rng.below(2), 1)}")
+      :follow_link => tab.visit(link_to(streak(1 + rng.below(2), 1)))
       :reload => tab.reload()
       :change_tab => tabs.reverse()
     }
@@ -245,7 +229,7 @@ test "what a person has made is kept until she changes that very piece" {
       made = made.filter(it => it != before) + [after]
     }
 
-    for (lane, beats) in made { expect is_kept(tab, code_of(lane, beats)) }
+    for (lane, beats) in made { expect is_kept(tab, streak(lane, beats)) }
   }
 }
 

@@ -2,41 +2,16 @@ import json { Json }
 import random
 import test_tabs { BrowserTab, css, open_blank_tab }
 import ./helpers {
-  SilentSpeaker, choose_verse, dismiss_warning, first_two, open_bare_field, open_my_song, open_page,
-  open_streak, says_not_saved, shows_paint, swap_asep_and_euis, verse_on_show,
+  SilentSpeaker, choose_verse, dismiss_warning, first_two, link_to, open_bare_field, open_my_song,
+  open_other_piece, open_page, open_streak, other_pictures, says_not_saved, shows_paint, streak,
+  verse_on_show,
 }
 import ./sound/speaker { Speaker }
 
 with test_tabs, Speaker = SilentSpeaker {}
 
-// A piece whose only paint runs down from the top of the first lane.
-fn streak(beats: Int, first_child: Child) -> Piece {
-  var made = Piece(Picture())
-  for beat in 0..beats { made.picture.dab(Spot { lane: 0, beat }, :turmeric) }
-  made.swap(0, :asep, first_child)
-  made
-}
-
 fn shows_my_streak(tab: BrowserTab) -> Bool {
   shows_paint(tab, [(0, 0, 4)]) and tab.is_visible("Asep, C3, lane 1")
-}
-
-// How many streaks each picture in My other pieces has.
-fn other_pictures(tab: BrowserTab) -> List<Int> {
-  if not tab.is_visible("My other pieces") { return [] }
-  tab.click("My other pieces")
-  pictures = List.filled_by(
-    tab.count(css(".saved-piece")),
-    at => tab.count(css(".saved-piece:nth-of-type({at + 1}) .paint")),
-  )
-
-  tab.press("escape")
-  pictures
-}
-
-fn open_other_piece(tab: BrowserTab, number: Int, verses: Int = 1) {
-  tab.click("My other pieces")
-  tab.click(if verses == 1 { "Piece {number}" } else { "Piece {number} {verses} verses" })
 }
 
 // My streak is saved, and so is the kite with Euis in the first lane, which is on the field.
@@ -47,7 +22,7 @@ fn open_streak_and_kite() -> BrowserTab {
   expect shows_my_streak(tab) and other_pictures(tab).is_empty()
 
   tab.click("Kite")
-  swap_asep_and_euis(tab)
+  helpers.swap(tab, :asep, :euis)
   tab.reload()
   tab
 }
@@ -82,7 +57,7 @@ test "a starter begins a new piece even if mine has the same picture" {
 
 test "my piece survives a friend's version that looks like it for a while" {
   tab = open_streak()
-  tab.visit("/#{streak(4, :euis).code()}")
+  tab.visit(link_to(streak(0, 4, first_child: :euis)))
   tab.click("Low to high")
   tab.click("Undo")
   tab.visit("/")
@@ -94,14 +69,12 @@ test "my piece survives a friend's version that looks like it for a while" {
 
 test "pieces that were saved without ids are all opened, and changing one leaves no copy" {
   tab = open_blank_tab()
-  tab.store(:local, "shelf", json.encode(Stored {
-    codes: [1, 4].map(it => streak(it, :asep).code()),
-  }))
+  tab.store(:local, "shelf", json.encode(Stored { codes: [1, 4].map(it => streak(0, it).code()) }))
 
   tab.visit("/")
   second = open_page()
   open_other_piece(tab, 1)
-  swap_asep_and_euis(tab)
+  helpers.swap(tab, :asep, :euis)
   expect shows_paint(second, [(0, 0, 1)])
   helpers.paint(second, 0, 1, 1)
   expect stored_pieces(tab) == [(2, [:asep]), (4, [:euis])]
@@ -109,7 +82,7 @@ test "pieces that were saved without ids are all opened, and changing one leaves
 
 test "Undo returns to a piece as another tab has left it, and stops there" {
   tab = open_streak()
-  tab.visit("/#{streak(1, :euis).code()}")
+  tab.visit(link_to(streak(0, 1, first_child: :euis)))
   helpers.paint(open_page(), 0, 4, 5)
   tab.click("Undo")
   expect shows_paint(tab, [(0, 0, 6)]) and tab.is_disabled("Undo")
@@ -284,7 +257,7 @@ fn make_move(move: Move, tab: BrowserTab, edit model: Model, number: Int, edit r
       model.step_to(Numbered { ..field, beats: field.beats % 2 + 1 }, shown)
     }
     :swap => {
-      swap_asep_and_euis(tab)
+      helpers.swap(tab, :asep, :euis)
       verses[shown] = verses[shown].map(it => match it {
         :asep => Child.euis
         :euis => Child.asep
@@ -311,7 +284,7 @@ fn make_move(move: Move, tab: BrowserTab, edit model: Model, number: Int, edit r
     }
     :follow_link => {
       linked = Numbered { number, beats: 1 + rng.below(2), verses: [Child.all] }
-      link = "/#{streak(linked.beats, :asep).code()}"
+      link = link_to(streak(0, linked.beats))
 
       // Only the address's `#` changes, so the page isn't loaded again.
       if tab.address() == link { return }

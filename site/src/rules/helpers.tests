@@ -8,12 +8,13 @@ pub fn record_of(beats: [List<Child>]) -> List<PlayedBeat> {
   beats.map(players => PlayedBeat { players, length: 400ms })
 }
 
-// A piece with these notes, each of which is a child, a first beat and a last beat.
+// A piece with these notes, each of which is a child, a first beat and a last beat. They're in the
+// color that the page's brush begins with.
 pub fn piece_of(notes: [(Child, Beat, Beat)]) -> Piece {
   var picture = Picture()
   for (child, first, last) in notes {
     lane = Int(child)
-    picture.stroke(Spot { lane, beat: first }, Spot { lane, beat: last }, :chalk)
+    picture.stroke(Spot { lane, beat: first }, Spot { lane, beat: last }, :turmeric)
   }
 
   Piece(picture)

@@ -1,7 +1,7 @@
 import test_tabs { BrowserTab, css, wait }
 import ../helpers {
-  SilentSpeaker, caption, listen, listen_to, names_in, open_bare_field, open_page, paint, player,
-  point_at, shaking, shows_paint, shows_paint_at, sprint, swap_asep_and_euis,
+  SilentSpeaker, caption, link_to, listen, listen_to, names_in, open_bare_field, open_page, paint,
+  player, point_at, shaking, shows_paint, shows_paint_at, sprint, swap,
 }
 import ../rules/helpers as samples { piece_of }
 import ../sound/speaker { Speaker }
@@ -100,7 +100,7 @@ test "a replay ends just when something that I do changes the picture behind it"
         point_at(tab, 0, 1)
         tab.pointer_up()
       }
-      "swap" => swap_asep_and_euis(tab)
+      "swap" => swap(tab, :asep, :euis)
       "eraser" => tab.click("Eraser")
       else => tab.press_in(css(".picture"), step)
     }
@@ -146,7 +146,7 @@ test "a starter, Clear field or one of my other pieces ends a replay, and a link
     tab.click("Replay Imas")
   }
 
-  tab.visit("/#{piece_of([(:siti, 2, 5)]).code()}")
+  tab.visit(link_to(piece_of([(:siti, 2, 5)])))
   expect shows_paint(tab, [(7, 2, 4)]) and heading(tab) == "Let's see that again"
   expect names_in(listen(2s)) == ["Imas"] and tab.texts(css(".count h2")) == ["Imas"]
 }

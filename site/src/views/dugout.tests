@@ -1,7 +1,7 @@
 import test_tabs { css }
 import ../helpers {
-  SilentSpeaker, caption, open_bare_field, open_my_tune, open_page, paint, player, point_at,
-  shows_paint,
+  SilentSpeaker, caption, open_bare_field, open_my_tune, open_page, paint, point_at, shows_paint,
+  swap,
 }
 import ../sound/speaker { Speaker }
 
@@ -16,8 +16,7 @@ test "the tune and its clashes follow a swap, while the picture stays" {
   expect tab.attribute(css(".sweet"), "d") == "M0 22h1v1h-1z"
   expect tab.attribute(css(".sour"), "d") == "M1 22h1v1h-1zM1 21h1v1h-1z"
 
-  tab.click(player(:dede))
-  tab.click(player(:tuti))
+  swap(tab, :dede, :tuti)
   expect caption(tab).ends_with("Clashes: from 1 to 0.")
   expect tab.attribute(css(".sweet"), "d") == "M0 22h1v1h-1zM1 22h1v1h-1zM1 18h1v1h-1z"
   expect shows_paint(tab, [(7, 0, 2), (8, 1, 1)])

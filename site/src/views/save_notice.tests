@@ -1,7 +1,7 @@
 import test_tabs { BrowserTab, css, open_blank_tab, open_tab, wait }
 import ../helpers {
-  SilentSpeaker, dismiss_warning, open_page, open_streak, opening, paint, point_at, says_not_saved,
-  shows_paint, swap_asep_and_euis,
+  SilentSpeaker, copied_link, dismiss_warning, open_other_piece, open_page, open_streak, opening,
+  other_pictures, paint, point_at, says_not_saved, shows_paint, swap,
 }
 import ../sound/speaker { Speaker }
 
@@ -13,11 +13,6 @@ fn open_with_full_storage() -> BrowserTab {
   tab.visit("/")
   tab.set_frame_rate(12)
   tab
-}
-
-fn copy_link(tab: BrowserTab) -> Text {
-  tab.click("Copy a link")
-  "/#" + ((tab.copied() else "").cut('#').1 else "")
 }
 
 test "Not saved stays until my changes are stored, and meanwhile a link keeps the piece" {
@@ -38,7 +33,7 @@ test "Not saved stays until my changes are stored, and meanwhile a link keeps th
   }
 
   expect opening(tab) == "D4 - F4 - - - - -"
-  friend = open_tab(copy_link(tab), browser: "friend")
+  friend = open_tab(copied_link(tab), browser: "friend")
   friend.set_frame_rate(12)
   expect opening(friend) == "D4 - F4 - - - - -" and says_not_saved(tab)
 
@@ -52,7 +47,7 @@ test "Not saved stays until my changes are stored, and meanwhile a link keeps th
 test "a piece that I only open doesn't bring it on, and doesn't take it away" {
   set_time_limit(120s)
   tab = open_streak()
-  link = copy_link(tab)
+  link = copied_link(tab)
   tab.set_storage_full(true)
   tab.click("Kite")
   tab.visit(link)
@@ -106,9 +101,8 @@ test "it goes even if another tab has saved meanwhile, and both tabs' work is ke
 
   first.reload()
   expect shows_paint(first, [(0, 0, 4), (1, 0, 3)])
-  first.click("My other pieces")
-  expect first.texts(css(".saved-piece")) == ["Piece 1"]
-  first.click("Piece 1")
+  expect other_pictures(first) == [2]
+  open_other_piece(first, 1)
   expect shows_paint(first, [(0, 0, 4), (5, 0, 1)])
 }
 
@@ -129,7 +123,7 @@ test "it covers no paint or control, and doesn't move the field" {
 
 test "at 1280 by 800, it leaves the verse controls in view beside a long caption" {
   tab = open_with_full_storage()
-  swap_asep_and_euis(tab)
+  swap(tab, :asep, :euis)
   box = tab.bounding_box(css(".verses"))
   expect says_not_saved(tab) and box.y + box.height <= 800.0
 }
@@ -138,7 +132,7 @@ test "deleting a piece also saves a refused change, and takes in another tab's" 
   set_time_limit(120s)
   first = open_streak()
   first.click("Kite")
-  swap_asep_and_euis(first)
+  swap(first, :asep, :euis)
   first.click("Clear field")
   paint(first, 0, 0, 0)
   (second, is_changed_in_both) = (open_page(), each(false, true))
@@ -155,6 +149,5 @@ test "deleting a piece also saves a refused change, and takes in another tab's" 
   expect first.is_enabled("Undo") == is_changed_in_both
 
   // The streak is left, and so is the other tab's version if the two now differ.
-  first.click("My other pieces")
-  expect first.count(css(".saved-piece")) == if is_changed_in_both { 2 } else { 1 }
+  expect other_pictures(first).size == if is_changed_in_both { 2 } else { 1 }
 }

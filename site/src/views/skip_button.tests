@@ -1,5 +1,5 @@
 import test_tabs { BoundingBox, BrowserTab, css, wait }
-import ../helpers { SilentSpeaker, is_untouched, open_page, open_phone, sprint }
+import ../helpers { SilentSpeaker, is_untouched, link_to, open_page, open_phone, sprint }
 import ../rules/helpers as samples { piece_of }
 import ../rules/picture { Beat }
 import ../rules/team { Child }
@@ -48,7 +48,7 @@ test "just a press where Skip replay was, within half a second, leaves the pictu
 
   // There's paint all around the button, so that either brush would change it.
   corner = Child.all[15..].map(child => (child, Beat(0), Beat(12)))
-  tab.visit("/#{piece_of(corner + [(:asep, 31, 31)]).code()}")
+  tab.visit(link_to(piece_of(corner + [(:asep, 31, 31)])))
   tab.click(brush)
   _ = play_to_replay(tab)
 

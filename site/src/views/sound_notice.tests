@@ -1,7 +1,7 @@
 import test_tabs { BrowserTab, css, wait }
 import ../helpers {
   SilentSpeaker, caption, listen, names_in, open_bare_field, open_streak, paint, shaking,
-  shows_paint, sprint, swap_asep_and_euis,
+  shows_paint, sprint, swap,
 }
 import ../sound/speaker { Speaker }
 
@@ -83,7 +83,7 @@ test "I can paint and swap while a piece waits, and the offer goes when it stops
   set_time_limit(120s)
   tab = open_blocked_streak()
   paint(tab, 1, 30, 31)
-  swap_asep_and_euis(tab)
+  swap(tab, :asep, :euis)
   expect shows_paint(tab, [(0, 0, 4), (1, 30, 2)]) and tab.is_visible("Euis, D7, lane 1")
   tab.click(each("Pause", "Back to the start"))
   expect notice(tab) == ""
@@ -130,7 +130,7 @@ test "neither notice covers the picture, the children or the caption" {
 test "at 1280 by 800, the notice leaves the verse controls in view beside a long caption" {
   tab = open_blocked_streak()
   tab.resize(1280, 800)
-  swap_asep_and_euis(tab)
+  swap(tab, :asep, :euis)
   box = tab.bounding_box(css(".verses"))
   expect caption(tab).starts_with("Substitution") and box.y + box.height <= 800.0
 }
