@@ -1,7 +1,8 @@
-import test_tabs { BrowserTab, css, wait }
+import test_tabs { BrowserTab, becomes_true, css, wait }
 import ./helpers {
-  SilentSpeaker, caption, listen, my_tune_paint, names_in, open_bare_field, open_my_song,
-  open_my_tune, open_page, opening, paint, player, point_at, shaking, shows_paint, sprint, swap,
+  SilentSpeaker, caption, clock, listen, my_tune_paint, names_in, notes_heard, open_bare_field,
+  open_my_song, open_my_tune, open_page, opening, paint, player, point_at, shaking, shows_paint,
+  sprint, swap, wait_beats,
 }
 import ./sound/speaker { Speaker }
 
@@ -168,6 +169,30 @@ test "Lower moves the tune a step down, and Higher brings it back" {
   expect opening(tab) == "B3 B3 D4+G4 D4+G4 D4+G4 A4 - -" and shows_paint(tab, my_tune_paint)
   tab.click("Higher")
   expect opening(tab) == my_tune and tab.is_disabled("Low to high")
+}
+
+test "Higher takes effect at the next beat, in a piece or in a song's second verse" {
+  set_time_limit(180s)
+  (tab, earlier) = (open_my_tune(), each(0, 32))
+  if earlier > 0 { tab.click("Add verse") }
+  wait(1s)
+  notes = notes_heard(earlier + 6, () => {
+    sprint(tab, if earlier > 0 { "Play song" } else { "Play" })
+    expect becomes_true(10s, () => clock(tab) == "Beat {earlier + 3} of {earlier + 32}")
+    tab.click("Higher")
+    expect caption(tab).starts_with("A step higher") and caption(tab).ends_with("from 0 to 3.")
+    wait(50ms)
+    expect shaking(tab) == ["Rina", "Eman"]
+    wait_beats(4)
+  })
+
+  expect notes[earlier..] == ["C4", "C4", "E4+A4", "F4+B4", "F4+B4", "C5"]
+  expect tab.texts(css("#board-playing_time .standing"))
+    == if earlier > 0 { ["Siti 4", "Rina 4", "Eman 4"] } else { ["Siti 2", "Iwan 2", "Sari 2"] }
+
+  if earlier > 0 {
+    expect tab.texts(css(".verse small")) == ["0 clashes", "3 clashes"]
+  }
 }
 
 test "seven presses make an octave, and each is a step of Undo" {

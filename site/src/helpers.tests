@@ -142,6 +142,8 @@ pub fn open_bare_field() -> BrowserTab {
 
 pub fn caption(tab: BrowserTab) -> Text { tab.texts(css(".caption > *")).join(": ") }
 
+pub fn replay_story(tab: BrowserTab) -> Text { tab.texts(css(".count h2, .story")).join(": ") }
+
 // Siti plays on beats 0 to 9 and 20 to 21, Rina on 4 to 7, and Tuti on 7 to 21.
 pub fn open_trio() -> BrowserTab {
   tab = open_bare_field()
