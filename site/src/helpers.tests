@@ -226,28 +226,3 @@ pub fn copied_link(tab: BrowserTab) -> Text {
   tab.click("Copy a link")
   "/#" + ((tab.copied() else "").cut('#').1 else "")
 }
-
-// How many streaks each picture in My other pieces has.
-pub fn other_pictures(tab: BrowserTab) -> List<Int> {
-  if not tab.is_visible("My other pieces") { return [] }
-  tab.click("My other pieces")
-  pictures = List.filled_by(
-    tab.count(css(".saved-piece")),
-    at => tab.count(css(".saved-piece:nth-of-type({at + 1}) .paint")),
-  )
-
-  tab.press("escape")
-  pictures
-}
-
-pub fn open_other_piece(tab: BrowserTab, number: Int, verses: Int = 1) {
-  tab.click("My other pieces")
-  tab.click(if verses == 1 { "Piece {number}" } else { "Piece {number} {verses} verses" })
-}
-
-pub fn says_not_saved(tab: BrowserTab) -> Bool { tab.is_visible("Not saved") }
-
-// The first save that's refused also brings a warning, which floats over the page.
-pub fn dismiss_warning(tab: BrowserTab) {
-  if tab.is_visible("Dismiss") { tab.click("Dismiss") }
-}

@@ -1,35 +1,11 @@
-import json { Json }
-import random
-import test_tabs { BrowserTab, css, open_blank_tab }
-import ./helpers {
-  SilentSpeaker, choose_verse, dismiss_warning, first_two, link_to, open_bare_field, open_my_song,
-  open_other_piece, open_page, open_streak, other_pictures, says_not_saved, shows_paint, streak,
-  verse_on_show,
+import test_tabs { open_tab }
+import ./helpers { SilentSpeaker, choose_verse, first_two, link_to, open_page, verse_on_show }
+import ./saving_helpers {
+  open_other_piece, open_streak_and_kite, other_pictures, shows_my_kite, shows_my_streak,
 }
 import ./sound/speaker { Speaker }
 
 with test_tabs, Speaker = SilentSpeaker {}
-
-fn shows_my_streak(tab: BrowserTab) -> Bool {
-  shows_paint(tab, [(0, 0, 4)]) and tab.is_visible("Asep, C3, lane 1")
-}
-
-// My streak is saved, and so is the kite with Euis in the first lane, which is on the field.
-fn open_streak_and_kite() -> BrowserTab {
-  tab = open_streak()
-  tab.click("Kite")
-  tab.reload()
-  expect shows_my_streak(tab) and other_pictures(tab).is_empty()
-
-  tab.click("Kite")
-  helpers.swap(tab, :asep, :euis)
-  tab.reload()
-  tab
-}
-
-fn shows_my_kite(tab: BrowserTab) -> Bool {
-  tab.attribute("Kite", "aria-pressed") == "true" and tab.is_visible("Euis, D7, lane 1")
-}
 
 test "a starter begins a new piece, which is saved only once I change it" {
   tab = open_streak_and_kite()
@@ -55,119 +31,13 @@ test "a starter begins a new piece even if mine has the same picture" {
   expect shows_my_kite(tab)
 }
 
-test "my piece survives a friend's version that looks like it for a while" {
-  tab = open_streak()
-  tab.visit(link_to(streak(0, 4, first_child: :euis)))
-  tab.click("Low to high")
-  tab.click("Undo")
-  tab.visit("/")
-  expect shows_paint(tab, [(0, 0, 4)]) and tab.is_visible("Euis, D7, lane 1")
-  expect other_pictures(tab) == [1]
-  open_other_piece(tab, 1)
-  expect shows_my_streak(tab)
-}
-
-test "pieces that were saved without ids are all opened, and changing one leaves no copy" {
-  tab = open_blank_tab()
-  tab.store(:local, "shelf", json.encode(Stored { codes: [1, 4].map(it => streak(0, it).code()) }))
-
-  tab.visit("/")
-  second = open_page()
-  open_other_piece(tab, 1)
-  helpers.swap(tab, :asep, :euis)
-  expect shows_paint(second, [(0, 0, 1)])
-  helpers.paint(second, 0, 1, 1)
-  expect stored_pieces(tab) == [(2, [:asep]), (4, [:euis])]
-}
-
-test "Undo returns to a piece as another tab has left it, and stops there" {
-  tab = open_streak()
-  tab.visit(link_to(streak(0, 1, first_child: :euis)))
-  helpers.paint(open_page(), 0, 4, 5)
-  tab.click("Undo")
-  expect shows_paint(tab, [(0, 0, 6)]) and tab.is_disabled("Undo")
-  expect stored_pieces(tab) == [(6, [:asep])]
-}
-
-fn ask_to_delete(tab: BrowserTab, number: Int) {
-  tab.click("My other pieces")
-  tab.click("Delete piece {number}")
-}
-
-test "a piece is deleted once I confirm, and stays in another tab, unsaved until it's changed" {
-  set_time_limit(120s)
-  (first, second) = (open_streak_and_kite(), open_page())
-  open_other_piece(second, 1)
-  ask_to_delete(first, 1)
-  expect first.count(css("dialog .paint")) == 1
-    and first.attribute(css("dialog .paint"), "height") == "4"
-    and first.has_text(css("dialog"), "From the left: Asep, Imas,")
-  first.click("Cancel")
-  expect other_pictures(first) == [1]
-
-  ask_to_delete(first, 1)
-  first.click("Delete")
-  expect shows_my_kite(first) and shows_my_streak(second) and first.count(css(".toast")) == 0
-  third = open_page()
-  expect shows_my_kite(third) and other_pictures(third).is_empty()
-
-  second.click("Fish")
-  second.click("Undo")
-  expect shows_my_streak(second) and other_pictures(third).is_empty()
-  helpers.paint(second, 5, 0, 0)
-  expect shows_my_kite(third) and other_pictures(third) == [2]
-}
-
-test "the keys can delete a piece too, or think better of it" {
-  tab = open_streak()
+test "a starter takes just the lineup on show, even from a friend's song of the same picture" {
+  var song = Piece(Starter.kite.picture())
+  song.swap(song.edit_verses(:add, 0), :asep, :euis)
+  tab = open_tab(link_to(song))
+  choose_verse(tab, 2)
   tab.click("Kite")
-  for (answer, left) in [("escape", 1), ("enter", 1), ("tab space", 0)] {
-    tab.focus("My other pieces")
-    for key in "enter down enter {answer}".words() { tab.press(key) }
-    expect stored_pieces(tab).size == left and tab.count(css("dialog")) == 0
-    if left > 0 { expect tab.is_focused("My other pieces") }
-  }
-
-  tab.press("ctrl+z")
-  expect shows_my_streak(tab)
-  tab.reload()
-  expect tab.attribute("Fish", "aria-pressed") == "true"
-}
-
-test "a piece that another tab changes while I'm asked about it isn't deleted" {
-  (first, second) = (open_streak(), open_page())
-  first.click("Kite")
-  ask_to_delete(first, 1)
-  helpers.paint(second, 0, 4, 5)
-  first.click("Delete")
-  expect stored_pieces(first) == [(6, [:asep])] and first.has_text(css(".toast"), "wasn't deleted")
-}
-
-test "a starter leaves my song among my other pieces, marked with its number of verses" {
-  set_time_limit(120s)
-  tab = open_my_song()
-  tab.click("Kite")
-  expect verse_on_show(tab) == "1 of 1" and first_two(tab) == "Imas Euis"
-  ask_to_delete(tab, 1)
-  expect tab.texts(css("dialog b")) == ["3 verses"]
-  expect tab.has_text(css("dialog"), "Verse 3, from the left: Imas, Euis, Jaja,")
-  tab.click("Cancel")
-
-  tab.click("My other pieces")
-  expect tab.texts(css(".saved-piece")) == ["Piece 1 3 verses"]
-  tab.click("Piece 1 3 verses")
-  expect verse_on_show(tab) == "1 of 3" and first_two(tab) == "Asep Imas"
-}
-
-test "a tab keeps its verse number through another's change, or else shows the last" {
-  set_time_limit(120s)
-  (first, second) = (open_my_song(), open_page())
-  choose_verse(second, 3)
-  choose_verse(first, 1)
-  expect verse_on_show(second) == "3 of 3"
-  first.click("Remove verse")
-  expect verse_on_show(first) == "1 of 2" and first_two(first) == "Imas Asep"
-  expect verse_on_show(second) == "2 of 2" and first_two(second) == "Imas Euis"
+  expect verse_on_show(tab) == "1 of 1" and first_two(tab) == "Euis Imas"
 }
 
 test "Undo goes back 200 steps, and no further" {
@@ -181,265 +51,4 @@ test "Undo goes back 200 steps, and no further" {
   }
 
   expect tab.is_disabled("Undo") and tab.is_visible("Dewi, A3, lane 1")
-}
-
-// The rest of this file compares two tabs with a model, in which each piece has its own number.
-// A piece can look only a few ways here, so it often looks like another.
-// Each of its verses lists the children from the left.
-data Numbered { number: Int, beats: Int, verses: List<List<Child>> }
-
-// `piece` is what Undo or Redo would bring. The others are the verses on show around the change.
-data ModelStep { piece: Numbered, before: Int, after: Int }
-
-data ModelTab {
-  field: Numbered,
-  verse: Int = 0,
-  undone: List<ModelStep> = [],
-  done: List<ModelStep> = [],
-}
-
-// The person is using the first of the tabs.
-data Model { saved: List<Numbered>, tabs: List<ModelTab> }
-
-fn Model.keep(edit self, made: Numbered) {
-  @saved = [made] + @saved.filter(it => it.number != made.number)
-  for edit tab in @tabs {
-    if tab.field.number == made.number and tab.field != made {
-      tab = ModelTab { field: made, verse: min(tab.verse, made.verses.size - 1) }
-    }
-  }
-}
-
-fn Model.go_to(edit self, next: Numbered, verse: Int) {
-  is_change = next.number == @tabs[0].field.number
-  @tabs[0].field = next
-  @tabs[0].verse = verse
-  if is_change {
-    @keep(next)
-  } else if @saved.first_where(it => it.number == next.number) is some(opened) {
-    @keep(opened)
-  }
-}
-
-fn Model.step_to(edit self, next: Numbered, verse: Int = 0) {
-  @tabs[0].done.push(ModelStep { piece: @tabs[0].field, before: @tabs[0].verse, after: verse })
-  @tabs[0].undone = []
-  @go_to(next, verse)
-}
-
-type Move =
-  | paint_or_erase
-  | swap
-  | undo
-  | redo
-  | clear
-  | follow_link
-  | open_afresh
-  | open_other
-  | delete_other
-  | change_tab
-  | choose_verse
-  | add_verse
-  | move_verse
-  | remove_verse
-  | higher
-  | lower
-
-// A piece that the move begins gets `number`.
-fn make_move(move: Move, tab: BrowserTab, edit model: Model, number: Int, edit rng: random.Rng) {
-  (field, shown) = (model.tabs[0].field, model.tabs[0].verse)
-  var verses = copy field.verses
-  others = model.saved.filter(it => it.number != field.number)
-  match move {
-    :paint_or_erase => {
-      tab.click(if field.beats == 2 { "Eraser" } else { "Turmeric" })
-      helpers.paint(tab, 0, min(field.beats, 1), min(field.beats, 1))
-      model.step_to(Numbered { ..field, beats: field.beats % 2 + 1 }, shown)
-    }
-    :swap => {
-      helpers.swap(tab, :asep, :euis)
-      verses[shown] = verses[shown].map(it => match it {
-        :asep => Child.euis
-        :euis => Child.asep
-        else => it
-      })
-
-      model.step_to(Numbered { ..field, verses }, shown)
-    }
-    :undo => {
-      tab.press("ctrl+z")
-      earlier = model.tabs[0].done.pop() else return
-      model.tabs[0].undone.push(ModelStep { ..earlier, piece: field })
-      model.go_to(earlier.piece, earlier.before)
-    }
-    :redo => {
-      tab.press("ctrl+shift+z")
-      later = model.tabs[0].undone.pop() else return
-      model.tabs[0].done.push(ModelStep { ..later, piece: field })
-      model.go_to(later.piece, later.after)
-    }
-    :clear => if field.beats > 0 {
-      tab.click("Clear field")
-      model.step_to(Numbered { number, beats: 0, verses: [verses[shown]] })
-    }
-    :follow_link => {
-      linked = Numbered { number, beats: 1 + rng.below(2), verses: [Child.all] }
-      link = link_to(streak(0, linked.beats))
-
-      // Only the address's `#` changes, so the page isn't loaded again.
-      if tab.address() == link { return }
-      tab.visit(link)
-      model.step_to(linked)
-    }
-    :open_afresh => {
-      tab.visit("/")
-      model.tabs[0] = ModelTab { field: model.saved[0] }
-    }
-    :open_other => if not others.is_empty() {
-      place = rng.below(others.size)
-      open_other_piece(tab, place + 1, verses: others[place].verses.size)
-      model.step_to(others[place])
-    }
-    :delete_other => if not others.is_empty() {
-      place = rng.below(others.size)
-      ask_to_delete(tab, place + 1)
-      tab.click("Delete")
-      model.saved.retain(it => it != others[place])
-    }
-    :change_tab => model.tabs.reverse()
-    :choose_verse => {
-      model.tabs[0].verse = rng.below(verses.size)
-      choose_verse(tab, model.tabs[0].verse + 1)
-    }
-    :add_verse => if verses.size < 6 {
-      tab.click("Add verse")
-      verses.insert(shown + 1, field.verses[shown])
-      model.step_to(Numbered { ..field, verses }, shown + 1)
-    }
-    :move_verse => {
-      places = [shown - 1, shown + 1].filter(it => 0 <= it < verses.size)
-      if places.is_empty() { return }
-      place = places[rng.below(places.size)]
-      tab.click(if place < shown { "Earlier" } else { "Later" })
-      verses.insert(place, verses.remove(shown))
-      model.step_to(Numbered { ..field, verses }, place)
-    }
-    :remove_verse => if verses.size > 1 {
-      tab.click("Remove verse")
-      _ = verses.remove(shown)
-      model.step_to(
-        Numbered { ..field, verses },
-        if shown < verses.size { shown } else { shown - 1 },
-      )
-    }
-    :higher => {
-      tab.click("Higher")
-      verses[shown] =
-        verses[shown].map(child => Child.all.first_where(it => it.pitch > child.pitch) else :asep)
-      model.step_to(Numbered { ..field, verses }, shown)
-    }
-    :lower => {
-      tab.click("Lower")
-      verses[shown] =
-        verses[shown].map(child => Child.all.last_where(it => it.pitch < child.pitch) else :euis)
-      model.step_to(Numbered { ..field, verses }, shown)
-    }
-  }
-}
-
-data Stored { codes: List<Text> }
-
-Stored is Json
-
-// Each saved piece's spots of paint, and each verse's first child.
-fn stored_pieces(tab: BrowserTab) -> List<(Int, List<Child>)> {
-  stored_in_full(tab).map(it => (it.0, it.1.map(children => children[0])))
-}
-
-fn stored_in_full(tab: BrowserTab) -> List<(Int, List<List<Child>>)> {
-  codes = json.try_decode<Stored>(tab.stored(:local, "shelf") else "")?.codes else []
-  codes
-    .filter_map(code => Piece.from_code(code))
-    .map(
-      it => (it.picture.streaks().sum(run => run.beats), it.verses.map(lineup => lineup.children))
-    )
-}
-
-fn compare_with_model(moves: [Move], seed: u64) {
-  mine = Numbered { number: 0, beats: 1, verses: [Child.all] }
-  first = open_bare_field()
-  helpers.paint(first, 0, 0, 0)
-  first.reload()
-  var tabs = [first, open_page()], rng = random.new(seed)
-  var model = Model { saved: [mine], tabs: List.filled(2, ModelTab { field: mine }) }
-  for number in 1..=50 {
-    move = moves[rng.below(moves.size)]
-    make_move(move, tabs[0], edit model, number, edit rng)
-    if move == :change_tab { tabs.reverse() }
-
-    expect (move, stored_in_full(first)) == (move, model.saved.map(it => (it.beats, it.verses)))
-    for at, tab in tabs {
-      (field, shown) = (model.tabs[at].field, model.tabs[at].verse)
-      expect (move, verse_on_show(tab)) == (move, "{shown + 1} of {field.verses.size}")
-      expect shows_paint(tab, [(0, 0, field.beats)].filter(it => it.2 > 0))
-      expect tab.texts(css(".player[aria-label$='lane 1'] b")) == [field.verses[shown][0].title]
-    }
-  }
-}
-
-test "just the pieces that I've made are saved, however alike they look" {
-  set_time_limit(300s)
-  compare_with_model(Move.all[..Int(Move.choose_verse)], each(1, 2, 3))
-}
-
-test "each tab has the model's verses, and shows the right one, through Undo and all the rest" {
-  set_time_limit(300s)
-  common: List<Move> = [:add_verse, :choose_verse, :move_verse, :remove_verse, :swap, :undo, :redo]
-  moves = Move.all[..Int(Move.higher)] + common + common + [:add_verse, :undo]
-  compare_with_model(moves, each(1, 2, 3))
-}
-
-test "and so it does when the tabs move their tunes higher and lower" {
-  set_time_limit(300s)
-  common: List<Move> = [:higher, :lower, :undo, :redo, :change_tab]
-  compare_with_model(Move.all + common + common + [:add_verse, :choose_verse], each(1, 2))
-}
-
-test "whatever I do as storage fills and empties, Not saved tells me if a reload would lose work" {
-  set_time_limit(300s)
-  moves: List<Move> = [
-    :paint_or_erase, :swap, :higher, :add_verse, :undo, :redo, :clear, :follow_link, :open_other,
-    :delete_other,
-  ]
-
-  mine = Numbered { number: 0, beats: 1, verses: [Child.all] }
-  tab = open_bare_field()
-  helpers.paint(tab, 0, 0, 0)
-  tab.reload()
-  var model = Model { saved: [mine], tabs: [ModelTab { field: mine }] }
-  var rng = random.new(each(1, 2, 3)), is_full = false, was_refused = false
-  for number in 1..=50 {
-    if rng.below(3) == 0 { is_full = not is_full }
-    tab.set_storage_full(is_full)
-    (made_before, stored_before) = (model.saved.sorted_by(it => it.number), stored_in_full(tab))
-    move = moves[rng.below(moves.size)]
-    make_move(move, tab, edit model, number, edit rng)
-    dismiss_warning(tab)
-
-    (made, stored) = (model.saved.map(it => (it.beats, it.verses)), stored_in_full(tab))
-    is_change = model.saved.sorted_by(it => it.number) != made_before
-    if is_change or stored != stored_before { was_refused = is_full }
-
-    // The order of the pieces isn't work, so this leaves it out.
-    would_lose =
-      (made + stored).any(one => made.count(it => it == one) != stored.count(it => it == one))
-
-    if would_lose {
-      expect (number, move, says_not_saved(tab)) == (number, move, true)
-    }
-
-    if not was_refused {
-      expect (number, move, says_not_saved(tab)) == (number, move, false)
-    }
-  }
 }

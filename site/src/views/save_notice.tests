@@ -1,8 +1,8 @@
 import test_tabs { BrowserTab, css, open_blank_tab, open_tab, wait }
 import ../helpers {
-  SilentSpeaker, copied_link, dismiss_warning, open_other_piece, open_page, open_streak, opening,
-  other_pictures, paint, point_at, says_not_saved, shows_paint, swap,
+  SilentSpeaker, copied_link, open_page, open_streak, opening, paint, point_at, shows_paint, swap,
 }
+import ../saving_helpers { dismiss_warning, open_other_piece, other_pictures, says_not_saved }
 import ../sound/speaker { Speaker }
 
 with test_tabs, Speaker = SilentSpeaker {}
@@ -126,28 +126,4 @@ test "at 1280 by 800, it leaves the verse controls in view beside a long caption
   swap(tab, :asep, :euis)
   box = tab.bounding_box(css(".verses"))
   expect says_not_saved(tab) and box.y + box.height <= 800.0
-}
-
-test "deleting a piece also saves a refused change, and takes in another tab's" {
-  set_time_limit(120s)
-  first = open_streak()
-  first.click("Kite")
-  swap(first, :asep, :euis)
-  first.click("Clear field")
-  paint(first, 0, 0, 0)
-  (second, is_changed_in_both) = (open_page(), each(false, true))
-  first.set_storage_full(true)
-  paint(first, 1, 0, 0)
-  dismiss_warning(first)
-  if not is_changed_in_both { first.press("ctrl+z") }
-  first.set_storage_full(false)
-  paint(second, 5, 0, 0)
-
-  for button in ["My other pieces", "Delete piece 1", "Delete"] { first.click(button) }
-  expect not says_not_saved(first) and shows_paint(second, [(0, 0, 1), (5, 0, 1)])
-  expect shows_paint(first, [(0, 0, 1), (if is_changed_in_both { 1 } else { 5 }, 0, 1)])
-  expect first.is_enabled("Undo") == is_changed_in_both
-
-  // The streak is left, and so is the other tab's version if the two now differ.
-  expect other_pictures(first).size == if is_changed_in_both { 2 } else { 1 }
 }
