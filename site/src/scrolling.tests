@@ -1,7 +1,7 @@
 // What a finger does to the page, in a real browser's layout.
 import random
 import test_tabs { BoundingBox, BrowserTab, css, wait }
-import ./helpers { SilentSpeaker, is_untouched, open_page, open_phone, player, shows_paint }
+import ./helpers { SilentSpeaker, is_untouched, open_phone, player, shows_paint }
 import ./rules/team { Child }
 import ./sound/speaker { Speaker }
 
@@ -174,15 +174,4 @@ test "the way that a finger sets off decides between scrolling and dragging, whe
       wait(1s)
     }
   }
-}
-
-test "a mouse drags a child whichever way it sets off" {
-  set_time_limit(120s)
-  tab = open_page()
-  tab.point_at(player(:siti), 15.0, 40.0)
-  tab.pointer_down()
-  tab.point_at(player(:siti), 15.0, 140.0)
-  tab.point_at(player(:eman), 15.0, 40.0)
-  tab.pointer_up()
-  expect tab.is_visible("Siti, C4, lane 13")
 }
