@@ -74,6 +74,16 @@ type Move =
   | higher
   | lower
 
+const piece_moves: List<Move> = [
+  :paint_or_erase, :swap, :undo, :redo, :clear, :follow_link, :open_afresh, :open_other,
+  :delete_other, :change_tab,
+]
+
+const verse_moves: List<Move> = [:choose_verse, :add_verse, :move_verse, :remove_verse]
+const tune_moves: List<Move> = [:higher, :lower]
+
+expect Move.all.all(move => (piece_moves + verse_moves + tune_moves).has(move))
+
 // A piece that the move begins gets `number`.
 fn make_move(move: Move, tab: BrowserTab, edit model: Model, number: Int, edit rng: random.Rng) {
   (field, shown) = (model.tabs[0].field, model.tabs[0].verse)
@@ -200,20 +210,21 @@ fn compare_with_model(moves: [Move], seed: u64) {
 
 test "just the pieces that I've made are saved, however alike they look" {
   set_time_limit(300s)
-  compare_with_model(Move.all[..Int(Move.choose_verse)], each(1, 2, 3))
+  compare_with_model(piece_moves, each(1, 2, 3))
 }
 
 test "each tab has the model's verses, and shows the right one, through Undo and all the rest" {
   set_time_limit(300s)
   common: List<Move> = [:add_verse, :choose_verse, :move_verse, :remove_verse, :swap, :undo, :redo]
-  moves = Move.all[..Int(Move.higher)] + common + common + [:add_verse, :undo]
+  moves = piece_moves + verse_moves + common + common + [:add_verse, :undo]
   compare_with_model(moves, each(1, 2, 3))
 }
 
 test "and so it does when the tabs move their tunes higher and lower" {
   set_time_limit(300s)
   common: List<Move> = [:higher, :lower, :undo, :redo, :change_tab]
-  compare_with_model(Move.all + common + common + [:add_verse, :choose_verse], each(1, 2))
+  moves = piece_moves + verse_moves + tune_moves + common + common + [:add_verse, :choose_verse]
+  compare_with_model(moves, each(1, 2))
 }
 
 test "whatever I do as storage fills and empties, Not saved tells me if a reload would lose work" {

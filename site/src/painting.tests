@@ -83,7 +83,7 @@ test "a stroke is whole, whatever else happens on the field meanwhile" {
   tab.focus(field)
   tab.finger_down(field, 2.5, 0.5)
   tab.finger_down(field, 20.5, 20.5, finger: 2)
-  match Distraction.all[each(0..4)] {
+  match Distraction.all[each(0..Distraction.all.size)] {
     :finger_rests => {}
     :finger_slides_off => tab.finger_move(field, 20.5, 34.0, finger: 2)
     :finger_taps => tab.finger_up(finger: 2)
