@@ -29,7 +29,7 @@ test "nothing that a person does at random breaks the page" {
   tab.run_random_steps(60)
 }
 
-test "nor does anything that a person does at random in a song" {
+test "nothing that a person does at random in a song breaks the page" {
   set_time_limit(180s)
   tab = open_my_song()
   tab.click("Play song")

@@ -134,7 +134,7 @@ test "Higher takes effect at the next beat, in a piece or in a song's second ver
   }
 }
 
-test "seven presses make an octave, and each is a step of Undo" {
+test "seven presses of Higher make an octave, and each is a step of Undo" {
   set_time_limit(120s)
   tab = open_my_tune()
   for _ in 0..7 { tab.click("Higher") }
@@ -145,7 +145,7 @@ test "seven presses make an octave, and each is a step of Undo" {
   expect opening(tab) == "C5 C5 E5+A5 E5+A5 E5+A5 B5 - -"
 }
 
-test "a swapped child's part moves with the rest, and so does paint that's added later" {
+test "Higher moves a swapped child's part with the rest, and paint that's added later too" {
   set_time_limit(120s)
   tab = open_my_tune()
   swap(tab, :siti, :tuti)
@@ -167,7 +167,7 @@ test "moving the tune calls off a half-made swap" {
   expect tab.stored(:local, "shelf") == saved
 }
 
-test "it calls one off in the middle of a drag too" {
+test "moving the tune calls off a swap in the middle of a drag" {
   tab = open_my_tune()
   tab.hover(player(:asep))
   tab.pointer_down()

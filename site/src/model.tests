@@ -220,7 +220,7 @@ test "each tab has the model's verses, and shows the right one, through Undo and
   compare_with_model(moves, each(1, 2, 3))
 }
 
-test "and so it does when the tabs move their tunes higher and lower" {
+test "each tab has the model's lineups, as the tabs move their tunes higher and lower" {
   set_time_limit(300s)
   common: List<Move> = [:higher, :lower, :undo, :redo, :change_tab]
   moves = piece_moves + verse_moves + tune_moves + common + common + [:add_verse, :choose_verse]

@@ -95,7 +95,7 @@ test "a stroke is whole, whatever else happens on the field meanwhile" {
   expect shows_paint(tab, [(2, 0, 32)]) and tab.count(css(".cursor")) == 0
 }
 
-test "the keys paint too" {
+test "the arrow keys move the brush, and Enter or Shift paints" {
   tab = open_bare_field()
   tab.focus(css(".picture"))
   for key in ["enter", "right", "right", "shift+down", "shift+down"] { tab.press(key) }

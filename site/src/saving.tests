@@ -78,7 +78,7 @@ test "trying a swap on a friend's piece doesn't cost anybody her own" {
   expect shows_paint(tab, [(5, 0, 1)]) and tab.is_visible("Euis, D7, lane 1")
 }
 
-test "nor does going between the two pieces with Undo and Redo" {
+test "going between my piece and a friend's with Undo and Redo doesn't cost me mine" {
   tab = open_own_piece()
   tab.visit(link_to(streak(5, 1)))
   tab.click("Undo")

@@ -102,7 +102,7 @@ test "at any size, and scrolled anywhere, there's a place where a finger only sc
   expect is_untouched(tab)
 }
 
-test "there's one at the edges of each layout too, and the stage's controls fit" {
+test "at the edges of each layout, there's a place to scroll from, and the verse controls fit" {
   set_time_limit(300s)
   (tab, width) = (open_phone(320, 320), each(320, 321, 640, 641, 1080, 1081))
   for height in [320, 480, 601] {

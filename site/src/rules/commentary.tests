@@ -44,7 +44,7 @@ test "of two children who come in at last, the caption names the later" {
   expect during(played, 1).text == "Nia comes in, after standing ready for 26 beats!"
 }
 
-test "of children who come in together it names the lower, and stays with her if she plays again" {
+test "At last! names the lower of two who come in together, and stays if she plays again" {
   played = record_of(List.filled(24, List<Child>()) + [[:nia, :siti], [], [:siti], [:nia]])
   for beats in 25..=28 {
     expect during(played[..beats], 1).text == "Siti comes in, after standing ready for 24 beats!"

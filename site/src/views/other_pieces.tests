@@ -50,7 +50,7 @@ test "a piece is deleted once I confirm, and stays in another tab, unsaved until
   expect shows_my_kite(third) and other_pictures(third) == [2]
 }
 
-test "the keys can delete a piece too, or think better of it" {
+test "the keys can delete a piece, or think better of it" {
   tab = open_streak()
   tab.click("Kite")
   for (answer, left) in [("escape", 1), ("enter", 1), ("tab space", 0)] {
@@ -66,7 +66,7 @@ test "the keys can delete a piece too, or think better of it" {
   expect tab.attribute("Fish", "aria-pressed") == "true"
 }
 
-test "a piece that another tab changes while I'm asked about it isn't deleted" {
+test "a piece isn't deleted if another tab changes it while I'm asked to confirm" {
   (first, second) = (open_streak(), open_page())
   first.click("Kite")
   ask_to_delete(first, 1)

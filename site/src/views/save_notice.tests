@@ -44,7 +44,7 @@ test "Not saved stays until my changes are stored, and meanwhile a link keeps th
   expect opening(tab) == "D4 - F4 - A4 - - -"
 }
 
-test "a piece that I only open doesn't bring it on, and doesn't take it away" {
+test "only opening a piece neither brings on Not saved nor takes it away" {
   set_time_limit(120s)
   tab = open_streak()
   link = copied_link(tab)
@@ -65,7 +65,7 @@ test "a piece that I only open doesn't bring it on, and doesn't take it away" {
   expect says_not_saved(tab)
 }
 
-test "it goes once there's room, even if I made that by clearing the site's data" {
+test "Not saved goes once there's room, even if I made that by clearing the site's data" {
   set_time_limit(120s)
   tab = open_streak()
   tab.set_storage_full(true)
@@ -79,7 +79,7 @@ test "it goes once there's room, even if I made that by clearing the site's data
   expect shows_paint(tab, [(0, 0, 4), (1, 0, 1), (2, 0, 1)])
 }
 
-test "it goes even if another tab has saved meanwhile, and both tabs' work is kept" {
+test "Not saved goes even if another tab has saved meanwhile, and both tabs' work is kept" {
   set_time_limit(120s)
   (first, second) = (open_streak(), open_page())
   if each(false, true) {
@@ -106,7 +106,7 @@ test "it goes even if another tab has saved meanwhile, and both tabs' work is ke
   expect shows_paint(first, [(0, 0, 4), (5, 0, 1)])
 }
 
-test "it covers no paint or control, and doesn't move the field" {
+test "Not saved covers no paint or control, and doesn't move the field" {
   set_time_limit(120s)
   (width, height) = each((1280, 800), (844, 390), (390, 844), (320, 320))
   tab = open_with_full_storage()
@@ -121,7 +121,7 @@ test "it covers no paint or control, and doesn't move the field" {
   expect tab.bounding_boxes(css(".picture, .caption, main button")).all(it => not it.overlaps(box))
 }
 
-test "at 1280 by 800, it leaves the verse controls in view beside a long caption" {
+test "at 1280 by 800, Not saved leaves the verse controls in view beside a long caption" {
   tab = open_with_full_storage()
   swap(tab, :asep, :euis)
   box = tab.bounding_box(css(".verses"))

@@ -82,7 +82,7 @@ test "a finger that presses Skip replay from just beside it can tap there again"
   }
 }
 
-test "the button's place is left alone after a key presses it too" {
+test "after a key presses Skip replay, a click where it was paints nothing" {
   set_time_limit(120s)
   tab = open_page()
   button = play_to_replay(tab)

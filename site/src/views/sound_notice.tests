@@ -65,7 +65,7 @@ test "I can watch without sound, until it comes" {
   expect shaking(tab).is_empty() and tab.is_visible("Watch without sound")
 }
 
-test "the choice outlasts Back to the start, but not a reload" {
+test "choosing to watch without sound outlasts Back to the start, but not a reload" {
   set_time_limit(120s)
   tab = open_blocked_streak()
   tab.focus(css(".picture"))
@@ -79,7 +79,7 @@ test "the choice outlasts Back to the start, but not a reload" {
   expect_stillness(tab, 500ms)
 }
 
-test "I can paint and swap while a piece waits, and the offer goes when it stops waiting" {
+test "I can paint and swap while a piece waits for sound, and the notice goes if I stop it" {
   set_time_limit(120s)
   tab = open_blocked_streak()
   paint(tab, 1, 30, 31)
@@ -113,7 +113,7 @@ test "a replay that loses its sound waits, and loses no knock" {
   expect early.size + listen(6s).size == 13
 }
 
-test "neither notice covers the picture, the children or the caption" {
+test "neither notice about sound covers the picture, the children or the caption" {
   set_time_limit(120s)
   tab = open_blocked_streak()
   tab.resize(each(1280, 390), 800)
@@ -127,7 +127,7 @@ test "neither notice covers the picture, the children or the caption" {
   }
 }
 
-test "at 1280 by 800, the notice leaves the verse controls in view beside a long caption" {
+test "at 1280 by 800, the sound notice leaves the verse controls in view beside a long caption" {
   tab = open_blocked_streak()
   tab.resize(1280, 800)
   swap(tab, :asep, :euis)

@@ -110,7 +110,7 @@ test "at 1280 by 800, the field, the caption and the verse controls are in view 
   }
 }
 
-test "so are Higher and Lower, with the leaders below them" {
+test "at 1280 by 800, Higher, Lower and the leaders are in view with the field and the verses" {
   tab = open_fullest_song()
   tab.resize(1280, 800)
   tab.click("Higher")
