@@ -1,12 +1,37 @@
 import test_tabs { becomes_true, css, wait }
 import ./helpers {
   SilentSpeaker, caption, clock, listen, my_tune_paint, names_in, notes_heard, open_bare_field,
-  open_my_song, open_my_tune, open_page, opening, paint, player, point_at, shaking, shows_paint,
-  sprint, swap, wait_beats,
+  open_my_song, open_my_tune, open_page, opening, paint, player, point_at, replay_story, shaking,
+  shows_paint, sprint, swap, wait_beats,
 }
 import ./sound/speaker { Speaker }
 
 with test_tabs, Speaker = SilentSpeaker {}
+
+test "the first tune in README.md goes as it says" {
+  set_time_limit(180s)
+  tab = open_page()
+  tab.click("Clear field")
+  expect tab.attribute(css(".mown[y='0']"), "height") == "4"
+  for child in [Child.siti, :dede] { paint(tab, Int(child), 0, 3) }
+  expect tab.texts(css(".verdict span")) == ["4 clashes"]
+
+  // These are the first and the last beats below the dashed line.
+  late = each(24, 31)
+  paint(tab, Int(Child.tuti), late, late)
+  wait(1s)
+  tab.click("Play")
+  expect names_in(listen(1s)) == ["Siti", "Dede"]
+  expect becomes_true(13s, () => caption(tab).starts_with("At last!: Tuti"))
+  expect becomes_true(5s, () => replay_story(tab).starts_with("Tuti"))
+  expect becomes_true(10s, () => caption(tab).starts_with("Full time"))
+
+  swap(tab, :dede, :rina)
+  expect tab.texts(css(".verdict b")) == ["Pure harmony!"]
+  expect shows_paint(tab, [(7, 0, 4), (8, 0, 4), (11, late, 1)])
+  tab.click("Play")
+  expect names_in(listen(1s)) == ["Siti", "Rina"]
+}
 
 test "after a swap, the same paint is played by the other child, on her own note" {
   tab = open_bare_field()
